@@ -1,0 +1,25 @@
+// A town that's small enough to work out by hand. Each street has its sights beside it.
+//
+//          pines          pines
+//     (0,0)-------(1,0)-------(2,0)
+//       |           |           |
+//       |           | steeple   | oaks
+//       |           |           |
+//     (0,1)-------(1,1)-------(2,1)
+//          home           wires
+import ./grid { Lane }
+import ./town { Sight, Street, Town }
+
+pub fn street(left: Sight, right: Sight) -> Street { Street { left, right, lamps: :orange } }
+
+pub fn small_town(is_cloudy: Bool = true) -> Town {
+  var town = Town(is_cloudy)
+  town.lay(Lane(0, 0, :east), street(:pines, :sky))
+  town.lay(Lane(1, 0, :east), street(:pines, :sky))
+  town.lay(Lane(0, 0, :south), street(:sky, :sky))
+  town.lay(Lane(1, 0, :south), street(:steeple, :sky))
+  town.lay(Lane(2, 0, :south), street(:oaks, :sky))
+  town.lay(Lane(0, 1, :east), street(:sky, :home))
+  town.lay(Lane(1, 1, :east), street(:sky, :wires))
+  town
+}
