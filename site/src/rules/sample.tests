@@ -8,6 +8,7 @@
 //     (0,1)-------(1,1)-------(2,1)
 //          home           wires
 import ./grid { Lane }
+import ./ride { Ride }
 import ./town { Sight, Street, Town }
 
 pub fn street(left: Sight, right: Sight) -> Street { Street { left, right, lamps: :orange } }
@@ -22,4 +23,17 @@ pub fn small_town(is_cloudy: Bool = true) -> Town {
   town.lay(Lane(0, 1, :east), street(:sky, :home))
   town.lay(Lane(1, 1, :east), street(:sky, :wires))
   town
+}
+
+// East past the pines, right at the oaks, right along the wires, and straight on to our house.
+pub const small_route: List<Lane> = [
+  Lane(0, 0, :east),
+  Lane(1, 0, :east),
+  Lane(2, 0, :south),
+  Lane(2, 1, :west),
+  Lane(1, 1, :west),
+]
+
+pub fn small_ride() -> Ride {
+  Ride.of(small_town(), small_route, 2) else panic("the small route is fair with two peeks")
 }
