@@ -1,0 +1,48 @@
+// Finds a ride for the night. This only proposes routes, and `Ride.of` decides which are fair.
+import random { Rng }
+import ./builder { build_town }
+import ./grid { Lane, Turn }
+import ./level { Level }
+import ./ride { Ride }
+import ./route { turn_into }
+import ./town { Town }
+
+const tries_per_town = 40
+
+// The same level and seed always give the same ride.
+pub fn plan_ride(level: Level, seed: Int) -> Ride {
+  var rng = random.stream(seed, Int(level))
+
+  // The length is chosen first, or the ones that are easiest to find would become a safe guess.
+  length = level.shortest + rng.below(level.longest - level.shortest + 1)
+  loop {
+    town = build_town(level, edit rng)
+    for _ in 0..tries_per_town {
+      route = wander_home(town, length, edit rng) else continue
+      ride = Ride.of(town, route, level.peeks) else continue
+      if is_interesting(ride) { return ride }
+    }
+  }
+}
+
+// Works backward from our house, and gives up rather than use a street twice.
+fn wander_home(town: Town, length: Int, edit rng: Rng) -> List<Lane>? {
+  var route: List<Lane> = [try rng.choice(town.streets.keys().filter(lane => town.is_home(lane)))]
+  while route.size < length {
+    ways_in = Turn.all
+      .map(turn => route[0].before(turn))
+      .filter(lane => town.has(lane) and not route.any(used => used.shares_street_with(lane)))
+    route.insert(0, try rng.choice(ways_in))
+  }
+
+  route
+}
+
+// A good ride passes a landmark and takes some turns, and its first street doesn't give it away.
+fn is_interesting(ride: Ride) -> Bool {
+  on_the_way = ride.route[..ride.route.size - 1]
+  turns = List.filled_by(on_the_way.size, leg => turn_into(on_the_way, leg))
+  on_the_way.any(lane => ride.town.streets.get(lane)?.has_landmark() else false)
+    and turns.count(turn => turn != :straight) >= 2
+    and ride.possible_lanes([true]).size >= 2
+}
