@@ -10,7 +10,7 @@ pub type Ride { pub readonly town: Town, pub readonly route: List<Lane>, pub rea
   claim leads_home(@town, @route)
   claim is_telling(@town, @route, @peeks)
 
-pub fn Ride.of(take town: Town, take route: List<Lane>, peeks: Int) -> Ride? {
+pub fn Ride.of(town: Town, take route: List<Lane>, peeks: Int) -> Ride? {
   if not (1 <= peeks <= route.size - 2) { return none }
   if not leads_home(town, route) or not is_telling(town, route, peeks) { return none }
   Ride { town, route, peeks }

@@ -1,0 +1,113 @@
+// One ride as it's played: the clock, her peeks, and the moment when she settles down.
+// Times are in milliseconds since she woke up.
+import ./clues { Clue }
+import ./ride { Ride }
+
+pub const leg_time = 7000
+
+// It takes her this long to look asleep, and she can't keep still for longer than `still_time`.
+pub const settling_time = 2000
+pub const still_time = 10_000
+
+pub type Outcome = carried | giggled | too_late | wide_awake
+
+pub fn arrival_time(ride: Ride) -> Int { ride.route.size * leg_time }
+
+// The leg that the car is on. Once it has stopped, it stays on the last one.
+pub fn leg_at(ride: Ride, time: Int) -> Int {
+  claim 0 <= result < ride.route.size
+  claim if 0 <= time < arrival_time(ride) { result * leg_time <= time < (result + 1) * leg_time }
+
+  (time / leg_time).clamp(0, ride.route.size - 1)
+}
+
+// `peeked` has an item for each leg that has begun.
+pub type Night {
+  pub readonly ride: Ride,
+  pub readonly now: Int = 0,
+  pub readonly peeked: List<Bool> = [false],
+  pub readonly settled_at: Int? = none,
+}
+  claim 0 <= @now <= arrival_time(@ride)
+  claim @peeked.size == leg_at(@ride, @now) + 1
+  // She never gets more peeks than the ride allows.
+  claim @peeked.count(it => it) <= @ride.peeks
+  claim if @settled_at is some(time) { 0 <= time <= @now and @now <= time + still_time }
+
+pub fn Night.new(take ride: Ride) -> Night { Night { ride } }
+
+pub fn Night.leg(self) -> Int { @peeked.size - 1 }
+
+pub fn Night.peeks_left(self) -> Int { @ride.peeks - @peeked.count(it => it) }
+
+pub fn Night.clues(self) -> List<Clue> { @ride.clues(@peeked) }
+
+// A peek lasts until the next corner, unless she settles down first.
+pub fn Night.is_peeking(self) -> Bool { @peeked[@leg()] and @settled_at is none }
+
+// The night ends when the car stops, or sooner if she can't keep still any longer.
+fn Night.end_time(self) -> Int {
+  settled_at = @settled_at else return arrival_time(@ride)
+  min(settled_at + still_time, arrival_time(@ride))
+}
+
+pub fn Night.is_over(self) -> Bool { @now == @end_time() }
+
+pub fn Night.advance(edit self, time: u32) {
+  // The car only goes forward, and what she has seen stays as it was.
+  claim old @now <= @now <= old @now + time
+  claim @now == old @now + time or @is_over()
+  claim @peeked[..old @peeked.size] == old @peeked and @peeks_left() == old @peeks_left()
+  claim identical(@ride, old @ride) and @settled_at == old @settled_at
+
+  now = min(@now + time, @end_time())
+  @peeked.grow_by(leg_at(@ride, now) + 1 - @peeked.size, false)
+  @now = now
+}
+
+pub fn Night.can_settle(self) -> Bool { @settled_at is none and not @is_over() }
+
+pub fn Night.can_peek(self) -> Bool { @can_settle() and @peeks_left() > 0 and not @is_peeking() }
+
+pub fn Night.peek(edit self) {
+  claim if old @can_peek() {
+    @is_peeking() and @peeks_left() == old @peeks_left() - 1
+  } else {
+    identical(self, old self)
+  }
+
+  if @can_peek() { @peeked[@leg()] = true }
+}
+
+// She only gets to do this once.
+pub fn Night.settle(edit self) {
+  claim if old @can_settle() { @settled_at == @now } else { identical(self, old self) }
+
+  if @can_settle() { @settled_at = @now }
+}
+
+pub fn Night.outcome(self) -> Outcome? {
+  spec arrival = arrival_time(@ride)
+  claim (result is none) == not @is_over()
+
+  // She's carried in only if the car has stopped, and she settled 2 to 10 seconds before it did.
+  claim (result == :carried)
+    == (@now == arrival and (@settled_at is some(time) and 2000 <= arrival - time <= 10_000))
+
+  // Knowing the final street is enough: the first five seconds after the turn are always in time.
+  claim if @is_over() and @settled_at is some(time) {
+    if leg_at(@ride, time) == @ride.route.size - 1 and time < arrival and time % leg_time <= 5000 {
+      result == :carried
+    }
+  }
+
+  // She can't win by lying still the whole way.
+  claim if @settled_at is some(time) {
+    if leg_at(@ride, time) < @ride.route.size - 2 { result != :carried }
+  }
+
+  if not @is_over() { return none }
+  settled_at = @settled_at else return :wide_awake
+  if @now < arrival_time(@ride) { return :giggled }
+  if @now - settled_at < settling_time { :too_late } else { :carried }
+}

@@ -1,0 +1,54 @@
+import ./sample { small_ride }
+
+// The small ride has five legs, so the car stops after 35 seconds.
+fn settled_after(time: u32) -> Night {
+  var night = Night(small_ride())
+  night.advance(time)
+  night.settle()
+  night.advance(60_000)
+  night
+}
+
+test "she has to settle between ten seconds and two seconds before the car stops" {
+  expect settled_after(24_999).outcome() == :giggled
+  expect settled_after(25_000).outcome() == :carried
+  expect settled_after(33_000).outcome() == :carried
+  expect settled_after(33_001).outcome() == :too_late
+  expect settled_after(35_000).outcome() == :wide_awake
+}
+
+test "a giggle ends the night where it happens" {
+  night = settled_after(1000)
+  expect night.now == 11_000 and night.leg() == 1
+}
+
+test "a peek lasts until the corner, and asking twice costs one" {
+  var night = Night(small_ride())
+  night.peek()
+  night.peek()
+  night.advance(6999)
+  expect night.is_peeking() and night.peeks_left() == 1
+  night.advance(1)
+  expect not night.is_peeking() and night.peeked == [true, false]
+}
+
+test "she can't peek once the peeks have run out" {
+  var night = Night(small_ride())
+  for _ in 0..3 {
+    night.peek()
+    night.advance(7000)
+  }
+
+  expect night.peeked == [true, true, false, false]
+}
+
+test "settling shuts her eyes for good, and can't be done again" {
+  var night = Night(small_ride())
+  night.peek()
+  night.settle()
+  expect not night.is_peeking()
+  night.advance(7000)
+  night.peek()
+  night.settle()
+  expect night.peeked == [true, false] and night.settled_at == 0
+}
