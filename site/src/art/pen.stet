@@ -1,0 +1,48 @@
+// Short ways to say the things that every drawing asks of a canvas.
+import browser
+import math { tau }
+import ./point { Point }
+
+pub type Pen = CanvasRenderingContext2D
+
+// The pictures are drawn at this size, on canvases that have more pixels so as to look sharp.
+pub const width = 800.0
+pub const height = 600.0
+pub const sharpness = 1.5
+
+pub fn pen_for(canvas: HTMLCanvasElement) -> Pen {
+  pen = canvas.get_context("2d") else panic("a new canvas has a 2D context")
+  pen.scale(sharpness, sharpness)
+  pen.line_cap = :round
+  pen.line_join = :round
+  pen
+}
+
+// Adds a line to the pen's current path.
+pub fn trace(pen: Pen, line: [Point]) {
+  for i, point in line {
+    if i == 0 { pen.move_to(point.x, point.y) } else { pen.line_to(point.x, point.y) }
+  }
+}
+
+pub fn fill(pen: Pen, color: Str, outline: [Point]) {
+  pen.fill_style = color
+  pen.begin_path()
+  trace(pen, outline)
+  pen.fill()
+}
+
+pub fn stroke(pen: Pen, color: Str, thickness: F64, line: [Point]) {
+  pen.stroke_style = color
+  pen.line_width = thickness
+  pen.begin_path()
+  trace(pen, line)
+  pen.stroke()
+}
+
+pub fn disc(pen: Pen, color: Str, center: Point, radius: F64) {
+  pen.fill_style = color
+  pen.begin_path()
+  pen.arc(center.x, center.y, radius, 0, tau)
+  pen.fill()
+}
