@@ -1,7 +1,7 @@
 // Drawing the way a child does, in wobbly lines and scribbles that the paper shows through.
 import browser
 import random
-import ./pen { Pen, fill, height, stroke, trace, width }
+import ./drawing { Pen, fill, height, stroke, trace, width }
 import ./point { Point, closed, subdivided }
 import ./shapes { Part }
 

@@ -4,7 +4,7 @@ import math { pi }
 import ../rules/grid { Lane }
 import ../rules/town { Lamps, Sight, Town }
 import ./crayon { color_in, draw_line, draw_shape, make_grain, rub_in }
-import ./pen { Pen }
+import ./drawing { Pen }
 import ./point { Point, closed, oval, points }
 import ./shapes { Crayon, shape_of }
 import ./sheet { Sheet }

@@ -56,3 +56,19 @@ pub fn ease(value: F64, from: F64, to: F64) -> F64 {
   share = ((value - from) / (to - from)).clamp(0.0, 1.0)
   share * share * (3.0 - 2.0 * share)
 }
+
+// Rounds off the corners of an outline, by cutting each of them a few times.
+pub fn rounded(outline: [Point], times: Int = 3) -> List<Point> {
+  if times == 0 { return outline }
+  var cut = List<Point>()
+  for i, point in outline {
+    next = outline[(i + 1) % outline.size]
+    cut.extend([point.toward(next, 0.25), point.toward(next, 0.75)])
+  }
+
+  rounded(cut, times: times - 1)
+}
+
+pub fn middle_of(outline: [Point]) -> Point {
+  Point(outline.sum(it => it.x), outline.sum(it => it.y)) / F64(outline.size)
+}

@@ -81,14 +81,16 @@ fn pine() -> List<Part> {
   ]
 }
 
+// A poplar is a tall flame, with an edge of twigs that all point up.
 fn poplar() -> List<Part> {
-  [
-    solid(:brown, symmetric([2.5, 0, 2.5, 16])),
-    solid(:lime, symmetric([
-      4, 12, 10, 20, 10, 27, 13, 35, 12, 43, 13.5, 52, 11, 60, 11, 69, 8, 76, 7, 85, 3.5, 91, 0,
-      100,
-    ])),
-  ]
+  var edge = List<F64>()
+  for twig in 0..14 {
+    share = F64(twig) / 14.0
+    reach = 11.0 * (pi * (0.04 + 0.96 * share).pow(0.7)).sin()
+    edge.extend([reach - 1.5, 14.0 + 84.0 * share, reach + 1.0, 21.5 + 84.0 * share])
+  }
+
+  [solid(:brown, symmetric([2, 0, 1.5, 18])), solid(:lime, symmetric(edge + [0.0, 103.0]))]
 }
 
 fn telegraph_pole() -> List<Part> {

@@ -46,3 +46,17 @@ pub fn disc(pen: Pen, color: Str, center: Point, radius: F64) {
   pen.arc(center.x, center.y, radius, 0, tau)
   pen.fill()
 }
+
+// A soft light, in a color such as "#ffab45", whose strength goes from 0 to 1.
+pub fn glow(pen: Pen, color: Str, center: Point, radius: F64, strength: F64) {
+  light = pen.create_radial_gradient(center.x, center.y, 0, center.x, center.y, radius)
+  for (stop, opacity) in [(0.0, "ff"), (0.15, "99"), (0.4, "38"), (0.7, "0e"), (1.0, "00")] {
+    light.add_color_stop(stop, color + opacity)
+  }
+
+  pen.save()
+  pen.global_alpha = pen.global_alpha * strength.clamp(0.0, 1.0)
+  pen.fill_style = light
+  pen.fill_rect(center.x - radius, center.y - radius, 2.0 * radius, 2.0 * radius)
+  pen.restore()
+}
