@@ -60,3 +60,25 @@ pub fn glow(pen: Pen, color: Str, center: Point, radius: F64, strength: F64) {
   pen.fill_rect(center.x - radius, center.y - radius, 2.0 * radius, 2.0 * radius)
   pen.restore()
 }
+
+// These two take a path that's written as in SVG.
+pub fn fill_path(pen: Pen, color: Str, path: Str) {
+  pen.fill_style = color
+  pen.fill(Path2D(path), :nonzero)
+}
+
+pub fn stroke_path(pen: Pen, color: Str, thickness: F64, path: Str) {
+  pen.stroke_style = color
+  pen.line_width = thickness
+  pen.stroke(Path2D(path))
+}
+
+// Draws something round the origin, and puts it in its place.
+pub fn placed(pen: Pen, at: Point, angle: F64, size: F64, draw: fn()) {
+  pen.save()
+  pen.translate(at.x, at.y)
+  pen.rotate(angle)
+  pen.scale(size, size)
+  draw()
+  pen.restore()
+}
