@@ -1,5 +1,137 @@
 @import "stet/look";
 
-/* The build works out the page's colors from this one. `stet doc PAGE-PARTS.look` has the other settings, and the classes. */
-@palette { color: #2a5bd7 }
-.paper { background: #f7efdc; width: 900px }
+@palette { color: #8d7be0 }
+
+:root {
+  --radius: 12px;
+  --font-heading: "Iowan Old Style", "Palatino Linotype", Georgia, "Liberation Serif", serif;
+  --night: #100e22;
+  --cream: #f7efdc;
+  --gold: #f3c969;
+  --dim: #b3add0;
+  --ink: #35303f;
+}
+
+body {
+  min-height: 100dvh;
+  background: radial-gradient(120% 70% at 50% 0, #232050, var(--night)) var(--night);
+  color: var(--cream);
+}
+
+/* The picture and the map are as large as they can be with everything still on the screen. */
+main {
+  display: grid;
+  grid-template:
+    "header header" auto
+    "picture map" auto
+    "controls note" minmax(3rem, auto)
+    "diary diary" auto
+    / minmax(0, 1fr) minmax(0, 1fr);
+  gap: 0.75rem 1.25rem;
+  width: min(100%, max(60rem, (100dvh - 19rem) * 8 / 3));
+  margin: 0 auto;
+  padding: 0.75rem 1.25rem;
+  background: none;
+  outline: none;
+}
+
+main > header {
+  grid-area: header;
+  display: flex;
+  flex-wrap: wrap;
+  align-items: center;
+  gap: 0.25rem 1rem;
+}
+
+h1 {
+  margin-right: auto;
+  font-size: 1.9rem;
+  font-style: italic;
+  font-weight: 400;
+}
+
+canvas {
+  display: block;
+  width: 100%;
+  height: auto;
+}
+
+.picture {
+  grid-area: picture;
+  position: relative;
+  overflow: hidden;
+  margin: 0;
+  border-radius: 18px;
+  box-shadow: 0 0 0 1px #ffffff1c, 0 12px 40px #0008;
+}
+
+.picture figcaption {
+  position: absolute;
+  inset: auto 0 0;
+  margin: 0;
+  padding: 1.6rem 1rem 0.6rem;
+  background: linear-gradient(#07061400, #070614d8 65%);
+  color: var(--cream);
+  font: italic 1.1rem/1.25 var(--font-heading);
+  text-align: center;
+  text-shadow: 0 1px 4px #000;
+  text-wrap: balance;
+}
+
+.picture h2 {
+  color: var(--gold);
+  font: inherit;
+  font-size: 1.6rem;
+}
+
+.paper {
+  grid-area: map;
+  position: relative;
+  align-self: start;
+  border-radius: 4px;
+
+  /* The two gradients are the creases from being folded in her pocket. */
+  background:
+    linear-gradient(90deg, #0000 46%, #0000000b 50%, #fff3 50%, #0000 53%),
+    linear-gradient(#0000 46%, #0000000b 50%, #fff3 50%, #0000 53%),
+    var(--cream);
+  box-shadow: inset 0 0 50px #b08a4a38, 0 12px 40px #0008;
+}
+
+.controls {
+  grid-area: controls;
+  position: relative;
+  display: flex;
+  align-items: center;
+  gap: 0.6rem;
+}
+
+.controls button {
+  flex: 1 1 auto;
+  min-height: 3rem;
+  font-size: 1.05rem;
+  touch-action: manipulation;
+}
+
+.controls button.primary {
+  border-color: var(--gold);
+  background: var(--gold);
+  color: #2a2008;
+}
+
+.controls button.ghost {
+  flex: 0 0 7.5rem;
+}
+
+.controls small {
+  color: inherit;
+  font-weight: 400;
+}
+
+.stillness {
+  flex: 1;
+}
+
+.stillness progress {
+  width: 100%;
+}

@@ -1,27 +1,39 @@
-import browser
-import ./art/drawing { pen_for }
-import ./art/map { draw_map }
-import ./art/outlook { draw_outlook }
-import ./rules/planner { plan_ride }
+import widgets/shortcuts { Command }
+import ./game
+import ./views/controls { Controls }
+import ./views/picture { Picture }
+import ./views/town_map { TownMap }
 
-var ride = plan_ride(:film, 30)
+type Order = peek | settle | pause
+
+const ride_commands: List<Command<Order>> = [
+  Command { id: :peek, label: "Peek", keys: "space" },
+  Command { id: :settle, label: "Settle down", keys: "s" },
+  Command { id: :pause, label: "Pause", keys: "p" },
+]
+
+var listener = shortcuts.Listener()
+
+fn hear_key(event: KeyEvent) {
+  if not game.is_under_way { return }
+  order = @listener.press(event, ride_commands) else return
+
+  // A key that's held down mustn't spend a peek on every street.
+  if event.repeat { return }
+  match order {
+    :peek => game.peek()
+    :settle => game.settle()
+    :pause => game.toggle_pause()
+  }
+}
 
 view Page() {
-  <main>
-    <canvas
-      width="1200"
-      height="900"
-      role="img"
-      aria-label="The view from the back seat"
-      on.mount={draw_outlook(pen_for(element), @ride, 3000, [true])}
-    ></canvas>
-    <canvas
-      class="paper"
-      width="1200"
-      height="900"
-      role="img"
-      aria-label="A crayon map of town"
-      on.mount={draw_map(pen_for(element), @ride.town)}
-    ></canvas>
+  <main class="dark" on.keydown={hear_key(event)}>
+    <header>
+      <h1>"Nearly Home, Eyes Shut"</h1>
+    </header>
+    <Picture/>
+    <Controls/>
+    <TownMap/>
   </main>
 }

@@ -1,5 +1,88 @@
-import test_tabs { open_tab, role }
+import test_tabs { css, wait }
+import ./playing { caption, open_known_ride, start_known_ride }
 
-test "the page shows the map" with test_tabs {
-  expect open_tab("/").is_visible(role(:img, "A crayon map of town"))
+with test_tabs
+
+test "the car waits until she shuts her eyes" {
+  tab = open_known_ride()
+  wait(8s)
+  tab.click("Shut your eyes")
+  expect caption(tab) == "You wake up somewhere in town, and keep your eyes shut."
+}
+
+test "she feels each turn, and is carried in if she settles on our street" {
+  tab = start_known_ride()
+  wait(8s)
+  expect caption(tab) == "Street 2. The car turns left."
+  wait(21s)
+  expect caption(tab) == "Street 5. The car goes straight on."
+  tab.click("Settle down")
+  expect not tab.is_visible("Peek") and tab.is_visible("Keeping still")
+  wait(7s)
+  expect tab.texts(css("figcaption h2")) == ["Carried all the way to bed"]
+}
+
+test "settling too soon ends in giggles, ten seconds later" {
+  tab = start_known_ride()
+  wait(8s)
+  tab.press("s")
+  wait(9s)
+  expect caption(tab) == "Slow breaths. Floppy arms. Don’t smile."
+  wait(2s)
+  expect caption(tab)
+    == "You got the giggles | You settled down 3 streets before ours, and couldn’t keep it up."
+}
+
+test "the gravel is too late a warning, and a late click doesn't skip the ending" {
+  tab = start_known_ride()
+  wait(34s)
+  expect caption(tab) == "Gravel under the wheels. This is the driveway!"
+  tab.click("Settle down")
+  wait(1500ms)
+  expect tab.texts(css("figcaption h2")) == ["“I saw those eyes move”"]
+  expect tab.is_disabled("Another ride")
+  wait(1s)
+  tab.click("Another ride")
+  expect tab.is_visible("Shut your eyes")
+}
+
+test "each street takes one peek, however often she asks, until there are none" {
+  tab = start_known_ride()
+  tab.click("Peek")
+  tab.press("space")
+  expect caption(tab) == "You see open sky on the left, pines on the right, blue lamps, moon ahead."
+  expect tab.is_visible("2 left")
+  for _ in 0..3 {
+    wait(7500ms)
+    tab.press("space")
+  }
+
+  expect tab.is_visible("0 left") and tab.is_disabled("Peek")
+  expect caption(tab) == "Street 4. The car turns left."
+}
+
+test "holding Space, or double-clicking to start, spends no extra peeks" {
+  tab = open_known_ride()
+  tab.double_click("Shut your eyes")
+  expect tab.is_visible("3 left") and tab.is_visible("Settle down")
+  tab.key_down("space")
+  wait(8s)
+  tab.key_repeat("space")
+  tab.key_up("space")
+  expect tab.is_visible("2 left")
+}
+
+test "the car stops while the game is paused or hidden" {
+  tab = start_known_ride()
+  tab.press("p")
+  wait(8s)
+  tab.click("Drive on")
+  wait(1s)
+  tab.hide()
+  wait(20s)
+  tab.show()
+  expect caption(tab) == "You wake up somewhere in town, and keep your eyes shut."
+  tab.click("Drive on")
+  wait(7s)
+  expect caption(tab) == "Street 2. The car turns left."
 }

@@ -1,0 +1,88 @@
+// The ride that's being played.
+import router
+import ./rules/level { Level }
+import ./rules/night { Night }
+import ./rules/planner { plan_ride }
+
+pub type Phase = waiting | riding | paused | home
+
+const seed_count = 1_000_000
+
+// An address such as ?night=3&town=42 asks for one particular ride.
+pub var level = Level.numbered(number_in_address("night") else 1) else Level.grandma
+pub var seed = number_in_address("town") else Random.below(seed_count)
+pub var night = Night(plan_ride(@level, @seed))
+pub var phase = Phase.waiting
+
+// Milliseconds since the ride was dealt, or since it ended.
+pub var idle_time = 0
+
+pub live is_under_way = @phase is :riding | :paused
+pub live clues = @night.clues()
+
+fn number_in_address(name: Str) -> Int? { (try router.query(name)).to_int() }
+
+pub fn deal(level: Level) {
+  @level = level
+  @seed = Random.below(seed_count)
+  @night = Night(plan_ride(level, @seed))
+  @phase = :waiting
+  @idle_time = 0
+}
+
+pub fn start() {
+  if @phase == :waiting { @phase = :riding }
+}
+
+pub fn toggle_pause() {
+  if @is_under_way {
+    @phase = if @phase == :paused { :riding } else { :paused }
+  }
+}
+
+// A peek or settling down also ends a pause, since both take time.
+pub fn peek() {
+  if not @is_under_way or not @night.can_peek() { return }
+  @night.peek()
+  @phase = :riding
+}
+
+pub fn settle() {
+  if not @is_under_way or not @night.can_settle() { return }
+  @night.settle()
+  @phase = :riding
+}
+
+fn pass_time(time: u32) {
+  match @phase {
+    :waiting | :home => @idle_time += time
+    :paused => return
+    :riding => {
+      @night.advance(time)
+      if @night.is_over() { arrive() }
+    }
+  }
+}
+
+fn arrive() {
+  @phase = :home
+  @idle_time = 0
+}
+
+task keep_time {
+  var last_frame = (await Window.next_frame()).to_int_clamped()
+  loop {
+    now = (await Window.next_frame()).to_int_clamped()
+
+    // If the page stalls, the car waits for it.
+    pass_time(u32((now - last_frame).clamp(0, 500)))
+    last_frame = now
+  }
+}
+
+task pause_when_away {
+  loop {
+    await Window.wait_for(["blur", "visibilitychange"])
+    if @phase == :riding { @phase = :paused }
+  }
+}

@@ -1,0 +1,71 @@
+// The large picture: the child, what she sees when she peeks, and how the night ends.
+import browser
+import ../art/back_seat { Feeling, draw_back_seat }
+import ../art/doorstep { draw_doorstep }
+import ../art/drawing { Pen, pen_for }
+import ../art/drive { time_in_leg, turn_at }
+import ../art/eyelids { through_eyelids }
+import ../art/figures { Mood }
+import ../art/outlook { draw_outlook }
+import ../game
+import ../rules/night { Night, settling_time, still_time }
+import ../words
+
+pub view Picture() {
+  <figure class="picture">
+    <canvas
+      width="1200"
+      height="900"
+      role="img"
+      aria-label="The back seat"
+      on.mount={await animate(pen_for(element))}
+    ></canvas>
+    <figcaption role="status">
+      if game.night.outcome() is some(outcome) {
+        <h2>{words.headline(outcome)}</h2>
+        <p>{words.explanation(game.night, outcome)}</p>
+      } else if game.is_under_way {
+        <p>{words.narration(game.night)}</p>
+      }
+    </figcaption>
+  </figure>
+}
+
+fn animate(pen: Pen) {
+  var openness = 0.0, last_time = 0
+  loop {
+    // Her eyes open quickly and close slowly, so that even a late peek shows something.
+    seconds = F64(max(game.night.now - last_time, 0)) / 1000.0
+    change = if game.night.is_peeking() { seconds / 0.35 } else { -seconds / 1.2 }
+    openness = if game.is_under_way { (openness + change).clamp(0.0, 1.0) } else { 0.0 }
+    last_time = game.night.now
+    paint(pen, openness)
+    _ = await Window.next_frame()
+  }
+}
+
+fn paint(pen: Pen, openness: F64) {
+  night = game.night
+  if night.outcome() is some(outcome) {
+    seconds = F64(game.idle_time) / 1000.0
+    return draw_doorstep(pen, outcome == :carried, night.ride.town.is_cloudy, seconds)
+  }
+
+  if openness < 1.0 { draw_back_seat(pen, feeling_of(night)) }
+  through_eyelids(pen, openness, () => draw_outlook(pen, night.ride, night.now, night.peeked))
+}
+
+fn feeling_of(night: Night) -> Feeling {
+  Feeling {
+    mood: mood_of(night),
+    seconds: F64(night.now) / 1000.0,
+    turn: turn_at(night.ride, night.now),
+    since_turn: F64(time_in_leg(night.ride, night.now)) / 1000.0,
+  }
+}
+
+fn mood_of(night: Night) -> Mood {
+  still_for = night.now - (night.settled_at else return :listening)
+  if still_for < settling_time { return :listening }
+  if still_for < still_time - 2000 { :asleep } else { :bursting }
+}

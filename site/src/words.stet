@@ -1,0 +1,63 @@
+// What the page says about a ride.
+import ./rules/grid { Turn }
+import ./rules/night { Night, Outcome, arrival_time, leg_at, settling_time }
+import ./rules/town { Bearing, Glimpse }
+
+table car_does(turn: Turn) -> Str {
+  :left     => "turns left"
+  :straight => "goes straight on"
+  :right    => "turns right"
+}
+
+table moon_is(bearing: Bearing) -> Str {
+  :ahead  => "ahead"
+  :right  => "to the right"
+  :behind => "behind"
+  :left   => "to the left"
+}
+
+pub fn describe(glimpse: Glimpse) -> Text {
+  street = glimpse.street
+  sides = if street.left == street.right and not street.left.is_landmark {
+    "{street.left.label} on both sides"
+  } else {
+    "{street.left.label} on the left, {street.right.label} on the right"
+  }
+
+  moon = if glimpse.moon is some(bearing) { ", moon {moon_is(bearing)}" } else { "" }
+  "{sides}, {street.lamps.name} lamps{moon}"
+}
+
+// What she notices at this moment of the ride.
+pub fn narration(night: Night) -> Text {
+  if arrival_time(night.ride) - night.now < settling_time {
+    return "Gravel under the wheels. This is the driveway!"
+  }
+
+  clue = night.clues()[night.leg()]
+  if night.is_peeking() and clue.glimpse is some(glimpse) { return "You see {describe(glimpse)}." }
+  if night.settled_at is not none { return "Slow breaths. Floppy arms. Don’t smile." }
+  if night.leg() == 0 {
+    return "You wake up somewhere in town, and keep your eyes shut."
+  }
+
+  "Street {night.leg() + 1}. The car {car_does(clue.turn)}."
+}
+
+pub table headline(outcome: Outcome) -> Str {
+  :carried    => "Carried all the way to bed"
+  :giggled    => "You got the giggles"
+  :too_late   => "“I saw those eyes move”"
+  :wide_awake => "“We’re home. Shoes on!”"
+}
+
+pub fn explanation(night: Night, outcome: Outcome) -> Text {
+  settled_at = night.settled_at else return "The car stopped before you had settled down."
+  early = (F64(arrival_time(night.ride) - settled_at) / 1000.0).to_fixed(1)
+  streets = night.ride.route.size - 1 - leg_at(night.ride, settled_at)
+  match outcome {
+    :giggled => "You settled down {streets.with_noun("street", "streets")} before ours, and couldn’t keep it up."
+    :too_late => "You settled down in the driveway, too late to look asleep."
+    else => "You settled down {early} seconds before the car stopped."
+  }
+}
