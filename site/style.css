@@ -135,3 +135,68 @@ canvas {
 .stillness progress {
   width: 100%;
 }
+
+/* One card for each street of the ride. */
+.cards {
+  grid-area: diary;
+  display: flex;
+  flex-wrap: wrap;
+  align-items: stretch;
+  gap: 0.5rem;
+  margin: 0;
+  padding: 0.25rem 0;
+  list-style: none;
+}
+
+.cards li {
+  display: flex;
+  margin: 0;
+}
+
+.street-card {
+  display: flex;
+  align-items: center;
+  gap: 0.25rem;
+  height: 6.25rem;
+  padding: 0.25rem 0.4rem;
+  border: 1px solid #ffffff20;
+  border-radius: 8px;
+  background: #211e40;
+  color: var(--cream);
+  font-weight: 400;
+  animation: deal 0.35s ease-out;
+}
+
+.street-card.peeked {
+  background: var(--cream);
+  color: var(--ink);
+}
+
+.turn {
+  display: grid;
+  justify-items: center;
+  gap: 0.2rem;
+  width: 2.9rem;
+  font-size: 0.8rem;
+}
+
+.turn b {
+  font: italic 1.15rem/1.1 var(--font-heading);
+}
+
+.turn svg {
+  width: 1.6rem;
+  height: 1.6rem;
+}
+
+.sketch {
+  width: 8.75rem;
+}
+
+@keyframes deal {
+  from { opacity: 0; translate: 0 0.6rem; }
+}
+
+@media (prefers-reduced-motion: reduce) {
+  .street-card { animation: none; }
+}

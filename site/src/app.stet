@@ -1,6 +1,7 @@
 import widgets/shortcuts { Command }
 import ./game
 import ./views/controls { Controls }
+import ./views/diary { Diary }
 import ./views/picture { Picture }
 import ./views/town_map { TownMap }
 
@@ -35,5 +36,6 @@ view Page() {
     <Picture/>
     <Controls/>
     <TownMap/>
+    if game.phase != :waiting { <Diary/> }
   </main>
 }

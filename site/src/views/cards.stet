@@ -1,0 +1,36 @@
+// The parts of a card, which stands for one street of the ride.
+import browser
+import icons { Icon }
+import ../art/drawing { pen_for }
+import ../art/sketch { draw_sketch }
+import ../rules/grid { Turn }
+import ../rules/town { Glimpse }
+import ../words
+
+pub view TurnLabel(leg: Int, turn: Turn) {
+  <span class="turn">
+    <b>"{leg + 1}"</b>
+    if leg == 0 {
+      <Icon name={icons.sparkles}/>
+      <span>"woke"</span>
+    } else {
+      match turn {
+        :left => <Icon name={icons.corner_up_left}/>
+        :straight => <Icon name={icons.arrow_up}/>
+        :right => <Icon name={icons.corner_up_right}/>
+      }
+      <span>{turn.name}</span>
+    }
+  </span>
+}
+
+pub view Sketch(glimpse: Glimpse) {
+  <canvas
+    class="sketch"
+    width="240"
+    height="150"
+    role="img"
+    aria-label={words.describe(glimpse)}
+    on.mount={draw_sketch(pen_for(element), glimpse)}
+  ></canvas>
+}

@@ -1,0 +1,16 @@
+// What she has felt and seen so far, with a card for each street.
+import ../game
+import ./cards { Sketch, TurnLabel }
+
+pub view Diary() {
+  <ol class="cards" aria-label="What you’ve noticed">
+    for leg, clue in game.clues key leg {
+      <li>
+        <div class="street-card" class.peeked={clue.glimpse is not none}>
+          <TurnLabel leg={leg} turn={clue.turn}/>
+          if clue.glimpse is some(glimpse) { <Sketch glimpse={glimpse}/> }
+        </div>
+      </li>
+    }
+  </ol>
+}
