@@ -98,6 +98,33 @@ canvas {
   box-shadow: inset 0 0 50px #b08a4a38, 0 12px 40px #0008;
 }
 
+.paper .marks {
+  position: absolute;
+  inset: 0;
+}
+
+.paper.drawable {
+  cursor: crosshair;
+  touch-action: manipulation;
+  -webkit-tap-highlight-color: transparent;
+  user-select: none;
+}
+
+.note {
+  grid-area: note;
+  position: relative;
+  display: flex;
+  align-items: center;
+  gap: 0.5rem;
+  color: var(--dim);
+  font-size: 0.95rem;
+  line-height: 1.3;
+}
+
+.note p {
+  flex: 1;
+}
+
 .controls {
   grid-area: controls;
   position: relative;
@@ -170,6 +197,14 @@ canvas {
 .street-card.peeked {
   background: var(--cream);
   color: var(--ink);
+}
+
+.street-card:disabled {
+  opacity: 1;
+}
+
+.street-card[aria-pressed="true"] {
+  box-shadow: 0 0 0 3px #b884f0;
 }
 
 .turn {

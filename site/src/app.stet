@@ -1,16 +1,21 @@
 import widgets/shortcuts { Command }
 import ./game
+import ./rules/grid { Heading }
 import ./views/controls { Controls }
 import ./views/diary { Diary }
 import ./views/picture { Picture }
-import ./views/town_map { TownMap }
+import ./views/town_map { MapNote, TownMap }
 
-type Order = peek | settle | pause
+type Order = peek | settle | pause | nudge(Heading)
 
 const ride_commands: List<Command<Order>> = [
   Command { id: :peek, label: "Peek", keys: "space" },
   Command { id: :settle, label: "Settle down", keys: "s" },
   Command { id: :pause, label: "Pause", keys: "p" },
+  Command { id: :nudge(:north), label: "Move the crayon north", keys: "up" },
+  Command { id: :nudge(:east), label: "Move the crayon east", keys: "right" },
+  Command { id: :nudge(:south), label: "Move the crayon south", keys: "down" },
+  Command { id: :nudge(:west), label: "Move the crayon west", keys: "left" },
 ]
 
 var listener = shortcuts.Listener()
@@ -25,6 +30,7 @@ fn hear_key(event: KeyEvent) {
     :peek => game.peek()
     :settle => game.settle()
     :pause => game.toggle_pause()
+    :nudge(heading) => game.nudge_guess(heading)
   }
 }
 
@@ -36,6 +42,7 @@ view Page() {
     <Picture/>
     <Controls/>
     <TownMap/>
+    <MapNote/>
     if game.phase != :waiting { <Diary/> }
   </main>
 }

@@ -1,5 +1,7 @@
 // The ride that's being played.
 import router
+import ./rules/grid { Heading, Lane }
+import ./rules/guess { Guess, nudged }
 import ./rules/level { Level }
 import ./rules/night { Night }
 import ./rules/planner { plan_ride }
@@ -14,11 +16,18 @@ pub var seed = number_in_address("town") else Random.below(seed_count)
 pub var night = Night(plan_ride(@level, @seed))
 pub var phase = Phase.waiting
 
+pub var guess: Guess? = none
+
+// The leg that a tap on the map is about. Each peek chooses its own, and so can a card.
+var chosen_leg: Int? = none
+
 // Milliseconds since the ride was dealt, or since it ended.
 pub var idle_time = 0
 
 pub live is_under_way = @phase is :riding | :paused
 pub live clues = @night.clues()
+pub live leg_to_place = @chosen_leg else @night.leg()
+pub live line = @guess?.line(@clues) else []
 
 fn number_in_address(name: Str) -> Int? { (try router.query(name)).to_int() }
 
@@ -27,6 +36,8 @@ pub fn deal(level: Level) {
   @seed = Random.below(seed_count)
   @night = Night(plan_ride(level, @seed))
   @phase = :waiting
+  @guess = none
+  @chosen_leg = none
   @idle_time = 0
 }
 
@@ -44,6 +55,7 @@ pub fn toggle_pause() {
 pub fn peek() {
   if not @is_under_way or not @night.can_peek() { return }
   @night.peek()
+  @chosen_leg = @night.leg()
   @phase = :riding
 }
 
@@ -52,6 +64,28 @@ pub fn settle() {
   @night.settle()
   @phase = :riding
 }
+
+pub fn choose_leg(leg: Int) { @chosen_leg = leg }
+
+// A second tap on the same street turns the guess round.
+pub fn place_guess(lane: Lane) {
+  if not @is_under_way { return }
+  (leg, drawn) = (@leg_to_place, @line.get(@leg_to_place) else lane.reversed())
+  @guess = Guess { leg, lane: if drawn.shares_street_with(lane) { drawn.reversed() } else { lane } }
+}
+
+// With no street to move from, the crayon starts at any.
+pub fn nudge_guess(heading: Heading) {
+  town = @night.ride.town
+  lane = match @line.get(@leg_to_place) {
+    some(drawn) if town.has(drawn) => nudged(town, drawn, heading)
+    else => town.streets.keys()[0]
+  }
+
+  @guess = Guess { leg: @leg_to_place, lane }
+}
+
+pub fn rub_out() { @guess = none }
 
 fn pass_time(time: u32) {
   match @phase {

@@ -20,3 +20,28 @@ pub fn start_known_ride() -> BrowserTab {
 }
 
 pub fn caption(tab: BrowserTab) -> Text { tab.texts(css("figcaption > *")).join(" | ") }
+
+// Where a place on this town's grid is on the map's canvas. A street is 188 of its 800 units long.
+fn on_map(tab: BrowserTab, x: F64, y: F64) -> (F64, F64) {
+  scale = tab.bounding_box(css(".paper")).width / 800.0
+  ((90.0 + 188.0 * x) * scale, (114.0 + 188.0 * y) * scale)
+}
+
+pub fn tap_map(tab: BrowserTab, x: F64, y: F64) {
+  (left, top) = on_map(tab, x, y)
+  tab.point_at(css(".paper"), left, top)
+  tab.pointer_down()
+  tab.pointer_up()
+}
+
+// Names the mark at a place on the grid, by its color.
+pub fn mark_at(tab: BrowserTab, x: F64, y: F64) -> Text {
+  (left, top) = on_map(tab, x, y)
+  color = tab.color_at(css(".marks"), left, top)
+  if color.a == 0 { return "nothing" }
+  if color.b > color.g + 50 { return "purple" }
+  if color.r > color.g + 80 { return "red" }
+  if color.g > color.r + 50 { "green" } else if color.r < 100 { "cross" } else { "edge" }
+}
+
+pub fn map_note(tab: BrowserTab) -> Text { tab.texts(css(".note p")).join(" | ") }

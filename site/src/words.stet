@@ -1,5 +1,5 @@
 // What the page says about a ride.
-import ./rules/grid { Turn }
+import ./rules/grid { Lane, Turn }
 import ./rules/night { Night, Outcome, arrival_time, leg_at, settling_time }
 import ./rules/town { Bearing, Glimpse }
 
@@ -42,6 +42,20 @@ pub fn narration(night: Night) -> Text {
   }
 
   "Street {night.leg() + 1}. The car {car_does(clue.turn)}."
+}
+
+// What her crayon line says about this leg, or how to draw one if there's none.
+pub fn crayon_note(night: Night, line: [Lane], leg: Int) -> Text {
+  if line.is_empty() {
+    place = if night.peeked[leg] { "where you saw" } else { "that you think is" }
+    return "Tap the street {place} number {leg + 1}. Tap it again to turn round."
+  }
+
+  town = night.ride.town
+  glimpse =
+    town.glimpse(line[leg]) else return "The turns don’t fit. Your line runs off the streets."
+  view = "Number {leg + 1}, going {line[leg].heading.name}, would have {describe(glimpse)}."
+  if line.all(lane => town.has(lane)) { view } else { "{view} The turns don’t fit." }
 }
 
 pub table headline(outcome: Outcome) -> Str {

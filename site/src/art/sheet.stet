@@ -1,5 +1,6 @@
 // Where the town goes on her sheet of paper.
 import ../rules/grid { Heading, Junction, Lane }
+import ../rules/scenery { street_length }
 import ../rules/town { Town }
 import ./point { Point }
 
@@ -31,4 +32,14 @@ pub fn Sheet.icon_size(self) -> F64 { min(@block * 0.3, 56.0) }
 // The middle of the picture of whatever is on this lane's right.
 pub fn Sheet.beside(self, lane: Lane) -> Point {
   @along(lane, 0.5) + direction_of(lane.heading).to_right() * (9.0 + @icon_size() / 2.0)
+}
+
+// Where a place in town is, if it's given in meters.
+pub fn Sheet.place(self, meters: Point) -> Point {
+  @origin + meters * (@block / F64(street_length))
+}
+
+// The lane of the nearest street that leads toward the nearer of that street's ends.
+pub fn Sheet.lane_near(self, town: Town, point: Point) -> Lane? {
+  town.streets.keys().min_by(lane => (@along(lane, 0.51) - point).length())
 }

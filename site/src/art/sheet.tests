@@ -18,3 +18,12 @@ test "every town fits on the paper, clear of the moon" {
     expect margin <= sheet.beside(lane).y <= 600.0 - margin
   }
 }
+
+test "a tap on a street, or on what stands beside it, picks that street" {
+  town = plan_ride(each(Level.all), 1).town
+  sheet = Sheet(town)
+  for lane, _ in town.streets {
+    expect sheet.lane_near(town, sheet.along(lane, 0.9)) == lane
+    expect sheet.lane_near(town, sheet.beside(lane))?.shares_street_with(lane) == true
+  }
+}

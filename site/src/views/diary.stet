@@ -6,10 +6,16 @@ pub view Diary() {
   <ol class="cards" aria-label="What you’ve noticed">
     for leg, clue in game.clues key leg {
       <li>
-        <div class="street-card" class.peeked={clue.glimpse is not none}>
+        <button
+          class="street-card"
+          class.peeked={clue.glimpse is not none}
+          disabled={not game.is_under_way}
+          aria-pressed={game.is_under_way and leg == game.leg_to_place}
+          on.click={game.choose_leg(leg)}
+        >
           <TurnLabel leg={leg} turn={clue.turn}/>
           if clue.glimpse is some(glimpse) { <Sketch glimpse={glimpse}/> }
-        </div>
+        </button>
       </li>
     }
   </ol>

@@ -1,0 +1,26 @@
+// Her crayon line. She says where one leg was, and the turns that she felt draw the rest.
+import ./clues { Clue }
+import ./grid { Heading, Lane }
+import ./town { Town }
+
+pub data Guess { leg: Int, lane: Lane }
+
+// The lane for each leg so far, which may be off the streets if the guess is wrong.
+pub fn Guess.line(self, clues: [Clue]) -> List<Lane> {
+  require 0 <= @leg < clues.size
+  claim result.size == clues.size and result[@leg] == @lane
+  claim every leg in 1..clues.size { result[leg] == result[leg - 1].after(clues[leg].turn) }
+
+  var line = List.filled(clues.size, @lane)
+  for leg in reverse 0..@leg { line[leg] = line[leg + 1].before(clues[leg + 1].turn) }
+  for leg in @leg + 1..clues.size { line[leg] = line[leg - 1].after(clues[leg].turn) }
+  line
+}
+
+// Where an arrow key takes the crayon: round to face the other way, or on to the next street.
+pub fn nudged(town: Town, lane: Lane, heading: Heading) -> Lane {
+  claim if town.has(lane) { town.has(result) }
+
+  next = Lane { from: lane.to(), heading }
+  if town.has(next) { next } else { lane }
+}
