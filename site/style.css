@@ -50,6 +50,67 @@ h1 {
   font-weight: 400;
 }
 
+.nights {
+  display: flex;
+  gap: 0.25rem;
+}
+
+.nights button {
+  display: grid;
+  gap: 0.1rem;
+  justify-items: center;
+  padding: 0.25rem 0.7rem;
+  color: var(--dim);
+  font-size: 0.85rem;
+}
+
+.nights button[aria-pressed="true"] {
+  background: #ffffff1c;
+  color: var(--cream);
+}
+
+.stars {
+  display: flex;
+  gap: 0.1rem;
+}
+
+.stars svg {
+  width: 0.7rem;
+  height: 0.7rem;
+  color: #7a74a0;
+}
+
+.stars svg.earned {
+  color: var(--gold);
+  fill: currentColor;
+}
+
+.verdict {
+  flex: 1;
+  flex-wrap: wrap;
+  justify-content: space-between;
+  gap: 0.25rem 0.75rem;
+  margin: 0;
+  padding: 0;
+  font-size: 0.9rem;
+}
+
+.verdict li {
+  display: flex;
+  align-items: center;
+  gap: 0.35rem;
+  margin: 0;
+}
+
+.verdict li.earned {
+  color: var(--cream);
+}
+
+.verdict svg {
+  width: 1.3rem;
+  height: 1.3rem;
+}
+
 canvas {
   display: block;
   width: 100%;
@@ -150,6 +211,12 @@ canvas {
   flex: 0 0 7.5rem;
 }
 
+.controls input {
+  flex: 4 1 0;
+  min-width: 0;
+  accent-color: var(--gold);
+}
+
 .controls small {
   color: inherit;
   font-weight: 400;
@@ -222,6 +289,26 @@ canvas {
 .turn svg {
   width: 1.6rem;
   height: 1.6rem;
+}
+
+.lesson {
+  display: grid;
+  grid-template-rows: 1fr auto;
+  grid-auto-flow: column;
+  gap: 0;
+  justify-items: center;
+  height: 7.4rem;
+}
+
+.tally {
+  grid-area: 2 / 1 / 3 / 3;
+  font-size: 0.8rem;
+  font-weight: 600;
+}
+
+.lesson:not(.peeked) .tally {
+  grid-column: 1;
+  color: var(--dim);
 }
 
 .sketch {

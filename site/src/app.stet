@@ -3,6 +3,8 @@ import ./game
 import ./rules/grid { Heading }
 import ./views/controls { Controls }
 import ./views/diary { Diary }
+import ./views/lessons { Lessons }
+import ./views/nights { Nights }
 import ./views/picture { Picture }
 import ./views/town_map { MapNote, TownMap }
 
@@ -38,11 +40,12 @@ view Page() {
   <main class="dark" on.keydown={hear_key(event)}>
     <header>
       <h1>"Nearly Home, Eyes Shut"</h1>
+      <Nights/>
     </header>
     <Picture/>
     <Controls/>
     <TownMap/>
     <MapNote/>
-    if game.phase != :waiting { <Diary/> }
+    if game.phase == :replaying { <Lessons/> } else if game.phase != :waiting { <Diary/> }
   </main>
 }

@@ -1,17 +1,22 @@
 // The ride that's being played.
 import router
+import storage
+import ./frames { Ticker }
 import ./rules/grid { Heading, Lane }
 import ./rules/guess { Guess, nudged }
 import ./rules/level { Level }
 import ./rules/night { Night }
 import ./rules/planner { plan_ride }
+import ./rules/stars { Chart, Star, is_earned }
 
-pub type Phase = waiting | riding | paused | home
+pub type Phase = waiting | riding | paused | home | replaying
 
 const seed_count = 1_000_000
 
+pub live chart = storage.slot("nearly-home-stars", Chart {})
+
 // An address such as ?night=3&town=42 asks for one particular ride.
-pub var level = Level.numbered(number_in_address("night") else 1) else Level.grandma
+pub var level = Level.numbered(number_in_address("night") else 0) else @chart.value.next_level()
 pub var seed = number_in_address("town") else Random.below(seed_count)
 pub var night = Night(plan_ride(@level, @seed))
 pub var phase = Phase.waiting
@@ -28,6 +33,7 @@ pub live is_under_way = @phase is :riding | :paused
 pub live clues = @night.clues()
 pub live leg_to_place = @chosen_leg else @night.leg()
 pub live line = @guess?.line(@clues) else []
+pub live stars = Star.all.filter(star => is_earned(star, @night, @line))
 
 fn number_in_address(name: Str) -> Int? { (try router.query(name)).to_int() }
 
@@ -65,6 +71,10 @@ pub fn settle() {
   @phase = :riding
 }
 
+pub fn begin_replay() {
+  if @phase == :home { @phase = :replaying }
+}
+
 pub fn choose_leg(leg: Int) { @chosen_leg = leg }
 
 // A second tap on the same street turns the guess round.
@@ -90,7 +100,7 @@ pub fn rub_out() { @guess = none }
 fn pass_time(time: u32) {
   match @phase {
     :waiting | :home => @idle_time += time
-    :paused => return
+    :paused | :replaying => return
     :riding => {
       @night.advance(time)
       if @night.is_over() { arrive() }
@@ -99,19 +109,15 @@ fn pass_time(time: u32) {
 }
 
 fn arrive() {
+  (played, count) = (@level, @stars.size)
+  @chart.change(it => it.record(played, count))
   @phase = :home
   @idle_time = 0
 }
 
 task keep_time {
-  var last_frame = (await Window.next_frame()).to_int_clamped()
-  loop {
-    now = (await Window.next_frame()).to_int_clamped()
-
-    // If the page stalls, the car waits for it.
-    pass_time(u32((now - last_frame).clamp(0, 500)))
-    last_frame = now
-  }
+  var ticker = Ticker()
+  loop { pass_time(await ticker.tick()) }
 }
 
 task pause_when_away {

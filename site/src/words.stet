@@ -1,5 +1,6 @@
 // What the page says about a ride.
 import ./rules/grid { Lane, Turn }
+import ./rules/lesson { Lesson }
 import ./rules/night { Night, Outcome, arrival_time, leg_at, settling_time }
 import ./rules/town { Bearing, Glimpse }
 
@@ -74,4 +75,37 @@ pub fn explanation(night: Night, outcome: Outcome) -> Text {
     :too_late => "You settled down in the driveway, too late to look asleep."
     else => "You settled down {early} seconds before the car stopped."
   }
+}
+
+pub fn recollection(lesson: Lesson) -> Text {
+  "You {if lesson.did_peek { "saw" } else { "missed" }} {describe(lesson.glimpse)}."
+}
+
+fn places(count: Int) -> Text { count.with_noun("place", "places") }
+
+pub fn tally(lesson: Lesson) -> Text {
+  after = places(lesson.kept().size)
+  if lesson.did_peek { "{lesson.before.size} → {after}" } else { after }
+}
+
+// What this leg's glimpse told her, or could have.
+pub fn moral(lesson: Lesson, leg: Int) -> Text {
+  (before, after) = (lesson.before.size, lesson.with_peek.size)
+  if before == 1 {
+    need = if lesson.did_peek {
+      "You could have saved this peek."
+    } else {
+      "There was no need to peek."
+    }
+
+    return "By now only one place fit, the real one. {need}"
+  }
+
+  doubt = "{if leg == 0 { "When you woke" } else { "After this corner" }}, {places(before)} fit."
+  peek = if lesson.did_peek { "Your peek" } else { "A peek would have" }
+  if after == before {
+    return "{doubt} {peek} ruled out none, since they all look alike."
+  }
+
+  "{doubt} {peek} ruled out {before - after}, leaving {if after == 1 { "only the real one" } else { "{after}" }}."
 }

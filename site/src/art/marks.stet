@@ -3,7 +3,7 @@ import browser
 import ./crayon { draw_line }
 import ./drawing { Pen, disc, fill_path, placed, stroke, stroke_path }
 import ./drive { Pose }
-import ./point { Point, points }
+import ./point { Point }
 import ./sheet { Sheet }
 
 // Her guess is in one color, and what really happened is in another.
@@ -15,7 +15,7 @@ pub table Author | color: Str {
 pub type Mark =
   | trail(Author, List<Point>)
   | car(Author, Pose)
-  | number(Int, Point)
+  | badge(Text, Point)
   | arrow(Pose)
   | cross(Point)
 
@@ -30,7 +30,7 @@ pub fn draw_mark(pen: Pen, sheet: Sheet, mark: Mark) {
     }
     :car(author, pose) =>
       placed(pen, sheet.place(pose.at), pose.forward.angle(), 1, () => draw_car(pen, author))
-    :number(number, at) => draw_number(pen, number, sheet.place(at))
+    :badge(label, at) => draw_badge(pen, label, sheet.place(at))
     :arrow(pose) =>
       placed(pen, sheet.place(pose.at), pose.forward.angle(), 1, () => draw_arrow(pen))
     :cross(at) => placed(pen, sheet.place(at), 0, 1, () => draw_cross(pen))
@@ -46,13 +46,13 @@ fn draw_car(pen: Pen, author: Author) {
   fill_path(pen, "#dff1ff", "M 3 -6 L 9 -7 Q 12 0 9 7 L 3 6 Z M -10 -6 L -13 -6 V 6 L -10 6 Z")
 }
 
-fn draw_number(pen: Pen, number: Int, center: Point) {
+fn draw_badge(pen: Pen, label: Str, center: Point) {
   disc(pen, Author.child.color, center, 13)
   pen.fill_style = paper
   pen.font = "bold 17px Georgia, serif"
   pen.text_align = :center
   pen.text_baseline = :middle
-  pen.fill_text("{number}", center.x, center.y + 1.0)
+  pen.fill_text(label, center.x, center.y + 1.0)
 }
 
 fn draw_arrow(pen: Pen) {

@@ -1,20 +1,21 @@
-// Which marks go on the map during a ride. None of them is worked out from where the car really is.
+// Which marks go on the map. Only the replay's are worked out from where the car really is.
 import ../rules/clues { Clue }
 import ../rules/grid { Lane, Turn }
 import ../rules/guess { Guess }
-import ../rules/night { leg_time }
+import ../rules/lesson { Lesson }
+import ../rules/night { Night, leg_at, leg_time }
 import ../rules/town { Town }
-import ./drive { Pose, cruising }
+import ./drive { Pose, braked_time, corner_time, cruising, pose_at, turn_at }
 import ./marks { Mark }
 import ./point { Point }
 
 // A car that's `time` into this leg, in this lane.
-pub fn pose_on(leg: Int, lane: Lane, clues: [Clue], time: Int) -> Pose {
+fn pose_on(leg: Int, lane: Lane, clues: [Clue], time: Int) -> Pose {
   cruising(lane, if leg == 0 { none } else { clues[leg].turn }, time)
 }
 
 // The track of a car from the start of leg `first`, until it's `time` into the line's last leg.
-pub fn trail_of(line: [Lane], clues: [Clue], first: Int, time: Int) -> List<Point> {
+fn trail_of(line: [Lane], clues: [Clue], first: Int, time: Int) -> List<Point> {
   var trail = List<Point>()
   for leg in first..line.size {
     end = if leg == line.size - 1 { time } else { leg_time }
@@ -31,7 +32,7 @@ pub fn guess_marks(town: Town, guess: Guess, clues: [Clue], time: Int) -> List<M
   first = (line[..guess.leg].find_last_where(lane => not town.has(lane)) else -1) + 1
   end = first + (line[first..].find_where(lane => not town.has(lane)) else line.size - first)
   trail = if end < line.size {
-    trail_of(line[..end + 1], clues, first, 2000)
+    trail_of(line[..end + 1], clues, first, corner_time)
   } else {
     trail_of(line, clues, first, time)
   }
@@ -39,7 +40,7 @@ pub fn guess_marks(town: Town, guess: Guess, clues: [Clue], time: Int) -> List<M
   var marks: List<Mark> = [:trail(:child, trail)]
   for leg in first..end {
     if leg == guess.leg or clues[leg].glimpse is not none {
-      marks.push(:number(leg + 1, cruising(line[leg], :straight, 2700).at))
+      marks.push(:badge("{leg + 1}", cruising(line[leg], :straight, 2700).at))
     }
   }
 
@@ -53,4 +54,33 @@ pub fn guess_marks(town: Town, guess: Guess, clues: [Clue], time: Int) -> List<M
     }
   )
   marks
+}
+
+// An arrow for each lane that the car could be in. They keep to the right, so that two which are
+// going opposite ways can pass.
+pub fn arrow_marks(lanes: [Lane], turn: Turn?, time: Int) -> List<Mark> {
+  lanes.map(lane => :arrow(kept_right(cruising(lane, turn, time))))
+}
+
+fn kept_right(pose: Pose) -> Pose { Pose { ..pose, at: pose.at + pose.forward.to_right() * 1.5 } }
+
+// The real route, and all the others that she couldn't have told from it. A glimpse takes effect
+// once the corner is over.
+pub fn replay_marks(night: Night, lesson: Lesson, now: Int) -> List<Mark> {
+  ride = night.ride
+  (legs, turn, time) = (leg_at(ride, now) + 1, turn_at(ride, now), braked_time(ride, now))
+  clues = ride.clues(List.filled(legs, false))
+  var marks: List<Mark> = [:trail(:truth, trail_of(ride.route[..legs], clues, 0, time))]
+  if night.settled_at is some(settled_at) and settled_at <= now {
+    marks.push(:badge("Z", pose_at(ride, settled_at).at))
+  }
+
+  if time < corner_time {
+    marks.append(arrow_marks(lesson.before, turn, time))
+  } else {
+    marks.append(lesson.crossed_out().map(lane => :cross(cruising(lane, :straight, 3000).at)))
+    marks.append(arrow_marks(lesson.kept(), turn, time))
+  }
+
+  marks + [Mark.car(:truth, pose_at(ride, now))]
 }

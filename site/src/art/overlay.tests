@@ -7,15 +7,15 @@ fn marks_for(guess: Guess, legs: Int) -> List<Mark> {
 
 test "a line that keeps to the streets has its glimpses numbered, and a car at its end" {
   expect marks_for(Guess { leg: 1, lane: Lane(1, 0, :east) }, 3) == [
-    Mark.number(1, Point(17, 0)),
-    :number(2, Point(87, 0)),
+    Mark.badge("1", Point(17, 0)),
+    :badge("2", Point(87, 0)),
     :car(:child, Pose { at: Point(140, 35), forward: Point(0, 1) }),
   ]
 }
 
 test "a line that runs off the streets ends in a cross, and has no car" {
   expect marks_for(Guess { leg: 0, lane: Lane(1, 0, :east) }, 3)
-    == [Mark.number(1, Point(87, 0)), :cross(Point(150, 0))]
+    == [Mark.badge("1", Point(87, 0)), :cross(Point(150, 0))]
 }
 
 test "a line that can't have come from anywhere begins with a cross" {

@@ -1,7 +1,9 @@
 // The buttons under the picture.
 import icons { Icon }
 import ../game
+import ../replay
 import ../rules/night { still_time }
+import ./lessons { ReplayControls }
 
 pub view Controls() {
   <div class="controls">
@@ -11,6 +13,10 @@ pub view Controls() {
       </button>
       :riding | :paused => <RideControls/>
       :home => <EndControls/>
+      :replaying => {
+        <ReplayControls/>
+        <Onward/>
+      }
     }
   </div>
 }
@@ -52,5 +58,18 @@ view EndControls() {
   // A press that was meant for "Settle down" mustn't skip the ending.
   live is_ready = game.idle_time >= 1000
 
-  <button disabled={not @is_ready} on.click={game.deal(game.level)}>"Another ride"</button>
+  <button class="primary" disabled={not @is_ready} autofocus={@is_ready} on.click={replay.open()}>
+    <Icon name={icons.history}/>
+    "Watch the replay"
+  </button>
+  <Onward disabled={not @is_ready}/>
+}
+
+// Being carried in leads to the next night, and anything else to another try at this one.
+view Onward(...button) {
+  live next = if game.night.outcome() == :carried { game.level.next() } else { none }
+
+  <button ... on.click={game.deal(@next else game.level)}>
+    if @next is none { "Another ride" } else { "Next night" }
+  </button>
 }

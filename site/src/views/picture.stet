@@ -8,6 +8,8 @@ import ../art/eyelids { through_eyelids }
 import ../art/figures { Mood }
 import ../art/outlook { draw_outlook }
 import ../game
+import ../replay
+import ../rules/ride { Ride }
 import ../rules/night { Night, settling_time, still_time }
 import ../words
 
@@ -21,7 +23,9 @@ pub view Picture() {
       on.mount={await animate(pen_for(element))}
     ></canvas>
     <figcaption role="status">
-      if game.night.outcome() is some(outcome) {
+      if game.phase == :replaying {
+        <p>{words.recollection(replay.lessons[replay.leg])}</p>
+      } else if game.night.outcome() is some(outcome) {
         <h2>{words.headline(outcome)}</h2>
         <p>{words.explanation(game.night, outcome)}</p>
       } else if game.is_under_way {
@@ -46,6 +50,10 @@ fn animate(pen: Pen) {
 
 fn paint(pen: Pen, openness: F64) {
   night = game.night
+  if game.phase == :replaying {
+    return draw_outlook(pen, night.ride, replay.time, all_of(night.ride))
+  }
+
   if night.outcome() is some(outcome) {
     seconds = F64(game.idle_time) / 1000.0
     return draw_doorstep(pen, outcome == :carried, night.ride.town.is_cloudy, seconds)
@@ -54,6 +62,8 @@ fn paint(pen: Pen, openness: F64) {
   if openness < 1.0 { draw_back_seat(pen, feeling_of(night)) }
   through_eyelids(pen, openness, () => draw_outlook(pen, night.ride, night.now, night.peeked))
 }
+
+fn all_of(ride: Ride) -> List<Bool> { List.filled(ride.route.size, true) }
 
 fn feeling_of(night: Night) -> Feeling {
   Feeling {

@@ -5,11 +5,13 @@ import ../art/drawing { Pen, height, pen_for, width }
 import ../art/drive { time_in_leg }
 import ../art/map { draw_map }
 import ../art/marks { Mark, draw_mark }
-import ../art/overlay { guess_marks }
+import ../art/overlay { guess_marks, replay_marks }
 import ../art/point { Point }
 import ../art/sheet { Sheet }
 import ../game
+import ../replay
 import ../words
+import ./nights { EarnedStars }
 
 pub view TownMap() {
   <div
@@ -58,13 +60,21 @@ fn keep_marked(pen: Pen) {
 
 fn current_marks() -> List<Mark> {
   night = game.night
+  if game.phase == :replaying {
+    return replay_marks(night, replay.lessons[replay.leg], replay.time)
+  }
+
   guess = game.guess else return []
   guess_marks(night.ride.town, guess, game.clues, time_in_leg(night.ride, night.now))
 }
 
 pub view MapNote() {
   <div class="note">
-    if game.is_under_way {
+    if game.phase == :replaying {
+      <p>{words.moral(replay.lessons[replay.leg], replay.leg)}</p>
+    } else if game.phase == :home {
+      <EarnedStars/>
+    } else if game.is_under_way {
       <p aria-live="polite">{words.crayon_note(game.night, game.line, game.leg_to_place)}</p>
       if game.guess is not none {
         <button class="ghost" on.click={game.rub_out()}>

@@ -1,0 +1,50 @@
+import ./clues { Clue }
+import ./level { Level }
+import ./planner { plan_ride }
+import ./sample { small_ride }
+
+test "one peek at the second street of pines" {
+  var night = Night(small_ride())
+  night.advance(7000)
+  night.peek()
+  lessons = lessons_of(night)
+  expect lessons.map(it => it.did_peek) == [false, true, false, false, false]
+  expect lessons.map(it => (it.before.size, it.with_peek.size))
+    == [(14, 2), (4, 1), (1, 1), (1, 1), (1, 1)]
+  expect lessons[0].crossed_out().is_empty()
+  expect lessons[1].crossed_out() == [Lane(1, 0, :west), Lane(1, 1, :east), Lane(1, 1, :west)]
+}
+
+test "no cross goes on a street that still fits in the other direction" {
+  var night = Night(small_ride())
+  night.peek()
+
+  // Two of the seven streets have pines, and each of the other five gets a cross for each lane.
+  expect lessons_of(night)[0].crossed_out().size == 10
+}
+
+// A plain version, which keeps a list of places and moves them all along at each turn.
+fn moved_on(ride: Ride, lanes: [Lane], clue: Clue, is_first: Bool) -> List<Lane> {
+  lanes
+    .map(lane => if is_first { lane } else { lane.after(clue.turn) })
+    .filter(lane => ride.town.has(lane))
+    .filter(lane => clue.glimpse is none or ride.town.glimpse(lane) == clue.glimpse)
+}
+
+test "the replay agrees with the plain version, however she peeks" (
+  level: Level,
+  seed: u8,
+  wishes: [Bool; 11],
+) {
+  var night = Night(plan_ride(level, seed))
+  for wants_peek in wishes {
+    if wants_peek { night.peek() }
+    night.advance(7000)
+  }
+
+  var lanes = night.ride.town.streets.keys()
+  for leg, lesson in lessons_of(night) {
+    lanes = moved_on(night.ride, lanes, night.clues()[leg], leg == 0)
+    expect lesson.kept() == lanes
+  }
+}

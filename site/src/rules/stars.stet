@@ -1,0 +1,42 @@
+// The gold stars that a night can earn, and the best that each night has.
+import json { Json }
+import ./grid { Lane }
+import ./level { Level }
+import ./night { Night }
+
+pub table Star | label: Str {
+  carried      | "Carried inside"
+  found        | "Your crayon line was right"
+  thrifty      | "Carried, with a peek to spare"
+}
+
+// `line` is her crayon line as the night ended, which is empty if she drew none.
+pub fn is_earned(star: Star, night: Night, line: [Lane]) -> Bool {
+  is_carried = night.outcome() == :carried
+  match star {
+    :carried => is_carried
+    :found => night.is_over() and line == night.ride.route[..night.leg() + 1]
+    :thrifty => is_carried and night.peeks_left() > 0
+  }
+}
+
+pub type StarCount = Int where 0 <= it <= 3
+
+// The keys are the levels' names.
+pub data Chart { best: Map<Text, StarCount> = Map() }
+pub Chart is Json
+
+pub fn Chart.stars_for(self, level: Level) -> StarCount { @best.get(level.name) else 0 }
+
+pub fn Chart.record(edit self, level: Level, stars: StarCount) {
+  // A worse night never takes a star away.
+  claim every other: Level { @stars_for(other) >= old @stars_for(other) }
+  claim @stars_for(level) == max(old @stars_for(level), stars)
+
+  @best[level.name] = max(@stars_for(level), stars)
+}
+
+// The first night that has no stars, or the last if they all have some.
+pub fn Chart.next_level(self) -> Level {
+  Level.all.first_where(level => @stars_for(level) == 0) else Level.seaside
+}

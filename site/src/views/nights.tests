@@ -1,0 +1,51 @@
+import test_tabs { css, open_tab, wait }
+import ../playing { map_note, start_known_ride, tap_map }
+
+with test_tabs
+
+const chosen = ".nights [aria-pressed=true]"
+
+test "a perfect night earns three stars, which are kept, and leads to the next" {
+  set_time_limit(120s)
+  tab = start_known_ride()
+  tab.press("space")
+  tap_map(tab, 0.7, 1)
+  wait(29s)
+  tab.press("s")
+  wait(8s)
+  expect tab.count(css(".verdict li.earned")) == 3
+  tab.click("Next night")
+  expect tab.name_of(css(chosen)) == "Night 2, 0 stars"
+
+  tab.visit("/")
+  expect tab.name_of(css(chosen)) == "Night 2, 0 stars" and tab.is_visible("Night 1, 3 stars")
+}
+
+test "a right line earns its star even if she giggles" {
+  tab = start_known_ride()
+  tap_map(tab, 0.7, 1)
+  tab.press("s")
+  wait(12s)
+  expect tab.texts(css(".verdict li.earned")) == ["Your crayon line was right"]
+
+  // The line can't be changed once the night is over.
+  tap_map(tab, 2.5, 0)
+  tab.press("up")
+  expect tab.count(css(".verdict li.earned")) == 1 and tab.is_visible("Another ride")
+}
+
+test "choosing a night in the middle of a ride starts afresh" {
+  tab = start_known_ride()
+  wait(8s)
+  tab.press("space")
+  tap_map(tab, 0.7, 1)
+  tab.click("Night 5, 0 stars")
+  tab.click("Shut your eyes")
+  expect tab.is_visible("2 left") and tab.texts(css(".turn b")) == ["1"]
+  expect map_note(tab).starts_with("Tap the street that you think is number 1.")
+}
+
+test "an address that makes no sense gives the first night" {
+  tab = open_tab(each("/?night=9&town=x", "/?night=&town=-9223372036854775808"))
+  expect tab.name_of(css(chosen)) == "Night 1, 0 stars"
+}
