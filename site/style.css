@@ -28,7 +28,7 @@ main {
     "diary diary" auto
     / minmax(0, 1fr) minmax(0, 1fr);
   gap: 0.75rem 1.25rem;
-  width: min(100%, max(60rem, (100dvh - 19rem) * 8 / 3));
+  width: min(100%, max(60rem, (100dvh - 17rem) * 8 / 3));
   margin: 0 auto;
   padding: 0.75rem 1.25rem;
   background: none;
@@ -43,14 +43,24 @@ main > header {
   gap: 0.25rem 1rem;
 }
 
-h1 {
+hgroup {
   margin-right: auto;
+}
+
+hgroup p {
+  margin: 0;
+  color: var(--dim);
+  font-size: 0.9rem;
+}
+
+h1 {
   font-size: 1.9rem;
   font-style: italic;
   font-weight: 400;
 }
 
-.nights {
+.nights,
+.tools {
   display: flex;
   gap: 0.25rem;
 }
@@ -137,6 +147,28 @@ canvas {
   text-align: center;
   text-shadow: 0 1px 4px #000;
   text-wrap: balance;
+}
+
+.paused {
+  position: absolute;
+  inset: 0.75rem 0.75rem auto auto;
+  padding: 0.2rem 0.9rem;
+  border-radius: 1rem;
+  background: #070614c0;
+  font: italic 1.1rem var(--font-heading);
+}
+
+/* The ending's words go in the sky, clear of the garden path. */
+.picture figcaption:has(h2) {
+  inset: 0 0 auto;
+  padding: 0.8rem 1.1rem 2rem;
+  background: linear-gradient(#070614b0, #07061400);
+  text-align: left;
+}
+
+.picture figcaption h2 + p {
+  max-width: 55%;
+  margin-top: 0.2rem;
 }
 
 .picture h2 {
@@ -230,6 +262,41 @@ canvas {
   width: 100%;
 }
 
+.note b {
+  color: var(--cream);
+}
+
+.welcome {
+  grid-area: diary;
+  display: grid;
+  grid-template-columns: repeat(auto-fit, minmax(16rem, 1fr));
+  gap: 0.75rem 2rem;
+  margin: 0;
+  padding: 0.5rem 0;
+  color: var(--dim);
+  font-size: 0.95rem;
+  list-style: none;
+}
+
+.welcome li {
+  margin: 0;
+}
+
+.welcome h2 {
+  display: flex;
+  align-items: center;
+  gap: 0.5rem;
+  margin-bottom: 0.25rem;
+  color: var(--gold);
+  font-size: 1.3rem;
+  font-style: italic;
+  font-weight: 400;
+}
+
+.welcome kbd {
+  font: 0.75rem var(--font-sans);
+}
+
 /* One card for each street of the ride. */
 .cards {
   grid-area: diary;
@@ -321,4 +388,47 @@ canvas {
 
 @media (prefers-reduced-motion: reduce) {
   .street-card { animation: none; }
+}
+
+@media (hover: none) {
+  .welcome kbd { display: none; }
+}
+
+/* On a narrow screen the map goes under the picture, and the buttons stay within a thumb's reach. */
+@media (max-width: 46rem) {
+  main {
+    grid-template: "header" "picture" "map" "note" "diary" 1fr "controls" / minmax(0, 1fr);
+    gap: 0.4rem;
+    width: min(100%, max(24rem, (100dvh - 17rem) * 2 / 3));
+    min-height: 100dvh;
+    padding: 0.4rem 0.5rem 0;
+  }
+
+  h1 { font-size: 1.5rem; }
+  .nights { flex: 1; }
+  .nights button { flex: 1; padding-inline: 0; }
+  main.under-way > header { display: none; }
+
+  .picture figcaption { font-size: 0.95rem; }
+  .picture h2 { font-size: 1.3rem; }
+  .note { min-height: 2.4rem; font-size: 0.85rem; }
+
+  .controls {
+    position: sticky;
+    bottom: 0;
+    gap: 0.4rem;
+    padding: 0.4rem 0;
+    background: var(--night);
+  }
+
+  .controls button { padding-inline: 0.5rem; font-size: 0.95rem; white-space: nowrap; }
+  .controls button.ghost { flex: 0 0 auto; }
+
+  .cards { align-content: start; gap: 0.3rem; }
+  .street-card { height: 4.4rem; padding: 0.1rem 0.2rem; }
+  .lesson { height: 5.6rem; }
+  .turn { gap: 0; width: 2.5rem; font-size: 0.7rem; }
+  .turn svg { width: 1.3rem; height: 1.3rem; }
+  .sketch { width: 6.4rem; }
+  .tally { font-size: 0.7rem; }
 }

@@ -1,4 +1,5 @@
 import widgets/shortcuts { Command }
+import widgets/toasts
 import ./game
 import ./rules/grid { Heading }
 import ./views/controls { Controls }
@@ -6,7 +7,9 @@ import ./views/diary { Diary }
 import ./views/lessons { Lessons }
 import ./views/nights { Nights }
 import ./views/picture { Picture }
+import ./views/tools { Tools }
 import ./views/town_map { MapNote, TownMap }
+import ./views/welcome { Welcome }
 
 type Order = peek | settle | pause | nudge(Heading)
 
@@ -37,15 +40,24 @@ fn hear_key(event: KeyEvent) {
 }
 
 view Page() {
-  <main class="dark" on.keydown={hear_key(event)}>
+  <main class="dark" class.under-way={game.is_under_way} on.keydown={hear_key(event)}>
     <header>
-      <h1>"Nearly Home, Eyes Shut"</h1>
+      <hgroup>
+        <h1>"Nearly Home, Eyes Shut"</h1>
+        <p>"If you seem asleep when the car stops, you get carried inside."</p>
+      </hgroup>
       <Nights/>
+      <Tools/>
     </header>
     <Picture/>
     <Controls/>
     <TownMap/>
     <MapNote/>
-    if game.phase == :replaying { <Lessons/> } else if game.phase != :waiting { <Diary/> }
+    match game.phase {
+      :waiting => <Welcome/>
+      :replaying => <Lessons/>
+      else => <Diary/>
+    }
+    <toasts.ToastList/>
   </main>
 }

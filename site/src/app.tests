@@ -86,3 +86,13 @@ test "the car stops while the game is paused or hidden" {
   wait(7s)
   expect caption(tab) == "Street 2. The car turns left."
 }
+
+test "the page fits a phone, with the map and the buttons on one screen" {
+  tab = open_known_ride()
+  tab.resize(375, 667)
+  expect not tab.overflows_horizontally(css("html"))
+  tab.click("Shut your eyes")
+  (map, controls) = (tab.bounding_box(css(".paper")), tab.bounding_box(css(".controls")))
+  expect map.y + map.height <= controls.y and controls.y + controls.height <= 667.0
+  expect not tab.overflows_horizontally(css("html"))
+}

@@ -5,8 +5,9 @@ import ./frames { Ticker }
 import ./rules/grid { Heading, Lane }
 import ./rules/guess { Guess, nudged }
 import ./rules/level { Level }
-import ./rules/night { Night }
-import ./rules/planner { plan_ride }
+import ./rules/night { Night, arrival_time }
+import ./rules/planner { plan_practice, plan_ride }
+import ./rules/ride { Ride }
 import ./rules/stars { Chart, Star, is_earned }
 
 pub type Phase = waiting | riding | paused | home | replaying
@@ -19,6 +20,7 @@ pub live chart = storage.slot("nearly-home-stars", Chart {})
 pub var level = Level.numbered(number_in_address("night") else 0) else @chart.value.next_level()
 pub var seed = number_in_address("town") else Random.below(seed_count)
 pub var night = Night(plan_ride(@level, @seed))
+pub var practice = plan_practice(@night.ride.town, @seed)
 pub var phase = Phase.waiting
 
 pub var guess: Guess? = none
@@ -35,12 +37,19 @@ pub live leg_to_place = @chosen_leg else @night.leg()
 pub live line = @guess?.line(@clues) else []
 pub live stars = Star.all.filter(star => is_earned(star, @night, @line))
 
+// The practice drive goes round and round, unless the player has asked for less motion.
+pub fn practice_time(drive: Ride) -> Int {
+  if Window.matches_media("(prefers-reduced-motion: reduce)") { return 4000 }
+  @idle_time % arrival_time(drive)
+}
+
 fn number_in_address(name: Str) -> Int? { (try router.query(name)).to_int() }
 
 pub fn deal(level: Level) {
   @level = level
   @seed = Random.below(seed_count)
   @night = Night(plan_ride(level, @seed))
+  @practice = plan_practice(@night.ride.town, @seed)
   @phase = :waiting
   @guess = none
   @chosen_leg = none

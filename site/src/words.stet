@@ -1,6 +1,7 @@
 // What the page says about a ride.
 import ./rules/grid { Lane, Turn }
 import ./rules/lesson { Lesson }
+import ./rules/level { Level }
 import ./rules/night { Night, Outcome, arrival_time, leg_at, settling_time }
 import ./rules/town { Bearing, Glimpse }
 
@@ -27,6 +28,19 @@ pub fn describe(glimpse: Glimpse) -> Text {
 
   moon = if glimpse.moon is some(bearing) { ", moon {moon_is(bearing)}" } else { "" }
   "{sides}, {street.lamps.name} lamps{moon}"
+}
+
+pub fn forecast(level: Level) -> Text {
+  colors = "A street’s color is the color of its lamps."
+  if level.has_help() {
+    return "{colors} Tonight Teddy helps, with a green arrow wherever the car could be."
+  }
+
+  if level.is_cloudy {
+    return "{colors} It’s cloudy, so there’s no moon to steer by."
+  }
+
+  "{colors} The moon stays in the east, so it tells you which way you’re going."
 }
 
 // What she notices at this moment of the ride.

@@ -21,7 +21,18 @@ pub type Mark =
 
 const paper = "#fffaf0"
 
-pub fn draw_mark(pen: Pen, sheet: Sheet, mark: Mark) {
+table layer_of(mark: Mark) -> Int {
+  :trail(_, _)              => 0
+  :cross(_) or :badge(_, _) => 1
+  :arrow(_)                 => 2
+  :car(_, _)                => 3
+}
+
+pub fn draw_marks(pen: Pen, sheet: Sheet, marks: [Mark]) {
+  for mark in marks.sorted_by(layer_of) { draw_mark(pen, sheet, mark) }
+}
+
+fn draw_mark(pen: Pen, sheet: Sheet, mark: Mark) {
   match mark {
     :trail(author, trail) => {
       line = trail.map(point => sheet.place(point))

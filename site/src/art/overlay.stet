@@ -1,9 +1,10 @@
-// Which marks go on the map. Only the replay's are worked out from where the car really is.
+// Which marks go on the map. Those that show during a ride use only her clues.
 import ../rules/clues { Clue }
 import ../rules/grid { Lane, Turn }
 import ../rules/guess { Guess }
 import ../rules/lesson { Lesson }
 import ../rules/night { Night, leg_at, leg_time }
+import ../rules/ride { Ride }
 import ../rules/town { Town }
 import ./drive { Pose, braked_time, corner_time, cruising, pose_at, turn_at }
 import ./marks { Mark }
@@ -64,23 +65,27 @@ pub fn arrow_marks(lanes: [Lane], turn: Turn?, time: Int) -> List<Mark> {
 
 fn kept_right(pose: Pose) -> Pose { Pose { ..pose, at: pose.at + pose.forward.to_right() * 1.5 } }
 
-// The real route, and all the others that she couldn't have told from it. A glimpse takes effect
+// Where a car really is, and the way that it came.
+pub fn car_marks(ride: Ride, now: Int) -> List<Mark> {
+  legs = leg_at(ride, now) + 1
+  trail =
+    trail_of(ride.route[..legs], ride.clues(List.filled(legs, false)), 0, braked_time(ride, now))
+  [:trail(:truth, trail), :car(:truth, pose_at(ride, now))]
+}
+
+// The real car, and all the others that she couldn't have told from it. A glimpse takes effect
 // once the corner is over.
 pub fn replay_marks(night: Night, lesson: Lesson, now: Int) -> List<Mark> {
-  ride = night.ride
-  (legs, turn, time) = (leg_at(ride, now) + 1, turn_at(ride, now), braked_time(ride, now))
-  clues = ride.clues(List.filled(legs, false))
-  var marks: List<Mark> = [:trail(:truth, trail_of(ride.route[..legs], clues, 0, time))]
-  if night.settled_at is some(settled_at) and settled_at <= now {
-    marks.push(:badge("Z", pose_at(ride, settled_at).at))
-  }
-
-  if time < corner_time {
-    marks.append(arrow_marks(lesson.before, turn, time))
-  } else {
+  (turn, time) = (turn_at(night.ride, now), braked_time(night.ride, now))
+  var marks =
+    arrow_marks(if time < corner_time { lesson.before } else { lesson.kept() }, turn, time)
+  if time >= corner_time {
     marks.append(lesson.crossed_out().map(lane => :cross(cruising(lane, :straight, 3000).at)))
-    marks.append(arrow_marks(lesson.kept(), turn, time))
   }
 
-  marks + [Mark.car(:truth, pose_at(ride, now))]
+  if night.settled_at is some(settled_at) and settled_at <= now {
+    marks.push(:badge("Z", pose_at(night.ride, settled_at).at))
+  }
+
+  marks + car_marks(night.ride, now)
 }

@@ -9,11 +9,11 @@ pub table Crayon | color: Str | at_night: Str {
   pine           | "#17694f"  | "#0a2429"
   lime           | "#93b321"  | "#213a26"
   brown          | "#8a5630"  | "#1c1620"
-  gray           | "#6f6f80"  | "#232442"
+  gray           | "#6f6f80"  | "#191a30"
   black          | "#35303f"  | "#090a16"
   red            | "#d6372f"  | "#3a1a2c"
   teal           | "#1b95a3"  | "#17394d"
-  purple         | "#8a4bb8"  | "#2c2148"
+  purple         | "#8a4bb8"  | "#241740"
   pink           | "#e5609b"  | "#41253f"
   yellow         | "#f2bf1b"  | "#ffe3a1"
   orange         | "#f08a1d"  | "#ffab45"

@@ -8,6 +8,7 @@ import ./route { turn_into }
 import ./town { Town }
 
 const tries_per_town = 40
+const practice_length = 7
 
 // The same level and seed always give the same ride.
 pub fn plan_ride(level: Level, seed: Int) -> Ride {
@@ -45,4 +46,16 @@ fn is_interesting(ride: Ride) -> Bool {
   on_the_way.any(lane => ride.town.streets.get(lane)?.has_landmark() else false)
     and turns.count(turn => turn != :straight) >= 2
     and ride.possible_lanes([true]).size >= 2
+}
+
+// Another way home through the same town, to watch before the ride. It's drawn from other random
+// numbers and always has the same length, so it's no hint about the real one.
+pub fn plan_practice(town: Town, seed: Int) -> Ride? {
+  var rng = random.stream(seed, Level.all.size)
+  for _ in 0..10 * tries_per_town {
+    route = wander_home(town, practice_length, edit rng) else continue
+    if Ride.of(town, route, practice_length - 2) is some(ride) { return ride }
+  }
+
+  none
 }

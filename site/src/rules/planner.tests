@@ -17,3 +17,8 @@ test "no length of ride is a safe guess" {
     expect 5 <= lengths.count(it => it == length) <= 45
   }
 }
+
+test "there's a practice drive for every town" (level: Level, seed: u16) {
+  town = plan_ride(level, seed).town
+  expect plan_practice(town, seed)?.town == town
+}

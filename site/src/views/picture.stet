@@ -22,6 +22,7 @@ pub view Picture() {
       aria-label="The back seat"
       on.mount={await animate(pen_for(element))}
     ></canvas>
+    if game.phase == :paused { <p class="paused">"Paused"</p> }
     <figcaption role="status">
       if game.phase == :replaying {
         <p>{words.recollection(replay.lessons[replay.leg])}</p>
@@ -30,6 +31,8 @@ pub view Picture() {
         <p>{words.explanation(game.night, outcome)}</p>
       } else if game.is_under_way {
         <p>{words.narration(game.night)}</p>
+      } else if game.practice is not none {
+        <p>"A practice drive. See how the sky goes with the red car on the map."</p>
       }
     </figcaption>
   </figure>
@@ -50,6 +53,10 @@ fn animate(pen: Pen) {
 
 fn paint(pen: Pen, openness: F64) {
   night = game.night
+  if game.phase == :waiting and game.practice is some(drive) {
+    return draw_outlook(pen, drive, game.practice_time(drive), all_of(drive))
+  }
+
   if game.phase == :replaying {
     return draw_outlook(pen, night.ride, replay.time, all_of(night.ride))
   }

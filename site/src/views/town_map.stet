@@ -2,14 +2,15 @@
 import browser
 import icons { Icon }
 import ../art/drawing { Pen, height, pen_for, width }
-import ../art/drive { time_in_leg }
+import ../art/drive { time_in_leg, turn_at }
 import ../art/map { draw_map }
-import ../art/marks { Mark, draw_mark }
-import ../art/overlay { guess_marks, replay_marks }
+import ../art/marks { Mark, draw_marks }
+import ../art/overlay { arrow_marks, car_marks, guess_marks, replay_marks }
 import ../art/point { Point }
 import ../art/sheet { Sheet }
 import ../game
 import ../replay
+import ../rules/night { Night }
 import ../words
 import ./nights { EarnedStars }
 
@@ -50,7 +51,7 @@ fn keep_marked(pen: Pen) {
     marks = current_marks()
     if marks != drawn {
       pen.clear_rect(0, 0, width, height)
-      for mark in marks { draw_mark(pen, sheet, mark) }
+      draw_marks(pen, sheet, marks)
       drawn = marks
     }
 
@@ -60,27 +61,39 @@ fn keep_marked(pen: Pen) {
 
 fn current_marks() -> List<Mark> {
   night = game.night
-  if game.phase == :replaying {
-    return replay_marks(night, replay.lessons[replay.leg], replay.time)
+  match game.phase {
+    :waiting => game.practice.map(drive => car_marks(drive, game.practice_time(drive))) else []
+    :riding | :paused => teddys_marks(night) + her_marks(night)
+    :home => her_marks(night) + car_marks(night.ride, night.now)
+    :replaying => replay_marks(night, replay.lessons[replay.leg], replay.time)
   }
+}
 
+fn her_marks(night: Night) -> List<Mark> {
   guess = game.guess else return []
   guess_marks(night.ride.town, guess, game.clues, time_in_leg(night.ride, night.now))
 }
 
+fn teddys_marks(night: Night) -> List<Mark> {
+  if not game.level.has_help() { return [] }
+  (ride, now) = (night.ride, night.now)
+  arrow_marks(ride.possible_lanes(night.peeked), turn_at(ride, now), time_in_leg(ride, now))
+}
+
 pub view MapNote() {
   <div class="note">
-    if game.phase == :replaying {
-      <p>{words.moral(replay.lessons[replay.leg], replay.leg)}</p>
-    } else if game.phase == :home {
-      <EarnedStars/>
-    } else if game.is_under_way {
-      <p aria-live="polite">{words.crayon_note(game.night, game.line, game.leg_to_place)}</p>
-      if game.guess is not none {
-        <button class="ghost" on.click={game.rub_out()}>
-          <Icon name={icons.eraser}/>"Rub out"
-        </button>
+    match game.phase {
+      :waiting => <p><b>"{game.level.title}. "</b>{words.forecast(game.level)}</p>
+      :riding | :paused => {
+        <p aria-live="polite">{words.crayon_note(game.night, game.line, game.leg_to_place)}</p>
+        if game.guess is not none {
+          <button class="ghost" on.click={game.rub_out()}>
+            <Icon name={icons.eraser}/>"Rub out"
+          </button>
+        }
       }
+      :home => <EarnedStars/>
+      :replaying => <p>{words.moral(replay.lessons[replay.leg], replay.leg)}</p>
     }
   </div>
 }

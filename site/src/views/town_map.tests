@@ -54,3 +54,18 @@ test "a tap before the ride draws nothing" {
   tab.click("Shut your eyes")
   expect map_note(tab).starts_with("Tap the street")
 }
+
+test "on the first night, Teddy's arrows show where the car could be" {
+  tab = start_known_ride()
+  wait(2s)
+  tab.press("p")
+  wait(1s)
+
+  // Every car is 17 of the 70 meters along its street, and keeps a little to the right.
+  expect mark_at(tab, 0.26, 1.02) == "green" and mark_at(tab, 0.26, 0.02) == "green"
+  tab.press("space")
+  tab.press("p")
+  wait(1s)
+  expect mark_at(tab, 0.26, 1.02) == "green" and mark_at(tab, 2.26, 2.02) == "green"
+  expect mark_at(tab, 0.26, 0.02) == "nothing"
+}

@@ -1,0 +1,29 @@
+// How to play, which shows until the ride begins.
+import icons { Icon }
+import widgets/shortcuts { KeyCaps }
+import ../game
+
+pub view Welcome() {
+  <ol class="welcome" aria-label="How to play">
+    <li>
+      <h2><Icon name={icons.eye}/>"Peek" <KeyCaps keys="space"/></h2>
+      <p>
+        "You’ll wake up somewhere in town. You feel every turn, but you get only {game.level.peeks} peeks, and each lasts until the next corner."
+      </p>
+    </li>
+    <li>
+      <h2>
+        <Icon name={icons.pencil}/>"Find yourself" <KeyCaps keys="left"/><KeyCaps keys="right"/>
+      </h2>
+      <p>
+        "Tap the street that matches what you saw, and your crayon follows the turns from there. Pause to think whenever you like."
+      </p>
+    </li>
+    <li>
+      <h2><Icon name={icons.moon_star}/>"Settle down" <KeyCaps keys="s"/></h2>
+      <p>
+        "Do it as the car turns into our street, by the house in the red ring. It takes 2 seconds to look asleep, and after 10 you’ll giggle."
+      </p>
+    </li>
+  </ol>
+}
