@@ -11,6 +11,7 @@ test "the car waits until she shuts her eyes" {
 }
 
 test "she feels each turn, and is carried in if she settles on our street" {
+  set_time_limit(120s)
   tab = start_known_ride()
   wait(8s)
   expect caption(tab) == "Street 2. The car turns left."
@@ -19,7 +20,8 @@ test "she feels each turn, and is carried in if she settles on our street" {
   tab.click("Settle down")
   expect not tab.is_visible("Peek") and tab.is_visible("Keeping still")
   wait(7s)
-  expect tab.texts(css("figcaption h2")) == ["Carried all the way to bed"]
+  expect caption(tab)
+    == "Carried all the way to bed | You settled down 6.0 seconds before the car stopped."
 }
 
 test "settling too soon ends in giggles, ten seconds later" {
@@ -34,6 +36,7 @@ test "settling too soon ends in giggles, ten seconds later" {
 }
 
 test "the gravel is too late a warning, and a late click doesn't skip the ending" {
+  set_time_limit(120s)
   tab = start_known_ride()
   wait(34s)
   expect caption(tab) == "Gravel under the wheels. This is the driveway!"
@@ -95,4 +98,24 @@ test "the page fits a phone, with the map and the buttons on one screen" {
   (map, controls) = (tab.bounding_box(css(".paper")), tab.bounding_box(css(".controls")))
   expect map.y + map.height <= controls.y and controls.y + controls.height <= 667.0
   expect not tab.overflows_horizontally(css("html"))
+}
+
+test "Space peeks, and doesn't also press the button that was last clicked" {
+  tab = start_known_ride()
+  tab.click("Pause")
+  expect tab.is_visible("Paused")
+  tab.press("space")
+  expect tab.is_visible("2 left") and not tab.is_visible("Paused")
+}
+
+test "a ride that she never settles in ends with her awake" {
+  set_time_limit(120s)
+  tab = start_known_ride()
+  wait(36s)
+  expect caption(tab) == "“We’re home. Shoes on!” | The car stopped before you had settled down."
+}
+
+test "pressing things at random breaks nothing" {
+  set_time_limit(120s)
+  start_known_ride().run_random_steps(60)
 }

@@ -22,7 +22,7 @@ pub fn start_known_ride() -> BrowserTab {
 pub fn caption(tab: BrowserTab) -> Text { tab.texts(css("figcaption > *")).join(" | ") }
 
 // Where a place on this town's grid is on the map's canvas. A street is 188 of its 800 units long.
-fn on_map(tab: BrowserTab, x: F64, y: F64) -> (F64, F64) {
+pub fn on_map(tab: BrowserTab, x: F64, y: F64) -> (F64, F64) {
   scale = tab.bounding_box(css(".paper")).width / 800.0
   ((90.0 + 188.0 * x) * scale, (114.0 + 188.0 * y) * scale)
 }

@@ -7,11 +7,17 @@ import ../art/drive { time_in_leg, turn_at }
 import ../art/eyelids { through_eyelids }
 import ../art/figures { Mood }
 import ../art/outlook { draw_outlook }
+import ../frames { Ticker }
 import ../game
 import ../replay
 import ../rules/ride { Ride }
-import ../rules/night { Night, settling_time, still_time }
+import ../rules/night { Night, leg_at, settling_time, still_time }
 import ../words
+
+// In milliseconds.
+const opening_time = 350.0
+const closing_time = 800.0
+const lingering_time = 600
 
 pub view Picture() {
   <figure class="picture">
@@ -39,16 +45,19 @@ pub view Picture() {
 }
 
 fn animate(pen: Pen) {
-  var openness = 0.0, last_time = 0
+  var openness = 0.0, ticker = Ticker()
   loop {
-    // Her eyes open quickly and close slowly, so that even a late peek shows something.
-    seconds = F64(max(game.night.now - last_time, 0)) / 1000.0
-    change = if game.night.is_peeking() { seconds / 0.35 } else { -seconds / 1.2 }
-    openness = if game.is_under_way { (openness + change).clamp(0.0, 1.0) } else { 0.0 }
-    last_time = game.night.now
     paint(pen, openness)
-    _ = await Window.next_frame()
+    gap = F64(await ticker.tick())
+    change = if are_eyes_open(game.night) { gap / opening_time } else { -gap / closing_time }
+    openness = if game.is_under_way { (openness + change).clamp(0.0, 1.0) } else { 0.0 }
   }
+}
+
+// Her eyes stay open a little way into the corner, so that even a very late peek shows something.
+fn are_eyes_open(night: Night) -> Bool {
+  lingering_leg = leg_at(night.ride, night.now - lingering_time)
+  night.is_peeking() or (night.peeked[lingering_leg] and night.settled_at is none)
 }
 
 fn paint(pen: Pen, openness: F64) {

@@ -1,7 +1,26 @@
-import test_tabs { css, wait }
-import ../playing { map_note, mark_at, open_known_ride, start_known_ride, tap_map }
+import test_tabs { BrowserTab, TestColor, css, role, wait }
+import ../playing { map_note, mark_at, on_map, open_known_ride, start_known_ride, tap_map }
 
 with test_tabs
+
+fn crayon_at(tab: BrowserTab, x: F64, y: F64) -> TestColor {
+  (left, top) = on_map(tab, x, y)
+  tab.color_at(role(:img, "A crayon map of town"), left, top)
+}
+
+test "the map has each street in its lamps' color, and each sight on its own side" {
+  tab = open_known_ride()
+  (first, third) = (crayon_at(tab, 0.5, 1), crayon_at(tab, 0.5, 0))
+  expect first.b > first.r + 100 and third.r > third.b + 100
+
+  // The first street has pines to the south, and the third has a red clock tower there.
+  (pine, tower) = (crayon_at(tab, 0.56, 1.22), crayon_at(tab, 0.5, 0.28))
+  expect pine.g > pine.r + 50 and tower.r > tower.g + 100
+  expect crayon_at(tab, 0.56, 0.8).a == 0 and crayon_at(tab, 0.5, -0.2).a == 0
+
+  // This town has no street between (2,1) and (3,1).
+  expect crayon_at(tab, 2.5, 1).a == 0
+}
 
 test "a tap places the latest glimpse, and her line follows the turns from there" {
   tab = start_known_ride()

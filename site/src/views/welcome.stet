@@ -2,6 +2,7 @@
 import icons { Icon }
 import widgets/shortcuts { KeyCaps }
 import ../game
+import ../rules/night { settling_time, still_time }
 
 pub view Welcome() {
   <ol class="welcome" aria-label="How to play">
@@ -22,7 +23,7 @@ pub view Welcome() {
     <li>
       <h2><Icon name={icons.moon_star}/>"Settle down" <KeyCaps keys="s"/></h2>
       <p>
-        "Do it as the car turns into our street, by the house in the red ring. It takes 2 seconds to look asleep, and after 10 you’ll giggle."
+        "Do it as the car turns into our street, by the house in the red ring. It takes {settling_time / 1000} seconds to look asleep, and after {still_time / 1000} you’ll giggle."
       </p>
     </li>
   </ol>

@@ -1,0 +1,52 @@
+import test_tabs { BrowserTab, TestColor, css, wait }
+import ../playing { start_known_ride }
+
+with test_tabs
+
+// The color at a point of the picture, which is 800 units wide and 600 high.
+fn color_at(tab: BrowserTab, x: F64, y: F64) -> TestColor {
+  scale = tab.bounding_box(css(".picture canvas")).width / 800.0
+  tab.color_at(css(".picture canvas"), x * scale, y * scale)
+}
+
+fn is_sky(color: TestColor) -> Bool { color.b > color.r + 30 and color.b > 100 }
+
+fn is_brick(color: TestColor) -> Bool { color.r > color.b + 30 and color.r > color.g + 30 }
+
+fn shows_her_face(tab: BrowserTab) -> Bool {
+  cheek = color_at(tab, 350, 350)
+  cheek.r > cheek.g > cheek.b and cheek.r > 120
+}
+
+test "a peek on the third street shows the clock tower on the left, until the corner" {
+  tab = start_known_ride()
+  wait(17s)
+  expect shows_her_face(tab)
+  tab.press("space")
+  wait(1s)
+  expect not shows_her_face(tab)
+  expect is_brick(color_at(tab, 110, 300)) and is_sky(color_at(tab, 690, 300))
+
+  // The car is going west, so the moon is behind, at the top of the sunroof.
+  expect color_at(tab, 413, 76).r > 240
+  wait(5s)
+  expect shows_her_face(tab)
+}
+
+test "a peek just before a corner still opens her eyes" {
+  tab = start_known_ride()
+  wait(6500ms)
+  tab.press("space")
+  wait(1s)
+  expect not shows_her_face(tab)
+}
+
+test "settling down shuts her eyes in the middle of a peek" {
+  tab = start_known_ride()
+  tab.press("space")
+  wait(1s)
+  expect not shows_her_face(tab)
+  tab.press("s")
+  wait(2s)
+  expect shows_her_face(tab)
+}
