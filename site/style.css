@@ -262,7 +262,12 @@ canvas {
   width: 100%;
 }
 
-.note b {
+.note small {
+  font-size: 0.8rem;
+}
+
+.note b,
+.moral p {
   color: var(--cream);
 }
 
@@ -394,6 +399,10 @@ canvas {
   .welcome kbd { display: none; }
 }
 
+@media (max-width: 46rem), (max-height: 32rem) {
+  main.under-way > header { display: none; }
+}
+
 /* On a narrow screen the map goes under the picture, and the buttons stay within a thumb's reach. */
 @media (max-width: 46rem) {
   main {
@@ -404,10 +413,12 @@ canvas {
     padding: 0.4rem 0.5rem 0;
   }
 
+  main:has(.welcome) { grid-template-areas: "header" "picture" "diary" "map" "note" "controls"; }
+
   h1 { font-size: 1.5rem; }
+  hgroup { flex-basis: 100%; }
   .nights { flex: 1; }
   .nights button { flex: 1; padding-inline: 0; }
-  main.under-way > header { display: none; }
 
   .picture figcaption { font-size: 0.95rem; }
   .picture h2 { font-size: 1.3rem; }
@@ -416,8 +427,10 @@ canvas {
   .controls {
     position: sticky;
     bottom: 0;
+    z-index: 1;
     gap: 0.4rem;
-    padding: 0.4rem 0;
+    margin-inline: -0.5rem;
+    padding: 0.4rem 0.5rem;
     background: var(--night);
   }
 

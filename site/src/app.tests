@@ -100,6 +100,15 @@ test "the page fits a phone, with the map and the buttons on one screen" {
   expect not tab.overflows_horizontally(css("html"))
 }
 
+test "on a phone, the map doesn't cover the starting button" {
+  tab = open_known_ride()
+  tab.resize(390, 800)
+  tab.point_at("Shut your eyes", 100, 20)
+  tab.pointer_down()
+  tab.pointer_up()
+  expect tab.is_visible("Settle down")
+}
+
 test "Space peeks, and doesn't also press the button that was last clicked" {
   tab = start_known_ride()
   tab.click("Pause")

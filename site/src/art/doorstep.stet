@@ -8,7 +8,7 @@ import ./shapes { shape_of }
 import ./sky { draw_sky }
 
 pub fn draw_doorstep(pen: Pen, is_carried: Bool, is_cloudy: Bool, seconds: F64) {
-  draw_sky(pen, Pose { at: Point(0, 0), forward: Point(0, 1) }, is_cloudy, seconds)
+  draw_sky(pen, Pose { at: Point(0, 0), forward: Point.at_angle(0.5) }, is_cloudy, seconds)
   fill_path(pen, "#13202f", "M 0 470 Q 300 440 800 462 V 600 H 0 Z")
   draw_house(pen)
   fill_path(pen, "#ffd98a30", "M 586 472 H 654 L 560 600 H 130 Z")

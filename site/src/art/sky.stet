@@ -24,7 +24,7 @@ fn scatter(count: Int, seed: Int) -> List<Speck> {
 }
 
 const stars = scatter(260, 1)
-const clouds = scatter(26, 2)
+const clouds = scatter(14, 2)
 
 pub fn draw_sky(pen: Pen, pose: Pose, is_cloudy: Bool, seconds: F64) {
   top = project(Spot(0, 0, 1))
@@ -57,7 +57,7 @@ fn draw_stars(pen: Pen, pose: Pose, seconds: F64) {
 fn draw_clouds(pen: Pen, pose: Pose) {
   for cloud in clouds {
     center = project(seen_from(pose, cloud.offset, cloud.up))
-    glow(pen, "#9c95b8", center, 110.0 + 110.0 * cloud.size, 0.3)
+    glow(pen, "#9c95b8", center, 100.0 + 80.0 * cloud.size, 0.4)
   }
 }
 

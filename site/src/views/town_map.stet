@@ -93,7 +93,14 @@ pub view MapNote() {
         }
       }
       :home => <EarnedStars/>
-      :replaying => <p>{words.moral(replay.lessons[replay.leg], replay.leg)}</p>
+      :replaying => {
+        <div class="moral">
+          <p>{words.moral(replay.lessons[replay.leg], replay.leg)}</p>
+          <small>
+            "Green arrows still fit, crosses are ruled out, and Z is where you settled down."
+          </small>
+        </div>
+      }
     }
   </div>
 }
