@@ -1,3 +1,4 @@
+import site
 import widgets/shortcuts { Command }
 import widgets/toasts
 import ./game
@@ -10,6 +11,9 @@ import ./views/picture { Picture }
 import ./views/tools { Tools }
 import ./views/town_map { MapNote, TownMap }
 import ./views/welcome { Welcome }
+
+// The built page works from any folder.
+const config = site.Config { base: "./" }
 
 type Order = peek | settle | pause | nudge(Heading)
 

@@ -24,7 +24,7 @@ fn scatter(count: Int, seed: Int) -> List<Speck> {
 }
 
 const stars = scatter(260, 1)
-const clouds = scatter(14, 2)
+const clouds = scatter(36, 2)
 
 pub fn draw_sky(pen: Pen, pose: Pose, is_cloudy: Bool, seconds: F64) {
   top = project(Spot(0, 0, 1))
@@ -54,10 +54,20 @@ fn draw_stars(pen: Pen, pose: Pose, seconds: F64) {
   pen.restore()
 }
 
+// Each cloud is a row of puffs, which lies along the horizon.
 fn draw_clouds(pen: Pen, pose: Pose) {
+  pen.fill_style = "#b9b0d41a"
   for cloud in clouds {
-    center = project(seen_from(pose, cloud.offset, cloud.up))
-    glow(pen, "#9c95b8", center, 100.0 + 80.0 * cloud.size, 0.4)
+    pen.begin_path()
+    for puff in -2..=2 {
+      offset = cloud.offset + cloud.offset.to_right() * (0.13 * F64(puff))
+      center = project(seen_from(pose, offset, cloud.up + 0.03 * F64(puff * 2).cos()))
+      radius = (26.0 + 26.0 * cloud.size) * (1.0 - 0.2 * F64(puff.abs()))
+      pen.move_to(center.x + radius, center.y)
+      pen.arc(center.x, center.y, radius, 0, tau)
+    }
+
+    pen.fill()
   }
 }
 
