@@ -46,9 +46,10 @@ A *street* runs from one junction to the next, and a *place* is a street and a d
 
 **The replay never rules out the car's actual position.**
 - Proved: on every street, whatever she did, the actual place is among those that the replay keeps,
-  and among those that it says a peek would have left. No cross is on the car's street. The places
-  that are kept are exactly those that the turns and her glimpses allow.
-- Only tested: the counts and sentences on the page, and where the marks are drawn.
+  and among those that it says a peek would have left. No cross is on the car's street. For any
+  turns and glimpses, the places that are worked out are exactly those that fit them.
+- Only tested: that the replay uses just the glimpses that she had, the counts and sentences on the
+  page, and where the marks are drawn.
 
 It's also proved that she never gets more peeks than the ride allows, that she's carried in exactly
 when she settled 2 to 10 seconds before the stop, and that recording a worse night loses no stars.

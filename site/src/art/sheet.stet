@@ -12,7 +12,7 @@ pub fn Sheet.new(town: Town) -> Sheet {
   lanes = town.streets.keys()
   across = F64(lanes.map(lane => lane.from.x).max() else 1)
   down = F64(lanes.map(lane => lane.from.y).max() else 1)
-  block = min(188.0, min(615.0 / across, 470.0 / down))
+  block = min(188.0, min(595.0 / across, 470.0 / down))
   Sheet { origin: Point(372, 302) - Point(across, down) * (block / 2.0), block }
 }
 
