@@ -27,6 +27,9 @@ test "a peek on the third street shows the clock tower on the left, until the co
   expect not shows_her_face(tab)
   expect is_brick(color_at(tab, 110, 300)) and is_sky(color_at(tab, 690, 300))
 
+  lamp = color_at(tab, 298, 161)
+  expect lamp.r > lamp.b + 100
+
   // The car is going west, so the moon is behind, at the top of the sunroof.
   expect color_at(tab, 413, 76).r > 240
   wait(5s)
@@ -49,4 +52,30 @@ test "settling down shuts her eyes in the middle of a peek" {
   tab.press("s")
   wait(2s)
   expect shows_her_face(tab)
+}
+
+// When she's carried, her blanket comes to rest here, in front of the red wall of the house.
+fn shows_her_carried(tab: BrowserTab) -> Bool {
+  blanket = color_at(tab, 527, 368)
+  blanket.b > blanket.r + 50
+}
+
+test "she goes up the path in Dad's arms if she seemed asleep" {
+  set_time_limit(120s)
+  tab = start_known_ride()
+  wait(29s)
+  tab.press("s")
+  wait(14s)
+  expect shows_her_carried(tab)
+}
+
+test "after a giggle she walks, and the replay shows the clock tower that she never reached" {
+  tab = start_known_ride()
+  tab.press("s")
+  wait(18s)
+  expect not shows_her_carried(tab)
+  tab.click("Watch the replay")
+  tab.type("Time in the replay", "18000")
+  wait(1s)
+  expect is_brick(color_at(tab, 110, 300))
 }

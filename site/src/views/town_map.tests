@@ -88,3 +88,30 @@ test "on the first night, Teddy's arrows show where the car could be" {
   expect mark_at(tab, 0.26, 1.02) == "green" and mark_at(tab, 2.26, 2.02) == "green"
   expect mark_at(tab, 0.26, 0.02) == "nothing"
 }
+
+// On the second night, this line crosses the middle of a street on each side of town.
+fn has_marks_across_middle(tab: BrowserTab) -> Bool {
+  paper = tab.bounding_box(css(".paper"))
+  List
+    .filled_by(100, i => paper.width * F64(i) / 100.0)
+    .any(x => tab.color_at(css(".marks"), x, paper.height / 2.0).a > 0)
+}
+
+test "on later nights, the map gives nothing away" {
+  tab = open_known_ride()
+  tab.click("Night 2, 0 stars")
+  tab.click("Shut your eyes")
+
+  // Any arrows would be halfway along their streets by now.
+  wait(4s)
+  expect not has_marks_across_middle(tab)
+}
+
+test "the real route shows only when the night is over" {
+  tab = start_known_ride()
+  tab.press("s")
+  wait(9s)
+  expect mark_at(tab, 0.6, 1) == "nothing"
+  wait(2s)
+  expect mark_at(tab, 0.6, 1) == "red"
+}
