@@ -17,6 +17,7 @@ pub fn arrival_time(ride: Ride) -> Int { ride.route.size * leg_time }
 pub fn leg_at(ride: Ride, time: Int) -> Int {
   claim 0 <= result < ride.route.size
   claim if 0 <= time < arrival_time(ride) { result * leg_time <= time < (result + 1) * leg_time }
+  claim if time >= arrival_time(ride) { result == ride.route.size - 1 }
 
   (time / leg_time).clamp(0, ride.route.size - 1)
 }
@@ -34,13 +35,24 @@ pub type Night {
   claim @peeked.count(it => it) <= @ride.peeks
   claim if @settled_at is some(time) { 0 <= time <= @now and @now <= time + still_time }
 
-pub fn Night.new(take ride: Ride) -> Night { Night { ride } }
+pub fn Night.new(take ride: Ride) -> Night {
+  // She wakes at the start of the ride, with all of her peeks.
+  claim identical(result.ride, old ride) and result.now == 0 and result.settled_at is none
+  claim result.peeks_left() == result.ride.peeks
+
+  Night { ride }
+}
 
 pub fn Night.leg(self) -> Int { @peeked.size - 1 }
 
 pub fn Night.peeks_left(self) -> Int { @ride.peeks - @peeked.count(it => it) }
 
-pub fn Night.clues(self) -> List<Clue> { @ride.clues(@peeked) }
+pub fn Night.clues(self) -> List<Clue> {
+  // She has felt every turn so far, and has a glimpse of just the streets where she peeked.
+  claim @ride.gives(@peeked, result)
+
+  @ride.clues(@peeked)
+}
 
 // A peek lasts until the next corner, unless she settles down first.
 pub fn Night.is_peeking(self) -> Bool { @peeked[@leg()] and @settled_at is none }
@@ -51,7 +63,12 @@ fn Night.end_time(self) -> Int {
   min(settled_at + still_time, arrival_time(@ride))
 }
 
-pub fn Night.is_over(self) -> Bool { @now == @end_time() }
+pub fn Night.is_over(self) -> Bool {
+  claim result
+    == (@now == arrival_time(@ride) or (@settled_at is some(time) and @now - time == 10_000))
+
+  @now == @end_time()
+}
 
 pub fn Night.advance(edit self, time: u32) {
   // The car only goes forward, and what she has seen stays as it was.
@@ -65,9 +82,20 @@ pub fn Night.advance(edit self, time: u32) {
   @now = now
 }
 
-pub fn Night.can_settle(self) -> Bool { @settled_at is none and not @is_over() }
+pub fn Night.can_settle(self) -> Bool {
+  claim result == (@settled_at is none and @now < arrival_time(@ride))
 
-pub fn Night.can_peek(self) -> Bool { @can_settle() and @peeks_left() > 0 and not @is_peeking() }
+  @settled_at is none and not @is_over()
+}
+
+pub fn Night.can_peek(self) -> Bool {
+  // Until she settles or the car stops, she can have one peek on each street while they last.
+  spec is_awake_in_car = @settled_at is none and @now < arrival_time(@ride)
+  claim result
+    == (is_awake_in_car and not @peeked[@leg()] and @peeked.count(it => it) < @ride.peeks)
+
+  @can_settle() and @peeks_left() > 0 and not @is_peeking()
+}
 
 pub fn Night.peek(edit self) {
   claim if old @can_peek() {
@@ -76,12 +104,19 @@ pub fn Night.peek(edit self) {
     identical(self, old self)
   }
 
+  // It counts for the street that she's on. The ride, the clock and her earlier peeks don't change.
+  claim identical(@ride, old @ride) and @now == old @now and @settled_at == old @settled_at
+  claim @peeked[..@leg()] == old @peeked[..@leg()]
+
   if @can_peek() { @peeked[@leg()] = true }
 }
 
 // She only gets to do this once.
 pub fn Night.settle(edit self) {
   claim if old @can_settle() { @settled_at == @now } else { identical(self, old self) }
+
+  // The ride, the clock and her peeks don't change.
+  claim identical(@ride, old @ride) and @now == old @now and @peeked == old @peeked
 
   if @can_settle() { @settled_at = @now }
 }
@@ -93,6 +128,13 @@ pub fn Night.outcome(self) -> Outcome? {
   // She's carried in only if the car has stopped, and she settled 2 to 10 seconds before it did.
   claim (result == :carried)
     == (@now == arrival and (@settled_at is some(time) and 2000 <= arrival - time <= 10_000))
+
+  // Each of the other endings gives the true reason.
+  claim (result == :wide_awake) == (@now == arrival and @settled_at is none)
+  claim (result == :too_late)
+    == (@now == arrival and (@settled_at is some(time) and arrival - time < 2000))
+  claim (result == :giggled)
+    == (@now < arrival and (@settled_at is some(time) and @now - time == 10_000))
 
   // Knowing the final street is enough: the first five seconds after the turn are always in time.
   claim if @is_over() and @settled_at is some(time) {

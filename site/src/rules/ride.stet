@@ -16,7 +16,8 @@ pub fn Ride.of(town: Town, take route: List<Lane>, peeks: Int) -> Ride? {
   Ride { town, route, peeks }
 }
 
-spec fn Ride.gives(self, peeked: [Bool], clues: [Clue]) -> Bool {
+// Whether these are the clues that she gets from the ride, if she peeks on those legs.
+pub spec fn Ride.gives(self, peeked: [Bool], clues: [Clue]) -> Bool {
   clues.size == peeked.size <= @route.size and every leg in 0..clues.size {
     clues[leg].turn == turn_into(@route, leg)
       and clues[leg].glimpse == if peeked[leg] { @town.glimpse(@route[leg]) } else { none }
