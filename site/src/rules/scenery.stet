@@ -36,8 +36,10 @@ table setback_of(sight: Sight) -> Int {
 fn props_on_right(town: Town, lane: Lane) -> List<Prop> {
   claim every prop in result { prop.lane == lane and is_on_map(town, prop) }
   claim if town.streets.get(lane) is some(street) {
-    street.right == :sky or any prop in result { prop.thing == :sight(street.right) }
+    shows(result, lane, street.right) and is_lit(result, lane, street.lamps)
   }
+
+  claim has_landmarks_halfway(result)
 
   street = town.streets.get(lane) else return []
   var props = stops_for(street.right).map(along => {
@@ -60,14 +62,31 @@ pub fn overhead(ride: Ride, leg: Int) -> List<Prop> {
   }
 
   // Whatever a glimpse says is there, is there to be seen, on the side that it says.
-  claim if ride.town.glimpse(lane) is some(glimpse) {
-    shows(result, lane, glimpse.street.right)
-      and shows(result, lane.reversed(), glimpse.street.left)
-  }
+  claim ride.town.glimpse(lane) is some(glimpse)
+    and shows(result, lane, glimpse.street.right)
+    and shows(result, lane.reversed(), glimpse.street.left)
+
+  // A glimpse names the color of the lamps, so both sides have some of that color.
+  claim ride.town.glimpse(lane) is some(glimpse)
+    and is_lit(result, lane, glimpse.street.lamps)
+    and is_lit(result, lane.reversed(), glimpse.street.lamps)
+
+  // A landmark stands only halfway along the street, which is where the map has it.
+  claim has_landmarks_halfway(result)
 
   props_on_right(ride.town, ride.route[leg]) + props_on_right(ride.town, ride.route[leg].reversed())
 }
 
 spec fn shows(props: [Prop], side: Lane, sight: Sight) -> Bool {
   sight == :sky or any prop in props { prop.lane == side and prop.thing == :sight(sight) }
+}
+
+spec fn is_lit(props: [Prop], side: Lane, lamps: Lamps) -> Bool {
+  any prop in props { prop.lane == side and prop.thing == :lamp(lamps) }
+}
+
+spec fn has_landmarks_halfway(props: [Prop]) -> Bool {
+  every prop in props {
+    if prop.thing is :sight(sight) and sight.is_landmark { 2 * prop.along == street_length }
+  }
 }
