@@ -56,10 +56,29 @@ pub fn possible_lanes(town: Town, clues: [Clue]) -> List<Lane> {
     }
   }
 
+  // No place is counted twice.
+  claim result.all_distinct(it => it)
+
   var lanes = List<Lane>()
   for start, _ in town.streets {
+    invariant lanes.all_distinct(it => it)
+    invariant every other: Lane {
+      if _rest.has(other) { not lanes.has(lane_on(clues.size - 1, other, clues)) }
+    }
+
+    proof cars_never_merge(clues.size - 1, start, clues)
     if follow(town, start, clues) is some(lane) { lanes.push(lane) }
   }
 
   lanes
+}
+
+// Cars that start in different lanes and take the same turns are never in the same lane.
+proof fn cars_never_merge(leg: Int, start: Lane, clues: [Clue]) {
+  require 0 <= leg < clues.size
+  claim every other: Lane {
+    other == start or lane_on(leg, other, clues) != lane_on(leg, start, clues)
+  }
+
+  if leg > 0 { cars_never_merge(leg - 1, start, clues) }
 }

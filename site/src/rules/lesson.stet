@@ -24,16 +24,42 @@ pub fn Lesson.kept(self) -> List<Lane> {
 // The lanes that the replay crosses out. A cross doesn't show a direction, so none goes on a street
 // where the car could still be, going the other way.
 pub fn Lesson.crossed_out(self) -> List<Lane> {
+  // Every street that this leg ruled out gets a cross, and no other does.
+  claim every lane: Lane {
+    result.has(lane)
+      == (@did_peek
+        and @before.has(lane)
+        and not any other in @with_peek { other.shares_street_with(lane) })
+  }
+
   kept = @kept()
   @before.filter(lane => not kept.has(lane) and not kept.has(lane.reversed()))
 }
 
-// A night that ended early has no record of its later legs, and she didn't peek on those.
+// Whether she peeked on each of the first `legs` legs. A night that ended early has no record of
+// its later legs, and she didn't peek on those.
+spec fn peeks_on_first(legs: Int, peeked: [Bool]) -> [Bool] {
+  range_list(0, legs).map(leg => peeked.get(leg) == true)
+}
+
+// Whether the lesson tells this leg as it was, and uses just the glimpses that she had before it.
+spec fn is_true_to(ride: Ride, peeked: [Bool], leg: Int, lesson: Lesson) -> Bool {
+  require 0 <= leg < ride.route.size
+
+  lesson.turn == turn_into(ride.route, leg)
+    and lesson.glimpse == ride.town.glimpse(ride.route[leg])
+    and lesson.did_peek == (peeked.get(leg) == true)
+    and ride.leaves_just(lesson.before, peeks_on_first(leg, peeked) + [false])
+    and ride.leaves_just(lesson.with_peek, peeks_on_first(leg, peeked) + [true])
+}
+
 fn lesson_for(ride: Ride, peeked: [Bool], leg: Int) -> Lesson {
   require 0 <= leg < ride.route.size
   claim result.before.has(ride.route[leg]) and result.with_peek.has(ride.route[leg])
+  claim is_true_to(ride, peeked, leg, result)
 
   earlier = List.filled_by(leg, i => i < peeked.size and peeked[i])
+  prove earlier == peeks_on_first(leg, peeked)
   Lesson {
     turn: turn_into(ride.route, leg),
     glimpse: ride.town.glimpse(ride.route[leg]) else panic("a route keeps to the streets"),
@@ -52,6 +78,17 @@ pub fn lessons_of(night: Night) -> List<Lesson> {
     result[leg].kept().has(route[leg])
       and result[leg].with_peek.has(route[leg])
       and every lane in result[leg].crossed_out() { not lane.shares_street_with(route[leg]) }
+  }
+
+  // It rules out every place that she could have, and none that she couldn't.
+  claim every leg in 0..route.size {
+    is_true_to(night.ride, night.peeked, leg, result[leg])
+      and night.ride.leaves_just(result[leg].kept(), peeks_on_first(leg + 1, night.peeked))
+  }
+
+  prove every leg in 0..route.size {
+    peeks_on_first(leg + 1, night.peeked)
+      == peeks_on_first(leg, night.peeked) + [night.peeked.get(leg) == true]
   }
 
   List.filled_by(night.ride.route.size, leg => lesson_for(night.ride, night.peeked, leg))

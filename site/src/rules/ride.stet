@@ -36,10 +36,31 @@ pub fn Ride.clues(self, peeked: [Bool]) -> List<Clue> {
   })
 }
 
+// Whether a car that began in `start` and took our turns would have stayed on the streets, and
+// shown her the same wherever she peeked.
+spec fn Ride.is_mistakable_for(self, start: Lane, peeked: [Bool]) -> Bool {
+  peeked.size <= @route.size and every leg in 0..peeked.size {
+    @town.has(rival_on(leg, start, @route))
+      and (not peeked[leg]
+        or @town.glimpse(rival_on(leg, start, @route)) == @town.glimpse(@route[leg]))
+  }
+}
+
+// Whether these lanes are where all such cars have got to, with each listed once.
+pub spec fn Ride.leaves_just(self, lanes: [Lane], peeked: [Bool]) -> Bool {
+  1 <= peeked.size <= @route.size and lanes.all_distinct(it => it) and every lane: Lane {
+    lanes.has(lane) == any start: Lane {
+      @is_mistakable_for(start, peeked) and lane == rival_on(peeked.size - 1, start, @route)
+    }
+  }
+}
+
 // Every lane that the car could be in, for all that she knows.
 pub fn Ride.possible_lanes(self, peeked: [Bool]) -> List<Lane> {
   require 1 <= peeked.size <= @route.size
   spec actual = @route[peeked.size - 1]
+
+  claim @leaves_just(result, peeked)
 
   // The car's actual position is never ruled out.
   claim result.has(actual)
@@ -57,6 +78,14 @@ pub fn Ride.possible_lanes(self, peeked: [Bool]) -> List<Lane> {
     rival_is_caught(self, peeked, clues, start)
   }
 
+  prove every start: Lane {
+    explains(@town, start, clues) == @is_mistakable_for(start, peeked)
+      and lane_on(clues.size - 1, start, clues) == rival_on(clues.size - 1, start, @route)
+      and (if explains(@town, start, clues) { @town.has(start) })
+  } by {
+    clues_follow_rival(self, peeked, clues, start)
+  }
+
   possible_lanes(@town, clues)
 }
 
@@ -66,6 +95,13 @@ proof fn true_start_explains(ride: Ride, peeked: [Bool], clues: [Clue]) {
   claim explains(ride.town, ride.route[0], clues)
 }
 
+proof fn clues_follow_rival(ride: Ride, peeked: [Bool], clues: [Clue], start: Lane) {
+  require ride.gives(peeked, clues)
+  claim every leg in 0..clues.size {
+    lane_on(leg, start, clues) == rival_on(leg, start, ride.route)
+  }
+}
+
 // A start that explains the clues looks right on every leg where she peeked. That's more legs than
 // a rival is allowed.
 proof fn rival_is_caught(ride: Ride, peeked: [Bool], clues: [Clue], start: Lane) {
@@ -73,10 +109,7 @@ proof fn rival_is_caught(ride: Ride, peeked: [Bool], clues: [Clue], start: Lane)
   require peeked.count(it => it) >= ride.peeks
   claim start == ride.route[0]
 
-  prove every leg in 0..clues.size {
-    lane_on(leg, start, clues) == rival_on(leg, start, ride.route)
-  }
-
+  clues_follow_rival(ride, peeked, clues, start)
   prove every legs in 0..=peeked.size {
     peeked[..legs].count(it => it) <= lookalikes(legs, ride.town, start, ride.route)
   }
