@@ -19,6 +19,13 @@ pub table Heading.clockwise(self) -> Heading {
 pub fn Heading.opposite(self) -> Heading { @clockwise().clockwise() }
 
 pub fn Heading.turned(self, turn: Turn) -> Heading {
+  // On the map, left is a quarter turn counterclockwise, and right is one clockwise.
+  claim (result.dx, result.dy) == match turn {
+    :left => (@dy, -@dx)
+    :straight => (@dx, @dy)
+    :right => (-@dy, @dx)
+  }
+
   match turn {
     :left => @opposite().clockwise()
     :straight => self
@@ -43,7 +50,11 @@ pub fn Lane.new(x: i8, y: i8, heading: Heading) -> Lane {
 pub fn Lane.to(self) -> Junction { @from.next(@heading) }
 
 // The same street, driven the other way.
-pub fn Lane.reversed(self) -> Lane { Lane { from: @to(), heading: @heading.opposite() } }
+pub fn Lane.reversed(self) -> Lane {
+  claim result.from == @to() and result.to() == @from
+
+  Lane { from: @to(), heading: @heading.opposite() }
+}
 
 pub fn Lane.shares_street_with(self, other: Lane) -> Bool { self == other or @reversed() == other }
 

@@ -20,6 +20,8 @@ pub fn Guess.line(self, clues: [Clue]) -> List<Lane> {
 // Where an arrow key takes the crayon: round to face the other way, or on to the next street.
 pub fn nudged(town: Town, lane: Lane, heading: Heading) -> Lane {
   claim if town.has(lane) { town.has(result) }
+  claim result == lane or (result.from == lane.to() and result.heading == heading)
+  claim if town.has(Lane { from: lane.to(), heading }) { result != lane }
 
   next = Lane { from: lane.to(), heading }
   if town.has(next) { next } else { lane }

@@ -11,6 +11,15 @@ pub type Ride { pub readonly town: Town, pub readonly route: List<Lane>, pub rea
   claim is_telling(@town, @route, @peeks)
 
 pub fn Ride.of(town: Town, take route: List<Lane>, peeks: Int) -> Ride? {
+  // A fair route is never refused, and the ride is the one that was asked for.
+  claim (result is not none)
+    == (1 <= peeks <= (old route).size - 2
+      and leads_home(town, old route)
+      and is_telling(town, old route, peeks))
+  claim if result is some(ride) {
+    identical(ride.town, town) and ride.route == old route and ride.peeks == peeks
+  }
+
   if not (1 <= peeks <= route.size - 2) { return none }
   if not leads_home(town, route) or not is_telling(town, route, peeks) { return none }
   Ride { town, route, peeks }

@@ -33,6 +33,9 @@ pub fn Chart.record(edit self, level: Level, stars: StarCount) {
   claim every other: Level { @stars_for(other) >= old @stars_for(other) }
   claim @stars_for(level) == max(old @stars_for(level), stars)
 
+  // Nor does it add any to another night.
+  claim every other: Level { other == level or @stars_for(other) == old @stars_for(other) }
+
   @best[level.name] = max(@stars_for(level), stars)
 }
 

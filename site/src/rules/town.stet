@@ -50,7 +50,10 @@ pub fn Town.new(is_cloudy: Bool) -> Town { Town { streets: Map(), is_cloudy } }
 
 // Builds a street, or rebuilds one, so that it looks like this from the lane.
 pub fn Town.lay(edit self, lane: Lane, street: Street) {
-  claim @streets.get(lane) == street
+  claim @streets.get(lane) == street and @is_cloudy == old @is_cloudy
+  claim every other: Lane {
+    lane.shares_street_with(other) or @streets.get(other) == old @streets.get(other)
+  }
 
   @streets[lane] = street
   @streets[lane.reversed()] = street.mirrored()
@@ -64,6 +67,23 @@ pub fn Town.is_home(self, lane: Lane) -> Bool { @streets.get(lane)?.has_home() e
 pub fn Town.glimpse(self, lane: Lane) -> Glimpse? {
   claim result?.street == @streets.get(lane)
 
+  // On a clear night, looking the way that it gives for the moon is looking east.
+  claim if result is some(glimpse) {
+    match glimpse.moon {
+      none => @is_cloudy
+      some(bearing) => not @is_cloudy and looking(bearing, lane.heading) == :east
+    }
+  }
+
   street = try @streets.get(lane)
   Glimpse { street, moon: if @is_cloudy { none } else { moon_bearing(lane.heading) } }
+}
+
+spec fn looking(bearing: Bearing, heading: Heading) -> Heading {
+  match bearing {
+    :ahead => heading
+    :right => heading.turned(:right)
+    :behind => heading.opposite()
+    :left => heading.turned(:left)
+  }
 }
