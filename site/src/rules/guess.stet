@@ -1,6 +1,7 @@
 // Her crayon line. She says where one leg was, and the turns that she felt draw the rest.
 import ./clues { Clue }
 import ./grid { Heading, Lane }
+import ./ride { Ride }
 import ./town { Town }
 
 pub data Guess { leg: Int, lane: Lane }
@@ -15,6 +16,17 @@ pub fn Guess.line(self, clues: [Clue]) -> List<Lane> {
   for leg in reverse 0..@leg { line[leg] = line[leg + 1].before(clues[leg + 1].turn) }
   for leg in @leg + 1..clues.size { line[leg] = line[leg - 1].after(clues[leg].turn) }
   line
+}
+
+// If she's right about any one leg, her line is the whole route so far.
+pub proof fn right_guess_draws_route(ride: Ride, peeked: [Bool], clues: [Clue], guess: Guess) {
+  require ride.gives(peeked, clues)
+  require 0 <= guess.leg < clues.size and guess.lane == ride.route[guess.leg]
+  claim guess.line(clues) == ride.route[..clues.size]
+
+  line = guess.line(clues)
+  prove every leg in guess.leg..clues.size { line[leg] == ride.route[leg] }
+  prove every back in 0..=guess.leg { line[guess.leg - back] == ride.route[guess.leg - back] }
 }
 
 // Where an arrow key takes the crayon: round to face the other way, or on to the next street.

@@ -1,3 +1,6 @@
+import ./clues { possible_lanes }
+import ./level { Level }
+import ./planner { plan_ride }
 import ./sample { small_ride }
 
 // The small ride has five legs, so the car stops after 35 seconds.
@@ -51,4 +54,30 @@ test "settling shuts her eyes for good, and can't be done again" {
   night.peek()
   night.settle()
   expect night.peeked == [true, false] and night.settled_at == 0
+}
+
+// She knows the map and her clues, and nothing else about the ride.
+fn is_sure_of_our_street(night: Night) -> Bool {
+  town = night.ride.town
+  possible_lanes(town, night.clues()).all(lane => town.is_home(lane))
+}
+
+type Delay = u32 where it <= 5000
+
+test "a child who spends her peeks anywhere, and settles once she's sure, is carried in" (
+  level: Level,
+  seed: u16,
+  wishes: [Bool; 11],
+  delay: Delay,
+) {
+  var night = Night(plan_ride(level, seed))
+  while not night.is_over() {
+    night.advance(delay)
+    streets_before_ours = night.ride.route.size - 1 - night.leg()
+    if wishes[night.leg()] or night.peeks_left() >= streets_before_ours { night.peek() }
+    if is_sure_of_our_street(night) { night.settle() }
+    night.advance(7000 - delay)
+  }
+
+  expect night.outcome() == :carried
 }
