@@ -2,7 +2,9 @@
 import ./rules/grid { Lane, Turn }
 import ./rules/lesson { Lesson }
 import ./rules/level { Level }
-import ./rules/night { Night, Outcome, arrival_time, leg_at, settling_time }
+import ./rules/night {
+  Night, Outcome, arrival_time, leg_at, night_gives_nothing_away, settling_time,
+}
 import ./rules/town { Bearing, Glimpse }
 
 table car_does(turn: Turn) -> Str {
@@ -71,6 +73,14 @@ pub fn crayon_note(night: Night, line: [Lane], leg: Int) -> Text {
     town.glimpse(line[leg]) else return "The turns don’t fit. Your line runs off the streets."
   view = "Number {leg + 1}, going {line[leg].heading.name}, would have {describe(glimpse)}."
   if line.all(lane => town.has(lane)) { view } else { "{view} The turns don’t fit." }
+}
+
+pub proof fn words_give_nothing_away(a: Night, b: Night, line: [Lane], leg: Int) {
+  require a.seems_like(b) and 0 <= leg <= a.leg() and (line.is_empty() or leg < line.size)
+  claim narration(a) == narration(b)
+  claim crayon_note(a, line, leg) == crayon_note(b, line, leg)
+
+  night_gives_nothing_away(a, b)
 }
 
 pub table headline(outcome: Outcome) -> Str {

@@ -3,13 +3,35 @@
 import browser
 import math { pi }
 import ../rules/grid { Turn }
+import ../rules/night { Night, settling_time, still_time }
 import ./crayon { draw_line }
 import ./drawing { Pen, disc, fill_path, glow, height, placed, stroke_path, width }
+import ./drive { time_in_leg, turn_at }
 import ./figures { Mood, draw_face, draw_teddy, skin }
 import ./point { Point, ease, points }
 
 // `turn` is the latest one, which began `since_turn` seconds ago.
 pub data Feeling { mood: Mood, seconds: F64, turn: Turn?, since_turn: F64 }
+
+pub fn feeling_of(night: Night) -> Feeling {
+  Feeling {
+    mood: mood_of(night),
+    seconds: F64(night.now) / 1000.0,
+    turn: turn_at(night.ride, night.now),
+    since_turn: F64(time_in_leg(night.ride, night.now)) / 1000.0,
+  }
+}
+
+fn mood_of(night: Night) -> Mood {
+  still_for = night.now - (night.settled_at else return :listening)
+  if still_for < settling_time { return :listening }
+  if still_for < still_time - 2000 { :asleep } else { :bursting }
+}
+
+pub proof fn feeling_gives_nothing_away(a: Night, b: Night) {
+  require a.seems_like(b)
+  claim identical(feeling_of(a), feeling_of(b))
+}
 
 table pull_of(turn: Turn?) -> F64 {
   :left  => 1.0

@@ -1,6 +1,21 @@
 // Her eyes opening and closing, as an almond that grows to fill the picture.
 import browser
+import ../rules/night { Night, leg_at }
 import ./drawing { Pen, stroke_path }
+
+// In milliseconds.
+const lingering_time = 600
+
+// Her eyes stay open a little way into the corner, so that even a very late peek shows something.
+pub fn are_eyes_open(night: Night) -> Bool {
+  lingering_leg = leg_at(night.ride, night.now - lingering_time)
+  night.is_peeking() or (night.peeked[lingering_leg] and night.settled_at is none)
+}
+
+pub proof fn eyes_give_nothing_away(a: Night, b: Night) {
+  require a.seems_like(b)
+  claim are_eyes_open(a) == are_eyes_open(b)
+}
 
 // `openness` goes from 0 to 1. Whatever is already on the canvas shows outside the lids.
 pub fn through_eyelids(pen: Pen, openness: F64, draw: fn()) {

@@ -18,6 +18,10 @@ data Showing { leg: Int, clearness: F64 }
 // One street gives way to the next at the corner. Only those that she has peeked at are drawn, so
 // that eyes which are still closing get nothing for free.
 fn legs_in_view(ride: Ride, now: Int, peeked: [Bool]) -> List<Showing> {
+  claim every showing in result {
+    leg_at(ride, now) - 1 <= showing.leg <= leg_at(ride, now) and peeked.get(showing.leg) == true
+  }
+
   leg = leg_at(ride, now)
   change = if leg == 0 { 1.0 } else { ease(F64(time_in_leg(ride, now)), 0, F64(corner_time)) }
   [Showing { leg: leg - 1, clearness: 1.0 - change }, Showing { leg, clearness: change }].filter(

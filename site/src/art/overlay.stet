@@ -3,10 +3,10 @@ import ../rules/clues { Clue }
 import ../rules/grid { Lane, Turn }
 import ../rules/guess { Guess }
 import ../rules/lesson { Lesson }
-import ../rules/night { Night, leg_at, leg_time }
+import ../rules/night { Night, leg_at, leg_time, night_gives_nothing_away }
 import ../rules/ride { Ride }
 import ../rules/town { Town }
-import ./drive { Pose, braked_time, corner_time, cruising, pose_at, turn_at }
+import ./drive { Pose, braked_time, corner_time, cruising, pose_at, time_in_leg, turn_at }
 import ./marks { Mark }
 import ./point { Point }
 
@@ -28,7 +28,7 @@ fn trail_of(line: [Lane], clues: [Clue], first: Int, time: Int) -> List<Point> {
 
 // Her line goes as far each way as the streets allow. It has a cross where it leaves them, or else
 // a car that's `time` into the latest leg.
-pub fn guess_marks(town: Town, guess: Guess, clues: [Clue], time: Int) -> List<Mark> {
+fn guess_marks(town: Town, guess: Guess, clues: [Clue], time: Int) -> List<Mark> {
   line = guess.line(clues)
   first = (line[..guess.leg].find_last_where(lane => not town.has(lane)) else -1) + 1
   end = first + (line[first..].find_where(lane => not town.has(lane)) else line.size - first)
@@ -59,11 +59,34 @@ pub fn guess_marks(town: Town, guess: Guess, clues: [Clue], time: Int) -> List<M
 
 // An arrow for each lane that the car could be in. They keep to the right, so that two which are
 // going opposite ways can pass.
-pub fn arrow_marks(lanes: [Lane], turn: Turn?, time: Int) -> List<Mark> {
+fn arrow_marks(lanes: [Lane], turn: Turn?, time: Int) -> List<Mark> {
   lanes.map(lane => :arrow(kept_right(cruising(lane, turn, time))))
 }
 
 fn kept_right(pose: Pose) -> Pose { Pose { ..pose, at: pose.at + pose.forward.to_right() * 1.5 } }
+
+pub fn her_marks(night: Night, guess: Guess?) -> List<Mark> {
+  placed = guess else return []
+  guess_marks(night.ride.town, placed, night.clues(), time_in_leg(night.ride, night.now))
+}
+
+fn teddys_marks(night: Night) -> List<Mark> {
+  (ride, now) = (night.ride, night.now)
+  arrow_marks(ride.possible_lanes(night.peeked), turn_at(ride, now), time_in_leg(ride, now))
+}
+
+// All that's on the map during a ride.
+pub fn ride_marks(night: Night, guess: Guess?, has_help: Bool) -> List<Mark> {
+  if has_help { teddys_marks(night) + her_marks(night, guess) } else { her_marks(night, guess) }
+}
+
+// For one thing, her crayon car doesn't slow down when the real one does.
+pub proof fn marks_give_nothing_away(a: Night, b: Night, guess: Guess?, has_help: Bool) {
+  require a.seems_like(b) and (if guess is some(placed) { 0 <= placed.leg <= a.leg() })
+  claim identical(ride_marks(a, guess, has_help), ride_marks(b, guess, has_help))
+
+  night_gives_nothing_away(a, b)
+}
 
 // Where a car really is, and the way that it came.
 pub fn car_marks(ride: Ride, now: Int) -> List<Mark> {

@@ -2,6 +2,7 @@
 // Times are in milliseconds since she woke up.
 import ./clues { Clue }
 import ./ride { Ride }
+import ./route { turn_into }
 
 pub const leg_time = 7000
 
@@ -152,4 +153,29 @@ pub fn Night.outcome(self) -> Outcome? {
   settled_at = @settled_at else return :wide_awake
   if @now < arrival_time(@ride) { return :giggled }
   if @now - settled_at < settling_time { :too_late } else { :carried }
+}
+
+// Whether two nights have been the same to her so far: the map, the turns, her glimpses and what
+// she did. The cars may be in different places, and have different ways left to go, but neither has
+// reached the driveway. Whatever shows during a ride has to be the same on both.
+pub spec fn Night.seems_like(self, other: Night) -> Bool {
+  (ours, theirs) = (@ride, other.ride)
+  identical(ours.town, theirs.town)
+    and ours.peeks == theirs.peeks
+    and (@now, @peeked, @settled_at) == (other.now, other.peeked, other.settled_at)
+    and @now <= min(arrival_time(ours), arrival_time(theirs)) - 2000
+    and every leg, did_peek in @peeked {
+      turn_into(ours.route, leg) == turn_into(theirs.route, leg)
+        and (not did_peek
+          or ours.town.glimpse(ours.route[leg]) == theirs.town.glimpse(theirs.route[leg]))
+    }
+}
+
+// The cards and the buttons show only these.
+pub proof fn night_gives_nothing_away(a: Night, b: Night) {
+  require a.seems_like(b)
+  claim a.clues() == b.clues() and a.outcome() == b.outcome()
+  claim a.peeks_left() == b.peeks_left()
+    and a.can_peek() == b.can_peek()
+    and a.can_settle() == b.can_settle()
 }

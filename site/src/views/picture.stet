@@ -1,23 +1,19 @@
 // The large picture: the child, what she sees when she peeks, and how the night ends.
 import browser
-import ../art/back_seat { Feeling, draw_back_seat }
+import ../art/back_seat { draw_back_seat, feeling_of }
 import ../art/doorstep { draw_doorstep }
 import ../art/drawing { Pen, pen_for }
-import ../art/drive { time_in_leg, turn_at }
-import ../art/eyelids { through_eyelids }
-import ../art/figures { Mood }
+import ../art/eyelids { are_eyes_open, through_eyelids }
 import ../art/outlook { draw_outlook }
 import ../frames { Ticker }
 import ../game
 import ../replay
 import ../rules/ride { Ride }
-import ../rules/night { Night, leg_at, settling_time, still_time }
 import ../words
 
 // In milliseconds.
 const opening_time = 350.0
 const closing_time = 800.0
-const lingering_time = 600
 
 pub view Picture() {
   <figure class="picture">
@@ -54,12 +50,6 @@ fn animate(pen: Pen) {
   }
 }
 
-// Her eyes stay open a little way into the corner, so that even a very late peek shows something.
-fn are_eyes_open(night: Night) -> Bool {
-  lingering_leg = leg_at(night.ride, night.now - lingering_time)
-  night.is_peeking() or (night.peeked[lingering_leg] and night.settled_at is none)
-}
-
 fn paint(pen: Pen, openness: F64) {
   night = game.night
   if game.phase == :waiting and game.practice is some(drive) {
@@ -80,18 +70,3 @@ fn paint(pen: Pen, openness: F64) {
 }
 
 fn all_of(ride: Ride) -> List<Bool> { List.filled(ride.route.size, true) }
-
-fn feeling_of(night: Night) -> Feeling {
-  Feeling {
-    mood: mood_of(night),
-    seconds: F64(night.now) / 1000.0,
-    turn: turn_at(night.ride, night.now),
-    since_turn: F64(time_in_leg(night.ride, night.now)) / 1000.0,
-  }
-}
-
-fn mood_of(night: Night) -> Mood {
-  still_for = night.now - (night.settled_at else return :listening)
-  if still_for < settling_time { return :listening }
-  if still_for < still_time - 2000 { :asleep } else { :bursting }
-}

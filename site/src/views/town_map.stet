@@ -2,15 +2,13 @@
 import browser
 import icons { Icon }
 import ../art/drawing { Pen, height, pen_for, width }
-import ../art/drive { time_in_leg, turn_at }
 import ../art/map { draw_map }
 import ../art/marks { Mark, draw_marks }
-import ../art/overlay { arrow_marks, car_marks, guess_marks, replay_marks }
+import ../art/overlay { car_marks, her_marks, replay_marks, ride_marks }
 import ../art/point { Point }
 import ../art/sheet { Sheet }
 import ../game
 import ../replay
-import ../rules/night { Night }
 import ../words
 import ./nights { EarnedStars }
 
@@ -63,21 +61,10 @@ fn current_marks() -> List<Mark> {
   night = game.night
   match game.phase {
     :waiting => game.practice.map(drive => car_marks(drive, game.practice_time(drive))) else []
-    :riding | :paused => teddys_marks(night) + her_marks(night)
-    :home => her_marks(night) + car_marks(night.ride, night.now)
+    :riding | :paused => ride_marks(night, game.guess, game.level.has_help())
+    :home => her_marks(night, game.guess) + car_marks(night.ride, night.now)
     :replaying => replay_marks(night, replay.lessons[replay.leg], replay.time)
   }
-}
-
-fn her_marks(night: Night) -> List<Mark> {
-  guess = game.guess else return []
-  guess_marks(night.ride.town, guess, game.clues, time_in_leg(night.ride, night.now))
-}
-
-fn teddys_marks(night: Night) -> List<Mark> {
-  if not game.level.has_help() { return [] }
-  (ride, now) = (night.ride, night.now)
-  arrow_marks(ride.possible_lanes(night.peeked), turn_at(ride, now), time_in_leg(ride, now))
 }
 
 pub view MapNote() {
