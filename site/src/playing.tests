@@ -5,7 +5,8 @@
 //   3. Left, and west past a clock tower on the left, under orange lamps.
 //   4. Left, and south between another clock tower and some oaks.
 //   5. Straight on, to our house on the right.
-import test_tabs { BrowserTab, css, open_tab }
+import test_tabs { BrowserTab, TestColor, css, open_tab }
+import ./art/point { Point }
 
 pub fn open_known_ride() -> BrowserTab {
   tab = open_tab("/?night=1&town=2")
@@ -45,3 +46,17 @@ pub fn mark_at(tab: BrowserTab, x: F64, y: F64) -> Text {
 }
 
 pub fn map_note(tab: BrowserTab) -> Text { tab.texts(css(".note p")).join(" | ") }
+
+// The colors at some points of a canvas, in the units that it was drawn in.
+pub fn colors_at(tab: BrowserTab, canvas: Str, points: [Point], width: F64 = 800.0) -> List<TestColor> {
+  scale = tab.bounding_box(css(canvas)).width / width
+  points.map(point => tab.color_at(css(canvas), point.x * scale, point.y * scale))
+}
+
+// Taps the map of any town, at a point in the units that it was drawn in.
+pub fn tap_sheet(tab: BrowserTab, point: Point) {
+  scale = tab.bounding_box(css(".paper")).width / 800.0
+  tab.point_at(css(".paper"), point.x * scale, point.y * scale)
+  tab.pointer_down()
+  tab.pointer_up()
+}

@@ -8,7 +8,8 @@ import ./drive { Pose, corner_time, pose_at, time_in_leg }
 import ./lens { project }
 import ./map { crayon_for }
 import ./drawing { Pen }
-import ./point { ease }
+import ./point { Point, ease }
+import ./sheet { direction_of }
 import ./sky { draw_sky }
 import ./street { bulb_of, draw_street }
 
@@ -31,7 +32,7 @@ fn legs_in_view(ride: Ride, now: Int, peeked: [Bool]) -> List<Showing> {
 
 pub fn draw_outlook(pen: Pen, ride: Ride, now: Int, peeked: [Bool]) {
   (pose, seconds) = (pose_at(ride, now), F64(now) / 1000.0)
-  draw_sky(pen, pose, ride.town.is_cloudy, seconds)
+  draw_sky(pen, pose_under_sky(ride, pose), ride.town.is_cloudy, seconds)
   var spills = List<Spill>()
   for showing in legs_in_view(ride, now, peeked) {
     props = overhead(ride, showing.leg)
@@ -43,6 +44,14 @@ pub fn draw_outlook(pen: Pen, ride: Ride, now: Int, peeked: [Bool]) {
   }
 
   draw_cabin(pen, spills)
+}
+
+// Every town has the same clouds, so if they were fixed to the map she could steer by them. They're
+// fixed to the way that the car set off, and show only the turns that she has felt.
+fn pose_under_sky(ride: Ride, pose: Pose) -> Pose {
+  if not ride.town.is_cloudy { return pose }
+  first = direction_of(ride.route[0].heading)
+  Pose { ..pose, forward: Point(pose.forward.dot(first), pose.forward.dot(first.to_right())) }
 }
 
 fn spill_from(pose: Pose, prop: Prop, clearness: F64) -> Spill? {

@@ -1,3 +1,5 @@
+import ../rules/level { Level }
+import ../rules/planner { plan_ride }
 import ../rules/sample { small_ride }
 
 fn legs(now: Int, peeked: [Bool]) -> List<Int> {
@@ -14,4 +16,21 @@ test "streets come into view in the order that they're driven" {
 test "eyes that are still closing don't see the next street" {
   expect legs(8000, [true, false]) == [0]
   expect legs(9000, [true, false]).is_empty()
+}
+
+test "the clouds start the same whichever way the car is going, and the moon doesn't" (
+  level: Level,
+  seed: u8,
+) {
+  ride = plan_ride(level, seed)
+  pose = pose_at(ride, 0)
+  expect pose_under_sky(ride, pose).forward
+    == if level.is_cloudy { Point(1, 0) } else { pose.forward }
+}
+
+test "the clouds wheel round with the turns" {
+  // The small ride is cloudy, and turns right into its third street.
+  (before, after) = (pose_at(small_ride(), 13_000), pose_at(small_ride(), 17_000))
+  expect pose_under_sky(small_ride(), after).forward
+    == pose_under_sky(small_ride(), before).forward.to_right()
 }

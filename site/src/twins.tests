@@ -1,0 +1,87 @@
+// Two rides that seem the same to her, and so have to look the same. The proofs of that stop at the
+// views, and this reads the page itself.
+import test_tabs { BrowserTab, TestColor, css, open_tab, wait }
+import ./art/point { Point }
+import ./art/sheet { Sheet }
+import ./playing { colors_at, tap_sheet }
+import ./rules/grid { Lane }
+import ./rules/guess { Guess }
+import ./rules/planner { plan_ride }
+
+// These are towns of the fourth night, which is cloudy. The first test says what they share.
+const short_seed = 1176
+const long_seed = 1987
+const peeked = [false, false, false, false, true, false]
+const wrong_guess = Guess { leg: 4, lane: Lane(1, 3, :north) }
+
+test "the twins give the same clues, though they go different ways and only one is nearly home" {
+  (short, long) = (plan_ride(:wedding, short_seed), plan_ride(:wedding, long_seed))
+  expect short.route.size == 6 and long.route.size == 8
+  expect short.clues(peeked) == long.clues(peeked)
+  expect short.route[4].heading != long.route[4].heading
+
+  // Her guess is wrong in both towns, but keeps to the streets of both, and looks alike in them.
+  expect short.town.glimpse(wrong_guess.lane) == long.town.glimpse(wrong_guess.lane)
+  for ride in [short, long] {
+    expect ride.route[4] != wrong_guess.lane
+    expect wrong_guess.line(ride.clues(peeked)).all(lane => ride.town.has(lane))
+  }
+}
+
+// All that shows but the map, which differs since each link has its own town.
+data Look { words: List<Text>, stillness: Text?, picture: List<TestColor>, marks: List<TestColor> }
+
+fn look_at(tab: BrowserTab, places: [Point]) -> Look {
+  grid = List.filled_by(48, i => Point(50.0 + 100.0 * F64(i % 8), 50.0 + 100.0 * F64(i / 8)))
+  Look {
+    words: tab.screen().lines()[1..].map(line => "{line}"),
+    stillness: if tab.count(css("progress")) > 0 {
+      tab.attribute(css("progress"), "value")
+    } else {
+      none
+    },
+    picture: colors_at(tab, ".picture canvas", grid),
+    marks: colors_at(tab, ".marks", places),
+  }
+}
+
+// She peeks on the fifth street, draws her line, and settles on the sixth. The last look is 40
+// seconds in, as the short ride is about to reach the driveway.
+fn watch(seed: Int) -> List<Look> {
+  town = plan_ride(:wedding, seed).town
+  sheet = Sheet(town)
+
+  // A look takes in both real routes, and the whole of the street that her crayon car ends on.
+  routes = plan_ride(:wedding, short_seed).route + plan_ride(:wedding, long_seed).route
+  places = routes.map(lane => sheet.along(lane, 0.5))
+    + List.filled_by(25, i => sheet.along(wrong_guess.lane.after(:straight), F64(i) / 25.0))
+
+  tab = open_tab("/?night=4&town={seed}")
+  tab.set_frame_rate(2)
+  tab.click("Shut your eyes")
+  var looks = List<Look>()
+  for second in 1..=40 {
+    wait(1s)
+    if second == 29 { tab.press("space") }
+    if second == 31 { tap_sheet(tab, sheet.along(wrong_guess.lane, 0.8)) }
+    if second == 38 { tab.press("s") }
+    if second is 3 | 16 | 30 | 33 | 36 | 37 | 39 | 40 { looks.push(look_at(tab, places)) }
+  }
+
+  tab.close()
+  looks
+}
+
+test "until the driveway, nothing on the page tells the twins apart" with test_tabs {
+  set_time_limit(120s)
+  (short, long) = (watch(short_seed), watch(long_seed))
+  for i, look in short {
+    expect look.words == long[i].words and look.stillness == long[i].stillness
+    expect look.marks == long[i].marks
+    expect look.picture == long[i].picture
+  }
+
+  // There was something to compare: a glimpse, a crayon car on the move, and her keeping still.
+  expect short[3].words.any(line => line.contains("You see pines on the left"))
+  expect short[6].marks != short[7].marks and short[6].stillness != short[7].stillness
+}
