@@ -5,19 +5,39 @@
 //   3. Left, and west past a clock tower on the left, under orange lamps.
 //   4. Left, and south between another clock tower and some oaks.
 //   5. Straight on, to our house on the right.
-import test_tabs { BrowserTab, TestColor, css, open_tab }
+import test_tabs { BrowserTab, TestColor, css, open_tab, wait }
 import ./art/point { Point }
+import ./rules/level { Level }
 
 pub fn open_known_ride() -> BrowserTab {
-  tab = open_tab("/?night=1&town=2")
-  tab.set_frame_rate(2)
-  tab
+  open_ride(:grandma, 2)
 }
 
 pub fn start_known_ride() -> BrowserTab {
   tab = open_known_ride()
   tab.click("Shut your eyes")
   tab
+}
+
+pub fn open_ride(level: Level, seed: Int) -> BrowserTab {
+  tab = open_tab("/?night={level.number()}&town={seed}")
+  tab.set_frame_rate(2)
+  tab
+}
+
+// She settles down at once, so the replay comes ten seconds later, and has the whole route.
+pub fn open_replay_of(level: Level, seed: Int) -> BrowserTab {
+  tab = open_ride(level, seed)
+  tab.click("Shut your eyes")
+  tab.press("s")
+  wait(12s)
+  tab.click("Watch the replay")
+  tab
+}
+
+pub fn seek(tab: BrowserTab, time: Int) {
+  tab.type("Time in the replay", "{time}")
+  wait(500ms)
 }
 
 pub fn caption(tab: BrowserTab) -> Text { tab.texts(css("figcaption > *")).join(" | ") }
@@ -59,4 +79,16 @@ pub fn tap_sheet(tab: BrowserTab, point: Point) {
   tab.point_at(css(".paper"), point.x * scale, point.y * scale)
   tab.pointer_down()
   tab.pointer_up()
+}
+
+// How far a pixel is from a color such as "#ffab45", with `share` of another mixed in.
+pub fn distance_from(pixel: TestColor, color: Str, other: Str = "#000000", share: F64 = 0.0) -> F64 {
+  channels = [(pixel.r, 1), (pixel.g, 3), (pixel.b, 5)]
+  channels.sum(((seen, at)) => {
+    (F64(seen) - channel_of(color, at) * (1.0 - share) - channel_of(other, at) * share).abs()
+  })
+}
+
+fn channel_of(color: Str, at: Int) -> F64 {
+  F64(color[at..at + 2].parse_digits(16) else panic("a color has six hex digits"))
 }

@@ -1,9 +1,9 @@
 // Two rides that seem the same to her, and so have to look the same. The proofs of that stop at the
 // views, and this reads the page itself.
-import test_tabs { BrowserTab, TestColor, css, open_tab, wait }
+import test_tabs { BrowserTab, TestColor, css, wait }
 import ./art/point { Point }
 import ./art/sheet { Sheet }
-import ./playing { colors_at, tap_sheet }
+import ./playing { colors_at, open_ride, tap_sheet }
 import ./rules/grid { Lane }
 import ./rules/guess { Guess }
 import ./rules/planner { plan_ride }
@@ -56,8 +56,7 @@ fn watch(seed: Int) -> List<Look> {
   places = routes.map(lane => sheet.along(lane, 0.5))
     + List.filled_by(25, i => sheet.along(wrong_guess.lane.after(:straight), F64(i) / 25.0))
 
-  tab = open_tab("/?night=4&town={seed}")
-  tab.set_frame_rate(2)
+  tab = open_ride(:wedding, seed)
   tab.click("Shut your eyes")
   var looks = List<Look>()
   for second in 1..=40 {
