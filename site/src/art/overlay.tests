@@ -1,4 +1,9 @@
+import ../rules/lesson { lessons_of }
+import ../rules/level { Level }
+import ../rules/night { arrival_time }
+import ../rules/planner { plan_ride }
 import ../rules/sample { small_ride, small_town }
+import ./sheet { direction_of }
 
 fn marks_for(guess: Guess, legs: Int) -> List<Mark> {
   clues = small_ride().clues([true, false, false, false, false][..legs])
@@ -20,4 +25,88 @@ test "a line that runs off the streets ends in a cross, and has no car" {
 
 test "a line that can't have come from anywhere begins with a cross" {
   expect marks_for(Guess { leg: 1, lane: Lane(0, 0, :east) }, 2).has(:cross(Point(-10, 0)))
+}
+
+fn arrows_in(marks: [Mark]) -> List<Pose> {
+  marks.filter_map(mark => if mark is :arrow(pose) { pose } else { none })
+}
+
+fn crosses_in(marks: [Mark]) -> List<Point> {
+  marks.filter_map(mark => if mark is :cross(at) { at } else { none })
+}
+
+fn has_arrow_on(marks: [Mark], car: Pose) -> Bool {
+  arrows_in(marks).any(arrow => (arrow.at - car.at).length() < 2.0 and arrow.forward == car.forward)
+}
+
+// The points of a street are up to 35 meters from its middle, and those of any other are farther.
+fn is_on_street(point: Point, lane: Lane) -> Bool {
+  (from, to) = (lane.from, lane.to())
+  (point - Point(F64(from.x + to.x), F64(from.y + to.y)) * 35.0).length() < 35.0
+}
+
+fn played(level: Level, seed: u8, wishes: [Bool]) -> Night {
+  var night = Night(plan_ride(level, seed))
+  for wants_peek in wishes {
+    if wants_peek { night.peek() }
+    night.advance(7000)
+  }
+
+  night
+}
+
+test "all through the replay, an arrow is on the real car, and no cross is on its street" (
+  level: Level,
+  seed: u8,
+  wishes: [Bool; 11],
+) {
+  night = played(level, seed, wishes)
+  lessons = lessons_of(night)
+  for now in 0..=arrival_time(night.ride) by 1750 {
+    (leg, car) = (leg_at(night.ride, now), pose_at(night.ride, now))
+    marks = replay_marks(night, lessons[leg], now)
+    expect marks.has(:car(:truth, car)) and has_arrow_on(marks, car)
+    expect not crosses_in(marks).any(cross => is_on_street(cross, night.ride.route[leg]))
+  }
+}
+
+test "once a corner is over, the replay's marks are on just the places in its lesson" (
+  level: Level,
+  seed: u8,
+  wishes: [Bool; 11],
+) {
+  night = played(level, seed, wishes)
+  for leg, lesson in lessons_of(night) {
+    turning = replay_marks(night, lesson, 7000 * leg + 1000)
+    expect arrows_in(turning).size == lesson.before.size and crosses_in(turning).is_empty()
+
+    marks = replay_marks(night, lesson, 7000 * leg + 4000)
+    (arrows, crosses) = (arrows_in(marks), crosses_in(marks))
+    expect arrows.size == lesson.kept().size and crosses.size == lesson.crossed_out().size
+    for i, lane in lesson.kept() {
+      expect is_on_street(arrows[i].at, lane) and arrows[i].forward == direction_of(lane.heading)
+    }
+
+    for i, lane in lesson.crossed_out() { expect is_on_street(crosses[i], lane) }
+  }
+}
+
+test "Teddy has an arrow for each place that fits, and one is the car's" (
+  seed: u8,
+  wishes: [Bool; 4],
+) {
+  var night = played(:grandma, seed, wishes)
+  night.advance(1000)
+  marks = ride_marks(night, none, true)
+  expect marks.size == night.ride.possible_lanes(night.peeked).size
+  expect has_arrow_on(marks, pose_at(night.ride, night.now))
+  expect ride_marks(night, none, false).is_empty()
+}
+
+test "her crayon car keeps going while the real one slows down" {
+  var night = Night(small_ride())
+  night.advance(32_500)
+  expect ride_marks(night, Guess { leg: 4, lane: Lane(1, 1, :west) }, false).last()
+    == :car(:child, Pose { at: Point(35, 70), forward: Point(-1, 0) })
+  expect pose_at(night.ride, night.now).at.x > 41.0
 }
