@@ -45,8 +45,11 @@ fn look_at(tab: BrowserTab, places: [Point]) -> Look {
   }
 }
 
-// She peeks on the fifth street, draws her line, and settles on the sixth. The last look is 40
-// seconds in, as the short ride is about to reach the driveway.
+// Her eyes are open at 29 seconds, with the street before still in sight, and at 35.5, with the
+// next one coming up. At 40, the short ride is about to reach the driveway.
+const moments = [3000, 16_000, 29_000, 33_000, 35_500, 37_500, 39_000, 40_000]
+
+// She peeks on the fifth street, draws her line, settles on the sixth, and pauses.
 fn watch(seed: Int) -> List<Look> {
   town = plan_ride(:wedding, seed).town
   sheet = Sheet(town)
@@ -59,20 +62,23 @@ fn watch(seed: Int) -> List<Look> {
   tab = open_ride(:wedding, seed)
   tab.click("Shut your eyes")
   var looks = List<Look>()
-  for second in 1..=40 {
-    wait(1s)
-    if second == 29 { tab.press("space") }
-    if second == 31 { tap_sheet(tab, sheet.along(wrong_guess.lane, 0.8)) }
-    if second == 38 { tab.press("s") }
-    if second is 3 | 16 | 30 | 33 | 36 | 37 | 39 | 40 { looks.push(look_at(tab, places)) }
+  for now in 500..=40_000 by 500 {
+    wait(500ms)
+    if now == 28_500 { tab.press("space") }
+    if now == 31_000 { tap_sheet(tab, sheet.along(wrong_guess.lane, 0.8)) }
+    if now == 38_000 { tab.press("s") }
+    if moments.has(now) { looks.push(look_at(tab, places)) }
   }
 
+  tab.press("p")
+  wait(1s)
+  looks.push(look_at(tab, places))
   tab.close()
   looks
 }
 
 test "until the driveway, nothing on the page tells the twins apart" with test_tabs {
-  set_time_limit(120s)
+  set_time_limit(5m)
   (short, long) = (watch(short_seed), watch(long_seed))
   for i, look in short {
     expect look.words == long[i].words and look.stillness == long[i].stillness
@@ -80,7 +86,8 @@ test "until the driveway, nothing on the page tells the twins apart" with test_t
     expect look.picture == long[i].picture
   }
 
-  // There was something to compare: a glimpse, a crayon car on the move, and her keeping still.
+  // There was something to compare: a glimpse, a crayon car on the move, keeping still and a pause.
   expect short[3].words.any(line => line.contains("You see pines on the left"))
   expect short[6].marks != short[7].marks and short[6].stillness != short[7].stillness
+  expect short[8].words.any(line => line.contains("Paused"))
 }
