@@ -3,11 +3,11 @@ import test_tabs { BrowserTab, TestColor, css, wait }
 import ./art/point { Point }
 import ./art/shapes { Crayon }
 import ./art/sheet { Sheet }
-import ./playing { colors_at, distance_from, open_ride }
+import ./playing { colors_at, distance_from, open_replay_of, open_ride, seed_of }
 import ./rules/grid { Heading, Lane }
 import ./rules/level { Level }
 import ./rules/planner { plan_ride }
-import ./rules/town { Bearing, Glimpse, Lamps, Sight, Street }
+import ./rules/town { Bearing, Glimpse, Lamps, Sight, Street, Town }
 
 with test_tabs
 
@@ -57,8 +57,21 @@ fn Paper.has_moon_at(self, center: Point, radius: F64) -> Bool {
   has_color(@row(center, radius / 2.0, 5), "#e8b100")
 }
 
+// Each gap between two junctions has a line of its lamps' color, or none if it has no street.
+fn expect_streets(map: Paper, level: Level, town: Town) {
+  for x in 0..level.columns {
+    for y in 0..level.rows {
+      for lane in [Lane(x, y, :east), Lane(x, y, :south)] {
+        expect map.lamps_at(Sheet(town).along(lane, 0.2)) == town.streets.get(lane)?.lamps
+      }
+    }
+  }
+}
+
+const map_canvas = ".paper canvas:first-child"
+
 fn map_of(level: Level, seed: Int) -> Paper {
-  Paper { tab: open_ride(level, seed), canvas: ".paper canvas:first-child", width: 800 }
+  Paper { tab: open_ride(level, seed), canvas: map_canvas, width: 800 }
 }
 
 test "the map has every street and sight of the town, and no others" {
@@ -71,13 +84,34 @@ test "the map has every street and sight of the town, and no others" {
     expect map.sight_at(sheet.beside(lane), sheet.icon_size()) == street.right
   }
 
-  for x in 0..Level.seaside.columns {
-    for y in 0..Level.seaside.rows {
-      for lane in [Lane(x, y, :east), Lane(x, y, :south)] {
-        expect map.lamps_at(sheet.along(lane, 0.2)) == town.streets.get(lane)?.lamps
-      }
-    }
-  }
+  expect_streets(map, :seaside, town)
+}
+
+test "the red ring is round our house" {
+  town = plan_ride(:grandma, 2).town
+  (map, sheet) = (map_of(:grandma, 2), Sheet(town))
+  ringed = town.streets.keys().filter(lane => {
+    top = sheet.beside(lane) - Point(0, 0.65 * sheet.icon_size())
+    has_color(map.row(top, 8, 5), Crayon.red.color)
+  })
+
+  expect ringed == [Lane(0, 1, :south)]
+}
+
+test "another ride on the same night gets its own map, and its own replay" {
+  set_time_limit(120s)
+  tab = open_replay_of(:grandma, 2)
+  tab.click("Another ride")
+  ride = plan_ride(:grandma, seed_of(tab))
+  expect_streets(Paper { tab, canvas: map_canvas, width: 800 }, :grandma, ride.town)
+
+  tab.click("Shut your eyes")
+  tab.press("s")
+  wait(12s)
+  tab.click("Watch the replay")
+  counts =
+    List.filled_by(ride.route.size, leg => ride.possible_lanes(List.filled(leg + 1, false)).size)
+  expect tab.texts(css(".tally")) == counts.map(count => count.with_noun("place", "places"))
 }
 
 table edge_toward(heading: Heading) -> Point {

@@ -92,3 +92,10 @@ pub fn distance_from(pixel: TestColor, color: Str, other: Str = "#000000", share
 fn channel_of(color: Str, at: Int) -> F64 {
   F64(color[at..at + 2].parse_digits(16) else panic("a color has six hex digits"))
 }
+
+// The page deals each new ride at random, and its link says which town that was.
+pub fn seed_of(tab: BrowserTab) -> Int {
+  tab.click("Copy a link to this ride")
+  wait(500ms)
+  (tab.copied() else "").cut_last('=').1?.to_int() else panic("a link ends with its town")
+}

@@ -1,12 +1,14 @@
 // Reads the view through the windows back from its pixels, and compares it with the town. Where to
 // look is written out here, in meters from her eyes, and doesn't come from the drawing's code.
-import test_tabs { BrowserTab, TestColor }
+import math { pi }
+import test_tabs { BrowserTab, TestColor, wait }
 import ./art/lens { Spot, project, scale_at }
 import ./art/point { Point }
 import ./art/shapes { Crayon }
-import ./playing { colors_at, distance_from, open_replay_of, seek }
+import ./art/sheet { Sheet }
+import ./playing { colors_at, distance_from, open_replay_of, open_ride, seed_of, seek }
 import ./rules/level { Level }
-import ./rules/planner { plan_ride }
+import ./rules/planner { plan_practice, plan_ride }
 import ./rules/ride { Ride }
 import ./rules/town { Bearing, Glimpse, Lamps, Sight }
 
@@ -141,4 +143,35 @@ test "wires run from pole to pole, all the way along both sides" with test_tabs 
     seek(tab, 4 * 7000 + time)
     expect shows(tab, pole, -1, 2.5) and shows(tab, pole, 1, 2.5)
   }
+}
+
+test "the cabin hides everything that's level with her eyes, so she can't see the road"
+    with test_tabs {
+  tab = open_replay_of(:seaside, 5188)
+  seek(tab, 4000)
+  horizon = List.filled_by(13, i => Point.at_angle(pi * (0.2 + 0.05 * F64(i))))
+  points = horizon.map(it => project(Spot(it.x, it.y, 0)))
+  expect points.all(point => 0.0 < point.x < 800.0 and point.y < 600.0)
+
+  // The sky is much brighter than this, most of all near the horizon.
+  expect colors_at(tab, ".picture canvas", points).all(pixel => pixel.r < 90 and pixel.b < 100)
+}
+
+test "the practice drive is through the town that was just dealt, and isn't the real ride"
+    with test_tabs {
+  tab = open_ride(:grandma, 2)
+
+  // This holds the drive still, four seconds in.
+  tab.set_reduced_motion(true)
+  tab.click("Night 3, 0 stars")
+  seed = seed_of(tab)
+  ride = plan_ride(:film, seed)
+  drive = plan_practice(ride.town, seed) else panic("there's a practice drive for every town")
+  glimpse = glimpses_of(drive)[0]
+  expect glimpse.street != glimpses_of(ride)[0].street
+  expect sights_on(tab, -1, 0.71) == [glimpse.street.left]
+  expect sights_on(tab, 1, 0.71) == [glimpse.street.right]
+
+  starts = [drive.route[0], ride.route[0]].map(lane => Sheet(ride.town).along(lane, 0.49))
+  expect colors_at(tab, ".marks", starts).map(pixel => pixel.a > 0) == [true, false]
 }

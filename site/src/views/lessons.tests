@@ -1,5 +1,10 @@
 import test_tabs { BrowserTab, css, wait }
-import ../playing { caption, map_note, mark_at, start_known_ride }
+import ../art/point { Point }
+import ../art/sheet { Sheet, direction_of }
+import ../playing {
+  caption, colors_at, distance_from, map_note, mark_at, open_replay_of, seek, start_known_ride,
+}
+import ../rules/planner { plan_ride }
 
 with test_tabs
 
@@ -49,4 +54,19 @@ test "the replay stops at the end, and Play starts it again" {
   expect caption(tab).starts_with("You missed open sky on the left, our house on the right")
   tab.click("Play")
   expect caption(tab).starts_with("You saw open sky on the left, pines on the right")
+}
+
+test "on each street of the replay, the map has an arrow for every other place that fits" {
+  set_time_limit(120s)
+  ride = plan_ride(:grandma, 36)
+  (tab, sheet) = (open_replay_of(:grandma, 36), Sheet(ride.town))
+  for leg in 1..ride.route.size - 1 {
+    // Every car is 20 of the 70 meters along, and the real one covers its own arrow.
+    seek(tab, 7000 * leg + 3000)
+    lanes = ride.town.streets.keys().filter(lane => lane != ride.route[leg])
+    spots = lanes.map(lane => sheet.along(lane, 0.3) + direction_of(lane.heading).to_right() * 4.0)
+    has_arrow = colors_at(tab, ".marks", spots).map(pixel => distance_from(pixel, "#0a7a3c") < 30.0)
+    fitting = ride.possible_lanes(List.filled(leg + 1, false))
+    expect has_arrow == lanes.map(lane => fitting.has(lane))
+  }
 }
