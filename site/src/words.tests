@@ -1,4 +1,5 @@
 import ./rules/sample { small_ride, street }
+import ./rules/town { Sight }
 
 test "a glimpse is described from left to right" {
   expect describe(Glimpse { street: street(:steeple, :pines), moon: :behind })
@@ -13,4 +14,33 @@ test "nothing gives away our street until it's too late to settle" {
   expect narration(night) == "Street 5. The car goes straight on."
   night.advance(1)
   expect narration(night) == "Gravel under the wheels. This is the driveway!"
+}
+
+test "each sight and each place of the moon is called by its own name" {
+  expect Sight.all.all(
+    sight => sight.label.ends_with(sight.name.replace("_", " ")) or sight == :home
+  )
+  for moon in Bearing.all {
+    expect describe(Glimpse { street: street(:sky, :sky), moon }).ends_with(moon.name)
+  }
+}
+
+fn moral_of(before: Int, after: Int, did_peek: Bool) -> Text {
+  lesson = Lesson {
+    turn: :left,
+    glimpse: Glimpse { street: street(:sky, :sky), moon: none },
+    did_peek,
+    before: List.filled(before, Lane(0, 0, :east)),
+    with_peek: List.filled(after, Lane(0, 0, :east)),
+  }
+
+  "{tally(lesson)}. {moral(lesson, 1)}"
+}
+
+test moral_of {
+  1, 1, true  => "1 → 1 place. By now only one place fit, the real one. You could have saved this peek."
+  1, 1, false => "1 place. By now only one place fit, the real one. There was no need to peek."
+  3, 3, true  => "3 → 3 places. After this corner, 3 places fit. Your peek ruled out none, since they all look alike."
+  3, 2, false => "3 places. After this corner, 3 places fit. A peek would have ruled out 1, leaving 2."
+  3, 1, true  => "3 → 1 place. After this corner, 3 places fit. Your peek ruled out 2, leaving only the real one."
 }

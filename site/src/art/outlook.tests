@@ -1,6 +1,8 @@
+import ../rules/grid { Lane }
 import ../rules/level { Level }
 import ../rules/planner { plan_ride }
 import ../rules/sample { small_ride }
+import ../rules/town { Lamps }
 
 fn legs(now: Int, peeked: [Bool]) -> List<Int> {
   legs_in_view(small_ride(), now, peeked).map(it => it.leg)
@@ -33,4 +35,9 @@ test "the clouds wheel round with the turns" {
   (before, after) = (pose_at(small_ride(), 13_000), pose_at(small_ride(), 17_000))
   expect pose_under_sky(small_ride(), after).forward
     == pose_under_sky(small_ride(), before).forward.to_right()
+}
+
+test "a lamp lights the cabin in its own color" (lamps: Lamps) {
+  prop = Prop { thing: :lamp(lamps), lane: Lane(0, 0, :east), along: 2, aside: 5 }
+  expect spill_from(pose_at(small_ride(), 0), prop, 1.0)?.color == crayon_for(lamps).at_night
 }

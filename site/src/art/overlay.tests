@@ -110,3 +110,12 @@ test "her crayon car keeps going while the real one slows down" {
     == :car(:child, Pose { at: Point(35, 70), forward: Point(-1, 0) })
   expect pose_at(night.ride, night.now).at.x > 41.0
 }
+
+test "the replay puts a Z where she settled down, once the car has got there" {
+  var night = Night(small_ride())
+  night.advance(11_500)
+  night.settle()
+  (lessons, z) = (lessons_of(night), Mark.badge("Z", Point(105, 0)))
+  expect not replay_marks(night, lessons[1], 11_000).any(mark => mark is :badge(_, _))
+  expect replay_marks(night, lessons[3], 25_000).has(z)
+}

@@ -1,5 +1,5 @@
 import test_tabs { BrowserTab, TestColor, css, wait }
-import ../playing { start_known_ride }
+import ../playing { open_ride, start_known_ride }
 
 with test_tabs
 
@@ -78,4 +78,28 @@ test "after a giggle she walks, and the replay shows the clock tower that she ne
   tab.type("Time in the replay", "18000")
   wait(1s)
   expect is_brick(color_at(tab, 110, 300))
+}
+
+// The turn's arrow is on a cream disc, on the side that it points to. Its shaft starts at the
+// bottom.
+fn arrows_over_her(tab: BrowserTab) -> List<Text> {
+  [("left", 110.0, 18.0), ("straight", 400.0, 0.0), ("right", 690.0, -18.0)]
+    .filter(((_, x, shaft)) => {
+      color_at(tab, x, 132).g > 200 and color_at(tab, x + shaft, 104).g < 120
+    })
+    .map(it => "{it.0}")
+}
+
+test "with her eyes shut, she pictures the turn that the car has just taken" {
+  set_time_limit(120s)
+
+  // On its map, this ride goes east, south, south, west and south.
+  tab = open_ride(:film, 1564)
+  tab.click("Shut your eyes")
+  wait(1500ms)
+  expect arrows_over_her(tab).is_empty()
+  for turn in ["right", "straight", "right", "left"] {
+    wait(7s)
+    expect arrows_over_her(tab) == [turn]
+  }
 }
