@@ -161,7 +161,7 @@ test "the practice drive is through the town that was just dealt, and isn't the 
     with test_tabs {
   tab = open_ride(:grandma, 2)
 
-  // This holds the drive still, four seconds in.
+  // This holds the drive still, four seconds in. A test is dealt the same town on every run.
   tab.set_reduced_motion(true)
   tab.click("Night 3, 0 stars")
   seed = seed_of(tab)

@@ -8,6 +8,12 @@ const lingering_time = 600
 
 // Her eyes stay open a little way into the corner, so that even a very late peek shows something.
 pub fn are_eyes_open(night: Night) -> Bool {
+  claim if night.is_peeking() { result }
+  claim if result {
+    night.settled_at is none
+      and (night.peeked[night.leg()] or night.peeked.get(night.leg() - 1) == true)
+  }
+
   lingering_leg = leg_at(night.ride, night.now - lingering_time)
   night.is_peeking() or (night.peeked[lingering_leg] and night.settled_at is none)
 }
