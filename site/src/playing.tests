@@ -9,9 +9,7 @@ import test_tabs { BrowserTab, TestColor, css, open_tab, wait }
 import ./art/point { Point }
 import ./rules/level { Level }
 
-pub fn open_known_ride() -> BrowserTab {
-  open_ride(:grandma, 2)
-}
+pub fn open_known_ride() -> BrowserTab { open_ride(:grandma, 2) }
 
 pub fn start_known_ride() -> BrowserTab {
   tab = open_known_ride()
@@ -68,7 +66,12 @@ pub fn mark_at(tab: BrowserTab, x: F64, y: F64) -> Text {
 pub fn map_note(tab: BrowserTab) -> Text { tab.texts(css(".note p")).join(" | ") }
 
 // The colors at some points of a canvas, in the units that it was drawn in.
-pub fn colors_at(tab: BrowserTab, canvas: Str, points: [Point], width: F64 = 800.0) -> List<TestColor> {
+pub fn colors_at(
+  tab: BrowserTab,
+  canvas: Str,
+  points: [Point],
+  width: F64 = 800.0,
+) -> List<TestColor> {
   scale = tab.bounding_box(css(canvas)).width / width
   points.map(point => tab.color_at(css(canvas), point.x * scale, point.y * scale))
 }
@@ -82,7 +85,12 @@ pub fn tap_sheet(tab: BrowserTab, point: Point) {
 }
 
 // How far a pixel is from a color such as "#ffab45", with `share` of another mixed in.
-pub fn distance_from(pixel: TestColor, color: Str, other: Str = "#000000", share: F64 = 0.0) -> F64 {
+pub fn distance_from(
+  pixel: TestColor,
+  color: Str,
+  other: Str = "#000000",
+  share: F64 = 0.0,
+) -> F64 {
   channels = [(pixel.r, 1), (pixel.g, 3), (pixel.b, 5)]
   channels.sum(((seen, at)) => {
     (F64(seen) - channel_of(color, at) * (1.0 - share) - channel_of(other, at) * share).abs()

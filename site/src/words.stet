@@ -2,9 +2,7 @@
 import ./rules/grid { Lane, Turn }
 import ./rules/lesson { Lesson }
 import ./rules/level { Level }
-import ./rules/night {
-  Night, Outcome, arrival_time, leg_at, night_gives_nothing_away, settling_time,
-}
+import ./rules/night { Night, Outcome, arrival_time, leg_at, settling_time }
 import ./rules/town { Bearing, Glimpse }
 
 table car_does(turn: Turn) -> Str {
@@ -79,8 +77,6 @@ pub proof fn words_give_nothing_away(a: Night, b: Night, line: [Lane], leg: Int)
   require a.seems_like(b) and 0 <= leg <= a.leg() and (line.is_empty() or leg < line.size)
   claim narration(a) == narration(b)
   claim crayon_note(a, line, leg) == crayon_note(b, line, leg)
-
-  night_gives_nothing_away(a, b)
 }
 
 pub table headline(outcome: Outcome) -> Str {

@@ -61,7 +61,6 @@ pub fn possible_lanes(town: Town, clues: [Clue]) -> List<Lane> {
 
   var lanes = List<Lane>()
   for start, _ in town.streets {
-    invariant lanes.all_distinct(it => it)
     invariant every other: Lane {
       if _rest.has(other) { not lanes.has(lane_on(clues.size - 1, other, clues)) }
     }

@@ -51,6 +51,8 @@ fn count_lookalikes(town: Town, start: Lane, route: [Lane]) -> Int {
   var rival = start, count = 0
   for leg, lane in route {
     invariant leg == 0 and rival == start or leg > 0 and rival == rival_on(leg - 1, start, route)
+
+    // The count so far is the spec's, for the legs that are done.
     invariant count == lookalikes(leg, town, start, route)
 
     if leg > 0 { rival = rival.after(turn_into(route, leg)) }

@@ -1,5 +1,4 @@
 import test_tabs { BrowserTab, css, wait }
-import ../art/point { Point }
 import ../art/sheet { Sheet, direction_of }
 import ../playing {
   caption, colors_at, distance_from, map_note, mark_at, open_replay_of, seek, start_known_ride,
