@@ -32,38 +32,66 @@ A *street* runs from one junction to the next, and a *place* is a street and a d
 **Everything overhead belongs to a real place on the map, passed in the true order.**
 - Proved: every tree, pole, lamp and landmark that's listed for a stretch of the ride stands beside
   the street that the car is on, and is what the town has on that side. The two sights that a
-  glimpse names are in that list. A route keeps to the streets without jumping, the clock takes them
-  in order, and what's on the left going one way is on the right going back.
-- Only tested: the car's path along those streets, and the drawing of the sky, the moon and the map.
-  So is the fact that every window is above her eyes, which keeps the road out of sight.
+  glimpse names are in that list, with any landmark halfway along, and both sides have lamps of the
+  color that it names. On a clear night it puts the moon in the east, and on a cloudy one it has
+  none. A route keeps to the streets without jumping, the clock takes them in order, and what's on
+  the left going one way is on the right going back.
+- Only tested: the car's path along those streets, and all of the drawing. Tests read the pixels
+  back, on a few chosen rides: every kind of sight in the windows on each side, the wires, the lamps
+  and the moon, a whole map, and some sketches. They know a sight by its colors, so they wouldn't
+  notice a misshapen one. It's also only tested that the cabin keeps the road out of sight.
 
 **A route is used only if its turns and landmarks reveal the final street in time.**
 - Proved: on any ride, once she has spent her peeks, *on whichever streets she likes*, the car's
   actual place is the only one that fits, and it stays that way. Every ride is long enough to spend
   them with a whole street to go before hers, and ends the first time that it's on hers. Settling in
-  the first five seconds of that street always gets her carried in.
-- Only tested: that the search for such a route finds one.
+  the first five seconds of that street always gets her carried in. If she's right about any one
+  street, the crayon line that's worked out from it is the whole route so far.
+- Only tested: that the search for such a route finds one, and that these add up to a win for a
+  player who uses nothing but the map and her clues.
 
 **The replay never rules out the car's actual position.**
 - Proved: on every street, whatever she did, the actual place is among those that the replay keeps,
-  and among those that it says a peek would have left. No cross is on the car's street. For any
-  turns and glimpses, the places that are worked out are exactly those that fit them.
-- Only tested: that the replay uses just the glimpses that she had, the counts and sentences on the
-  page, and where the marks are drawn.
+  and among those that it says a peek would have left. The places that it keeps are exactly those
+  that fit the turns and the glimpses that she had by then, each counted once. What it says a peek
+  would have left adds only that street's glimpse. The streets that it lists for a cross are exactly
+  those that her peek there ruled out in both directions, and the car's is never one.
+- Only tested: the counts and sentences on the page, and where the marks are drawn.
 
-It's also proved that she never gets more peeks than the ride allows, that she's carried in exactly
-when she settled 2 to 10 seconds before the stop, and that recording a worse night loses no stars.
-The proofs are about calls that return, and don't show that the page never panics. Awarding the
-stars, the controls and the layout are only tested. The sound has been neither tested nor heard.
+**Until the driveway, a ride shows only what follows from the map, the turns, her peeks and what she
+does.** The driveway is the last two seconds. Even the clouds give no heading, since they're fixed to
+the way that the car set off.
+- Proved: take any two nights that have been alike in those ways, wherever the cars are and however
+  far they have to go. They give the same captions, crayon notes, marks for the map, clues for the
+  cards, peeks left and chances to act, and she has the same look on her face. Her eyes open only
+  for a peek, and only streets that she peeked on are listed for the windows.
+- Only tested: that the page shows those answers and nothing more, and that the view through the
+  windows is the same. One pair of rides is compared for that, by its text and a sample of its pixels.
+
+It's also proved that she never gets more peeks than the ride allows, and can have one on any street
+until they run out or she settles. Peeking and settling down leave the ride, the clock and her
+earlier peeks as they were. She's carried in exactly when she settled 2 to 10 seconds before the
+stop, and each other ending comes for its own reason. Recording a night loses no stars, and changes
+no other night's.
+
+The proofs stop at the page's state and its views, so it's only tested that those pass the rules the
+right values. They're about calls that return, and don't show that the page never panics. Awarding
+the stars, the controls and the layout are only tested. The sound has been neither tested nor heard,
+and no check covers what it could give away.
 
 ## Where things are
 
 | In site/src | |
 |-|-|
-| rules/ | The town, the deduction, the clock and every claim. Start with ride.stet |
+| rules/ | The town, the deduction, the clock and most of the claims. Start with ride.stet |
 | art/ | The drawing, which has no state. The map and the sky share shapes.stet |
 | game.stet, replay.stet, sound.stet | The page's state |
 | app.stet, views/, words.stet | The markup, and what it says |
+| window.tests, paper.tests | Read the windows, the map and the sketches back from their pixels |
+| twins.tests | Plays two rides that should look the same |
+
+The page tests play particular towns, so a change to how towns are made means choosing new ones.
+window.tests and twins.tests each begin with a test that says what theirs need.
 
 The page uses Stet's look, icons, shortcuts, toasts and tooltips. It leaves two parts that might
 have fit. The nights aren't widgets/tabs, whose arrow keys select a tab, because choosing a night
