@@ -55,7 +55,7 @@ A *street* runs from one junction to the next, and a *place* is a street and a d
   and among those that it says a peek would have left. The places that it keeps are exactly those
   that fit the turns and the glimpses that she had by then, each counted once. What it says a peek
   would have left adds only that street's glimpse. The streets that it lists for a cross are exactly
-  those that her peek there ruled out in both directions, and the car's is never one.
+  those that fit before her peek there and now fit in neither direction, so never the car's.
 - Only tested: the counts and sentences on the page, and where the marks are drawn.
 
 **Until the driveway, a ride shows only what follows from the map, the turns, her peeks and what she
