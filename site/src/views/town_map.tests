@@ -50,6 +50,18 @@ test "a second tap turns the guess round, and she's told if the turns don't fit"
     == "Number 1, going west, would have poplars on the left, oaks on the right, blue lamps, moon behind."
 }
 
+test "tapping the street of a second peek doesn't spoil a line that's already right" {
+  tab = start_known_ride()
+  tab.press("space")
+  tap_map(tab, 0.7, 1)
+  wait(8s)
+  tab.press("space")
+  tap_map(tab, 1, 0.3)
+  expect map_note(tab).starts_with("Number 2, going north")
+  tap_map(tab, 1, 0.3)
+  expect map_note(tab).starts_with("Number 2, going south")
+}
+
 test "a card chooses which street a tap is about" {
   tab = start_known_ride()
   wait(15s)
