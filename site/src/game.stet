@@ -3,7 +3,7 @@ import router
 import storage
 import ./frames { Ticker }
 import ./rules/grid { Heading, Lane }
-import ./rules/guess { Guess, nudged }
+import ./rules/guess { Guess, nudged, tapped }
 import ./rules/level { Level }
 import ./rules/night { Night, arrival_time }
 import ./rules/planner { plan_practice, plan_ride }
@@ -86,11 +86,8 @@ pub fn begin_replay() {
 
 pub fn choose_leg(leg: Int) { @chosen_leg = leg }
 
-// A second tap on the same street turns the guess round.
 pub fn place_guess(lane: Lane) {
-  if not @is_under_way { return }
-  (leg, drawn) = (@leg_to_place, @line.get(@leg_to_place) else lane.reversed())
-  @guess = Guess { leg, lane: if drawn.shares_street_with(lane) { drawn.reversed() } else { lane } }
+  if @is_under_way { @guess = tapped(@guess, @clues, @leg_to_place, lane) }
 }
 
 // With no street to move from, the crayon starts at any.

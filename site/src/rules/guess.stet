@@ -29,6 +29,37 @@ pub proof fn right_guess_draws_route(ride: Ride, peeked: [Bool], clues: [Clue], 
   prove every back in 0..=guess.leg { line[guess.leg - back] == ride.route[guess.leg - back] }
 }
 
+// Her guess after she taps this lane to place this leg. A second tap turns it round.
+pub fn tapped(guess: Guess?, clues: [Clue], leg: Int, lane: Lane) -> Guess {
+  require 0 <= leg < clues.size and (if guess is some(placed) { 0 <= placed.leg < clues.size })
+  claim result.leg == leg and result.lane.shares_street_with(lane)
+  claim if guess is some(placed) and placed.leg == leg and placed.lane.shares_street_with(lane) {
+    result.lane == placed.lane.reversed()
+  }
+
+  drawn = guess?.line(clues).get(leg) else lane.reversed()
+  Guess { leg, lane: if drawn.shares_street_with(lane) { drawn.reversed() } else { lane } }
+}
+
+// If her line is right, then placing another leg on its true street leaves it right, whichever end
+// of that street she taps.
+pub proof fn true_tap_keeps_right_line(
+  ride: Ride,
+  peeked: [Bool],
+  clues: [Clue],
+  guess: Guess,
+  leg: Int,
+  lane: Lane,
+) {
+  require ride.gives(peeked, clues)
+  require 0 <= guess.leg < clues.size and guess.lane == ride.route[guess.leg]
+  require 0 <= leg < clues.size and leg != guess.leg and ride.route[leg].shares_street_with(lane)
+  claim tapped(guess, clues, leg, lane).line(clues) == ride.route[..clues.size]
+
+  right_guess_draws_route(ride, peeked, clues, guess)
+  right_guess_draws_route(ride, peeked, clues, tapped(guess, clues, leg, lane))
+}
+
 // Where an arrow key takes the crayon: round to face the other way, or on to the next street.
 pub fn nudged(town: Town, lane: Lane, heading: Heading) -> Lane {
   claim if town.has(lane) { town.has(result) }
