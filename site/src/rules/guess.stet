@@ -29,7 +29,8 @@ pub proof fn right_guess_draws_route(ride: Ride, peeked: [Bool], clues: [Clue], 
   prove every back in 0..=guess.leg { line[guess.leg - back] == ride.route[guess.leg - back] }
 }
 
-// Her guess after she taps this lane to place this leg. A second tap turns it round.
+// Her guess after she taps this lane to place this leg. If her line already has the leg on that
+// street, a first tap agrees with it. A second tap turns it round.
 pub fn tapped(guess: Guess?, clues: [Clue], leg: Int, lane: Lane) -> Guess {
   require 0 <= leg < clues.size and (if guess is some(placed) { 0 <= placed.leg < clues.size })
   claim result.leg == leg and result.lane.shares_street_with(lane)
@@ -37,8 +38,10 @@ pub fn tapped(guess: Guess?, clues: [Clue], leg: Int, lane: Lane) -> Guess {
     result.lane == placed.lane.reversed()
   }
 
-  drawn = guess?.line(clues).get(leg) else lane.reversed()
-  Guess { leg, lane: if drawn.shares_street_with(lane) { drawn.reversed() } else { lane } }
+  placed = guess else return Guess { leg, lane }
+  drawn = placed.line(clues)[leg]
+  if not drawn.shares_street_with(lane) { return Guess { leg, lane } }
+  Guess { leg, lane: if placed.leg == leg { drawn.reversed() } else { drawn } }
 }
 
 // If her line is right, then placing another leg on its true street leaves it right, whichever end
