@@ -50,6 +50,16 @@ test "a second tap turns the guess round, and she's told if the turns don't fit"
     == "Number 1, going west, would have poplars on the left, oaks on the right, blue lamps, moon behind."
 }
 
+test "a second tap turns the guess round, even if a corner came between the two" {
+  tab = start_known_ride()
+  wait(6s)
+  tap_map(tab, 0.3, 1)
+  expect map_note(tab).starts_with("Number 1, going west")
+  wait(2s)
+  tap_map(tab, 0.3, 1)
+  expect map_note(tab).starts_with("Number 1, going east")
+}
+
 test "tapping the street of a second peek doesn't spoil a line that's already right" {
   tab = start_known_ride()
   tab.press("space")
