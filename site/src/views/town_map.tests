@@ -60,6 +60,19 @@ test "a second tap turns the guess round, even if a corner came between the two"
   expect map_note(tab).starts_with("Number 1, going east")
 }
 
+test "however she began her line, a corner doesn't change what her next tap or arrow does" {
+  set_time_limit(120s)
+  (beginning, next) = (each("peek", "card", "neither"), each("tap", "arrow"))
+  tab = start_known_ride()
+  if beginning == "peek" { tab.press("space") }
+  if beginning == "card" { tab.click(css(".street-card")) }
+  tap_map(tab, 0.7, 1)
+  wait(8s)
+  expect tab.texts(css(".street-card[aria-pressed=true] b")) == ["1"]
+  if next == "tap" { tap_map(tab, 0.7, 1) } else { tab.press("left") }
+  expect map_note(tab).starts_with("Number 1, going west, would have pines on the left")
+}
+
 test "tapping the street of a second peek doesn't spoil a line that's already right" {
   tab = start_known_ride()
   tab.press("space")
