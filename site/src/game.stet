@@ -25,7 +25,8 @@ pub var phase = Phase.waiting
 
 pub var guess: Guess? = none
 
-// The leg that a tap on the map is about. Each peek chooses its own, and so can a card.
+// The leg that a tap on the map is about. Each peek chooses its own, and so can a card. Until then
+// it's the one that her line was drawn for, or with no line, the one that the car is on.
 var chosen_leg: Int? = none
 
 // Milliseconds since the ride was dealt, or since it ended.
@@ -33,7 +34,7 @@ pub var idle_time = 0
 
 pub live is_under_way = @phase is :riding | :paused
 pub live clues = @night.clues()
-pub live leg_to_place = @chosen_leg else @night.leg()
+pub live leg_to_place = @chosen_leg else @guess?.leg else @night.leg()
 pub live line = @guess?.line(@clues) else []
 pub live stars = Star.all.filter(star => is_earned(star, @night, @line))
 

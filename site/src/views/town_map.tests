@@ -58,6 +58,9 @@ test "a second tap turns the guess round, even if a corner came between the two"
   wait(2s)
   tap_map(tab, 0.3, 1)
   expect map_note(tab).starts_with("Number 1, going east")
+
+  tab.click("Rub out")
+  expect map_note(tab).starts_with("Tap the street that you think is number 2.")
 }
 
 test "however she began her line, a corner doesn't change what her next tap or arrow does" {
