@@ -44,6 +44,16 @@ test "the replay crosses out the lanes that a peek ruled out, and not the car's 
   expect mark_at(tab, 0.286, 1) == "red" and mark_at(tab, 2.286, 2) == "nothing"
 }
 
+test "on a street that she missed, the map shows which places a peek would have left" {
+  tab = open_replay_of(:grandma, 2)
+  seek(tab, 3500)
+  expect map_note(tab) == "When you woke, 32 places fit. A peek would have ruled out 30, leaving 2."
+
+  // All three of these have an arrow, and the first two have pines on the right.
+  starts = [(0.0, 1.0), (2.0, 2.0), (1.0, 0.0)]
+  expect starts.map(((x, y)) => mark_at(tab, x + 0.43, y + 0.15)) == ["green", "green", "nothing"]
+}
+
 test "the replay stops at the end, and Play starts it again" {
   tab = open_replay()
   tab.type("Time in the replay", "33000")
