@@ -91,6 +91,32 @@ test "once a corner is over, the replay's marks are on just the places in its le
   }
 }
 
+// How many marks, apart from the real car and its trail, are on a car that's in this place.
+fn marks_on(marks: [Mark], car: Pose) -> Int {
+  marks.count(mark => match mark {
+    :arrow(pose) => (pose.at - car.at).length() < 2.0 and pose.forward == car.forward
+    else => false
+  })
+}
+
+test "peek or no peek, the replay's marks tell the places that a glimpse leaves from the rest" (
+  level: Level,
+  seed: u8,
+  wishes: [Bool; 11],
+) {
+  night = played(level, seed, wishes)
+  for leg, lesson in lessons_of(night) {
+    now = 7000 * leg + 3500
+    (marks, time) = (replay_marks(night, lesson, now), braked_time(night.ride, now))
+    on_real_car = marks_on(marks, pose_at(night.ride, now))
+    marked_alike = lesson.before.filter(lane => {
+      marks_on(marks, cruising(lane, turn_at(night.ride, now), time)) == on_real_car
+    })
+
+    expect marked_alike == lesson.with_peek
+  }
+}
+
 test "Teddy has an arrow for each place that fits, and one is the car's" (
   seed: u8,
   wishes: [Bool; 4],
