@@ -19,7 +19,8 @@ It's a web page written in Stet, whose pages are experimental. It has only been 
   line follows the turns from there. A tap places your latest peek, unless you choose another card.
 - **Settle down** (S) as the car turns into your street. You get one try, which has to be 2 to 10
   seconds before the car stops. **Pause** (P) costs nothing.
-- **Watch the replay** to see which places each glimpse ruled out, or would have.
+- **Watch the replay** to see which places each glimpse ruled out. Where you didn't peek, rings mark
+  the places that a peek would have left.
 
 There are five nights, and every ride has a new town. Teddy helps on the first, and the last two have
 no moon. A ride earns a star for being carried, another if that left a peek to spare, and one for a

@@ -108,6 +108,16 @@ pub fn tally(lesson: Lesson) -> Text {
   if lesson.did_peek { "{lesson.before.size} → {after}" } else { after }
 }
 
+pub fn legend(lesson: Lesson) -> Text {
+  marks = if lesson.did_peek {
+    "crosses are ruled out"
+  } else {
+    "rings are what a peek would have left"
+  }
+
+  "Green arrows still fit, {marks}, and Z is where you settled down."
+}
+
 // What this leg's glimpse told her, or could have.
 pub fn moral(lesson: Lesson, leg: Int) -> Text {
   (before, after) = (lesson.before.size, lesson.with_peek.size)

@@ -3,7 +3,7 @@ import browser
 import ./crayon { draw_line }
 import ./drawing { Pen, disc, fill_path, placed, stroke, stroke_path }
 import ./drive { Pose }
-import ./point { Point }
+import ./point { Point, closed, oval }
 import ./sheet { Sheet }
 
 // Her guess is in one color, and what really happened is in another.
@@ -17,15 +17,17 @@ pub type Mark =
   | car(Author, Pose)
   | badge(Text, Point)
   | arrow(Pose)
+  | ring(Pose)
   | cross(Point)
 
 const paper = "#fffaf0"
+const green = "#0a7a3c"
 
 table layer_of(mark: Mark) -> Int {
-  :trail(_, _)              => 0
-  :cross(_) or :badge(_, _) => 1
-  :arrow(_)                 => 2
-  :car(_, _)                => 3
+  :trail(_, _)                          => 0
+  :ring(_) or :cross(_) or :badge(_, _) => 1
+  :arrow(_)                             => 2
+  :car(_, _)                            => 3
 }
 
 pub fn draw_marks(pen: Pen, sheet: Sheet, marks: [Mark]) {
@@ -44,6 +46,7 @@ fn draw_mark(pen: Pen, sheet: Sheet, mark: Mark) {
     :badge(label, at) => draw_badge(pen, label, sheet.place(at))
     :arrow(pose) =>
       placed(pen, sheet.place(pose.at), pose.forward.angle(), 1, () => draw_arrow(pen))
+    :ring(pose) => draw_ring(pen, sheet.place(pose.at))
     :cross(at) => placed(pen, sheet.place(at), 0, 1, () => draw_cross(pen))
   }
 }
@@ -69,7 +72,14 @@ fn draw_badge(pen: Pen, label: Str, center: Point) {
 fn draw_arrow(pen: Pen) {
   dart = "M 14 0 L -10 -11 L -4 0 L -10 11 Z"
   stroke_path(pen, paper, 5, dart)
-  fill_path(pen, "#0a7a3c", dart)
+  fill_path(pen, green, dart)
+}
+
+// It's wide enough to go round a car.
+fn draw_ring(pen: Pen, center: Point) {
+  ring = closed(oval(center, 48, 48))
+  stroke(pen, paper, 8, ring)
+  stroke(pen, green, 4, ring)
 }
 
 fn draw_cross(pen: Pen) {

@@ -97,13 +97,17 @@ pub fn car_marks(ride: Ride, now: Int) -> List<Mark> {
 }
 
 // The real car, and all the others that she couldn't have told from it. A glimpse takes effect
-// once the corner is over.
+// once the corner is over. If she missed it, the places that it would have left get a ring.
 pub fn replay_marks(night: Night, lesson: Lesson, now: Int) -> List<Mark> {
   (turn, time) = (turn_at(night.ride, now), braked_time(night.ride, now))
   var marks =
     arrow_marks(if time < corner_time { lesson.before } else { lesson.kept() }, turn, time)
   if time >= corner_time {
     marks.append(lesson.crossed_out().map(lane => :cross(cruising(lane, :straight, 3000).at)))
+  }
+
+  if time >= corner_time and not lesson.did_peek {
+    marks.append(lesson.with_peek.map(lane => :ring(kept_right(cruising(lane, turn, time)))))
   }
 
   if night.settled_at is some(settled_at) and settled_at <= now {

@@ -94,7 +94,7 @@ test "once a corner is over, the replay's marks are on just the places in its le
 // How many marks, apart from the real car and its trail, are on a car that's in this place.
 fn marks_on(marks: [Mark], car: Pose) -> Int {
   marks.count(mark => match mark {
-    :arrow(pose) => (pose.at - car.at).length() < 2.0 and pose.forward == car.forward
+    :arrow(pose) | :ring(pose) => (pose.at - car.at).length() < 2.0 and pose.forward == car.forward
     else => false
   })
 }

@@ -42,6 +42,7 @@ test "the replay crosses out the lanes that a peek ruled out, and not the car's 
   wait(1s)
   expect mark_at(tab, 0.286, 0) == "cross" and mark_at(tab, 0.714, 1) != "cross"
   expect mark_at(tab, 0.286, 1) == "red" and mark_at(tab, 2.286, 2) == "nothing"
+  expect tab.has_text(css(".moral small"), "crosses are ruled out")
 }
 
 test "on a street that she missed, the map shows which places a peek would have left" {
@@ -52,6 +53,7 @@ test "on a street that she missed, the map shows which places a peek would have 
   // All three of these have an arrow, and the first two have pines on the right.
   starts = [(0.0, 1.0), (2.0, 2.0), (1.0, 0.0)]
   expect starts.map(((x, y)) => mark_at(tab, x + 0.43, y + 0.15)) == ["green", "green", "nothing"]
+  expect tab.has_text(css(".moral small"), "rings are what a peek would have left")
 }
 
 test "the replay stops at the end, and Play starts it again" {

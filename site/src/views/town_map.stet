@@ -83,9 +83,7 @@ pub view MapNote() {
       :replaying => {
         <div class="moral">
           <p>{words.moral(replay.lessons[replay.leg], replay.leg)}</p>
-          <small>
-            "Green arrows still fit, crosses are ruled out, and Z is where you settled down."
-          </small>
+          <small>{words.legend(replay.lessons[replay.leg])}</small>
         </div>
       }
     }
