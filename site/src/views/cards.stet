@@ -5,6 +5,7 @@ import ../art/drawing { pen_for }
 import ../art/sketch { draw_sketch }
 import ../rules/grid { Turn }
 import ../rules/town { Glimpse }
+import ../wipes
 import ../words
 
 pub view TurnLabel(leg: Int, turn: Turn) {
@@ -31,6 +32,7 @@ pub view Sketch(glimpse: Glimpse) {
     height="150"
     role="img"
     aria-label={words.describe(glimpse)}
+    key={wipes.count}
     on.mount={draw_sketch(pen_for(element), glimpse)}
   ></canvas>
 }

@@ -9,6 +9,7 @@ import ../frames { Ticker }
 import ../game
 import ../replay
 import ../rules/ride { Ride }
+import ../wipes
 import ../words
 
 // In milliseconds.
@@ -22,6 +23,7 @@ pub view Picture() {
       height="900"
       role="img"
       aria-label="The back seat"
+      key={wipes.count}
       on.mount={await animate(pen_for(element))}
     ></canvas>
     if game.phase == :paused { <p class="paused">"Paused"</p> }

@@ -9,6 +9,7 @@ import ../art/point { Point }
 import ../art/sheet { Sheet }
 import ../game
 import ../replay
+import ../wipes
 import ../words
 import ./nights { EarnedStars }
 
@@ -25,6 +26,7 @@ pub view TownMap() {
       height="900"
       role="img"
       aria-label="A crayon map of town"
+      key={wipes.count}
       on.mount={draw_map(pen_for(element), game.night.ride.town)}
     ></canvas>
     <canvas
@@ -32,6 +34,7 @@ pub view TownMap() {
       width="1200"
       height="900"
       aria-hidden="true"
+      key={wipes.count}
       on.mount={await keep_marked(pen_for(element))}
     ></canvas>
   </div>
