@@ -30,3 +30,33 @@ test "the buttons fit the narrowest phone" {
   phone.tab.press("p")
   expect phone.shows_all_of("Drive on")
 }
+
+// What's left for the page on some common phones, each way up, with the browser's bars and without.
+const sizes = [
+  (320, 568), (360, 640), (375, 553), (375, 667), (390, 750), (667, 331), (740, 360), (844, 340),
+  (932, 430),
+]
+
+test "on any phone, a ride has the picture, the map and every button in view" {
+  set_time_limit(120s)
+  (width, height) = each(sizes)
+  phone = open_phone(width, height)
+  tab = phone.tab
+
+  // She has scrolled down to read the instructions, and has a long note under the map.
+  tab.scroll_by(css(".picture"), 0, 400)
+  wait(1s)
+  for key in ["enter", "space", "up", "p"] { tab.press(key) }
+  wait(1s)
+  for target in [css(".picture"), css(".paper"), "Peek", "Settle down", "Drive on"] {
+    expect phone.shows_all_of(target)
+  }
+
+  expect not tab.bounding_box(css(".paper")).overlaps(tab.bounding_box(css(".controls")))
+  expect not tab.overflows_horizontally(css("html"))
+  expect not tab.overflows_horizontally(css(".controls"))
+
+  tab.press("s")
+  wait(12s)
+  expect phone.shows_all_of(css("figcaption h2")) and phone.shows_all_of("Watch the replay")
+}
