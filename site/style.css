@@ -399,20 +399,21 @@ canvas {
   .welcome kbd { display: none; }
 }
 
-@media (max-width: 46rem), (max-height: 32rem) {
-  main.under-way > header { display: none; }
-}
-
 /* On a narrow screen the map goes under the picture, and the buttons stay within a thumb's reach. */
-@media (max-width: 46rem) {
+@media (max-width: 46rem), (max-height: 32rem) {
   main {
+    /* The widest that leaves room for the buttons, and for the note and the cards as well. */
+    --with-buttons: calc((100dvh - 5.5rem) * 2 / 3 + 1rem);
+    --with-cards: calc((100dvh - 17rem) * 2 / 3);
+
     grid-template: "header" "picture" "map" "note" "diary" 1fr "controls" / minmax(0, 1fr);
     gap: 0.4rem;
-    width: min(100%, max(24rem, (100dvh - 17rem) * 2 / 3));
+    width: min(100%, max(clamp(20rem, var(--with-buttons), 24rem), var(--with-cards)));
     min-height: 100dvh;
     padding: 0.4rem 0.5rem 0;
   }
 
+  main.under-way > header { display: none; }
   main:has(.welcome) { grid-template-areas: "header" "picture" "diary" "map" "note" "controls"; }
 
   h1 { font-size: 1.5rem; }
@@ -425,6 +426,7 @@ canvas {
   .note { min-height: 2.4rem; font-size: 0.85rem; }
 
   .controls {
+    container-type: inline-size;
     position: sticky;
     bottom: 0;
     z-index: 1;
@@ -444,4 +446,21 @@ canvas {
   .turn svg { width: 1.3rem; height: 1.3rem; }
   .sketch { width: 6.4rem; }
   .tally { font-size: 0.7rem; }
+}
+
+/* Held sideways, a phone has room for just the picture, the map and the buttons, so they go first. */
+@media (max-height: 32rem) and (orientation: landscape) {
+  main,
+  main:has(.welcome) {
+    grid-template:
+      "picture map" "controls note" "diary diary" 1fr "header header"
+      / minmax(0, 1fr) minmax(0, 1fr);
+    width: min(100%, max(38rem, (100dvh - 4.5rem) * 8 / 3 + 1.4rem));
+  }
+
+  .controls { position: relative; align-self: start; margin: 0; padding: 0; background: none; }
+}
+
+@container (max-width: 22rem) {
+  .controls button svg { display: none; }
 }

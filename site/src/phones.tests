@@ -1,4 +1,4 @@
-// On a phone, a ride has to be played without scrolling.
+// On a phone, the picture, the map and the buttons have to be in view all through a ride.
 import test_tabs { BrowserTab, css, open_blank_tab, wait }
 
 with test_tabs

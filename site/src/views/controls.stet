@@ -8,9 +8,7 @@ import ./lessons { ReplayControls }
 pub view Controls() {
   <div class="controls">
     match game.phase {
-      :waiting => <button class="primary" autofocus on.click={game.start()}>
-        "Shut your eyes"
-      </button>
+      :waiting => <button class="primary" autofocus on.click={start()}>"Shut your eyes"</button>
       :riding | :paused => <RideControls/>
       :home => <EndControls/>
       :replaying => {
@@ -19,6 +17,12 @@ pub view Controls() {
       }
     }
   </div>
+}
+
+// On a phone, she may have scrolled down to read the instructions.
+fn start() {
+  game.start()
+  Window.scroll("html", 0, 0)
 }
 
 view RideControls() {
