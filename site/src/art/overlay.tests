@@ -3,6 +3,7 @@ import ../rules/level { Level }
 import ../rules/night { arrival_time }
 import ../rules/planner { plan_ride }
 import ../rules/sample { small_ride, small_town }
+import ../words { crayon_note }
 import ./sheet { direction_of }
 
 fn marks_for(guess: Guess, legs: Int) -> List<Mark> {
@@ -127,6 +128,24 @@ test "Teddy has an arrow for each place that fits, and one is the car's" (
   expect marks.size == night.ride.possible_lanes(night.peeked).size
   expect has_arrow_on(marks, pose_at(night.ride, night.now))
   expect ride_marks(night, none, false).is_empty()
+}
+
+// The proofs about these two assume that they return.
+test "any guess has marks and a note, however far its line runs off the streets" (
+  level: Level,
+  seed: u8,
+  wishes: [Bool; 11],
+  legs: u8,
+) {
+  night = played(level, seed, wishes[..legs % 12])
+  leg = Int(seed) % (night.leg() + 1)
+  for lane, _ in night.ride.town.streets {
+    guess = Guess { leg, lane }
+    line = guess.line(night.clues())
+    is_on_streets = line.all(it => night.ride.town.has(it))
+    expect crosses_in(ride_marks(night, guess, level.has_help())).is_empty() == is_on_streets
+    expect crayon_note(night, line, night.leg()).contains("don’t fit") != is_on_streets
+  }
 }
 
 test "her crayon car keeps going while the real one slows down" {
