@@ -7,8 +7,30 @@ It's a web page written in Stet, whose pages are experimental. It has only been 
 
     stet run --watch    # serves it at http://127.0.0.1:8080, and needs Node 22.15 or later
     stet test           # the page tests need Chromium
+    stet test --scripts # also runs test/, which needs Python 3
     stet prove
     stet release        # writes the site to site/dist
+
+## Open questions for the owner
+
+The spec doesn't settle these, so each is left as it was built.
+
+1. **Should she be able to win without the map?** Each night has only a few lengths of ride, and a
+   peek on her own street shows her house. Saving the peeks for the streets that could be the last
+   wins every ride on nights 1 to 4, and two in three on night 5. With no peeks at all, settling 4.5
+   seconds into the first such street wins two in three on night 1, and one in three on night 5,
+   since the 8 seconds for settling cover two lengths. A wider range of lengths, or under 7 seconds
+   for settling, would make that harder.
+2. **Should the crayon line count if it's drawn after she settles?** Now she can wait for the gravel,
+   pause, and draw it back from her house for a star. It could be fixed when she settles.
+3. **Should a place be ruled out if the car would have passed her house to get there?** She can tell
+   that it didn't stop, but Teddy and the replay use only the turns and the glimpses. So they can
+   show more places than she has to consider, though never fewer.
+4. **Should a shared link be forgotten after its ride?** It stays in the address, so a reload goes
+   back to that ride, even from a later night.
+5. **Should the practice drive avoid the real route?** It's the same in about 1 ride in 150. Since
+   it's chosen without looking at the real one, it's no hint.
+6. **Should Mute be within reach during a ride on a phone?** It's hidden then, with the title.
 
 ## How to play
 
@@ -16,7 +38,8 @@ It's a web page written in Stet, whose pages are experimental. It has only been 
   peek lasts until the next corner, and counts for that whole street however late it's taken. You
   feel every turn for free.
 - **Tap the street** that matches (or use the arrow keys), and tap again to turn round. Your crayon
-  line follows the turns from there. A tap places your latest peek, unless you choose another card.
+  line follows the turns from there. A tap places the street whose card is outlined. That's your
+  latest peek, unless you choose another card.
 - **Settle down** (S) as the car turns into your street. You get one try, which has to be 2 to 10
   seconds before the car stops. **Pause** (P) costs nothing.
 - **Watch the replay** to see which places each glimpse ruled out. Where you didn't peek, rings mark
@@ -47,7 +70,8 @@ A *street* runs from one junction to the next, and a *place* is a street and a d
   actual place is the only one that fits, and it stays that way. Every ride is long enough to spend
   them with a whole street to go before hers, and ends the first time that it's on hers. Settling in
   the first five seconds of that street always gets her carried in. If she's right about any one
-  street, the crayon line that's worked out from it is the whole route so far.
+  street, the crayon line that's worked out from it is the whole route so far, and it stays right
+  when she taps the true place of another.
 - Only tested: that the search for such a route finds one, and that these add up to a win for a
   player who uses nothing but the map and her clues.
 
@@ -57,7 +81,7 @@ A *street* runs from one junction to the next, and a *place* is a street and a d
   that fit the turns and the glimpses that she had by then, each counted once. What it says a peek
   would have left adds only that street's glimpse. The streets that it lists for a cross are exactly
   those that fit before her peek there and now fit in neither direction, so never the car's.
-- Only tested: the counts and sentences on the page, and where the marks are drawn.
+- Only tested: the counts and sentences on the page, and where the arrows, crosses and rings go.
 
 **Until the driveway, a ride shows only what follows from the map, the turns, her peeks and what she
 does.** The driveway is the last two seconds. Even the clouds give no heading, since they're fixed to
@@ -77,8 +101,9 @@ no other night's.
 
 The proofs stop at the page's state and its views, so it's only tested that those pass the rules the
 right values. They're about calls that return, and don't show that the page never panics. Awarding
-the stars, the controls and the layout are only tested. The sound has been neither tested nor heard,
-and no check covers what it could give away.
+the stars, the controls, the layout, and drawing again after the browser wipes a canvas are only
+tested. The sound has no test, and hasn't been heard. Its notes were logged once, on the pair of rides
+above, and were the same until the driveway.
 
 ## Where things are
 
@@ -86,10 +111,11 @@ and no check covers what it could give away.
 |-|-|
 | rules/ | The town, the deduction, the clock and most of the claims. Start with ride.stet |
 | art/ | The drawing, which has no state. The map and the sky share shapes.stet |
-| game.stet, replay.stet, sound.stet | The page's state |
+| game.stet, replay.stet, sound.stet, wipes.stet | The page's state |
 | app.stet, views/, words.stet | The markup, and what it says |
 | window.tests, paper.tests | Read the windows, the map and the sketches back from their pixels |
 | twins.tests | Plays two rides that should look the same |
+| phones.tests | Plays a ride on small screens |
 
 The page tests play particular towns, so a change to how towns are made means choosing new ones.
 window.tests and twins.tests each begin with a test that says what theirs need.

@@ -80,7 +80,7 @@ pub fn lessons_of(night: Night) -> List<Lesson> {
       and every lane in result[leg].crossed_out() { not lane.shares_street_with(route[leg]) }
   }
 
-  // It rules out every place that she could have, and none that she couldn't.
+  // It rules out every place that the turns and her glimpses do, and no other.
   claim every leg in 0..route.size {
     is_true_to(night.ride, night.peeked, leg, result[leg])
       and night.ride.leaves_just(result[leg].kept(), peeks_on_first(leg + 1, night.peeked))
