@@ -38,7 +38,7 @@ class Handler(http.server.SimpleHTTPRequestHandler):
 
 
 server = http.server.ThreadingHTTPServer(
-    ("127.0.0.1", int(os.environ["PORT"])), lambda *request: Handler(*request, directory=site)
+    ("127.0.0.1", 0), lambda *request: Handler(*request, directory=site)
 )
 server.timeout = 0.2
 chromium = os.environ.get("CHROME_PATH") or shutil.which("chromium") or sys.exit("This needs Chromium.")
