@@ -81,3 +81,11 @@ test "on each street of the replay, the map has an arrow for every other place t
     expect has_arrow == lanes.map(lane => fitting.has(lane))
   }
 }
+
+test "the replay warns against a peek on our street, and rings nothing there" {
+  tab = open_replay_of(:grandma, 2)
+  seek(tab, 35_000)
+  expect map_note(tab).ends_with("This is our street, so you were right to keep your eyes shut.")
+  expect not tab.has_text(css(".moral"), "peek")
+  expect mark_at(tab, -0.15, 1.5) == "nothing"
+}

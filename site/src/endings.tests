@@ -1,0 +1,55 @@
+// Plays whole rides, to see what each way of playing earns. On the known ride, our street begins at
+// 28 seconds, the gravel comes after 33, and the car stops at 35.
+import test_tabs { BrowserTab, css, wait }
+import ./playing { caption, open_ride, start_known_ride, tap_map }
+
+with test_tabs
+
+fn stars_of(tab: BrowserTab) -> List<Text> {
+  expect tab.count(css(".verdict li")) == 3
+  tab.texts(css(".verdict li.earned"))
+}
+
+const caught =
+  "Caught by the porch light | You peeked on our own street, and Dad saw your eyes shine."
+
+test "a peek on our street gives her away, though a line that she drew earlier keeps its star" {
+  set_time_limit(120s)
+  tab = start_known_ride()
+  wait(3s)
+  tap_map(tab, 0.7, 1)
+  wait(26s)
+  tab.press("space")
+  wait(1s)
+  if each(true, false) { tab.press("s") }
+  wait(4500ms)
+  expect caption(tab) == "Gravel under the wheels. This is the driveway!"
+  wait(500ms)
+  expect caption(tab) == caught and stars_of(tab) == ["Your crayon line was right"]
+}
+
+test "a peek on the street before ours is safe, though her eyes are still closing at the corner" {
+  set_time_limit(120s)
+  tab = start_known_ride()
+  wait(27_500ms)
+  tab.press("space")
+  expect tab.is_visible("2 left")
+  wait(1500ms)
+  tab.press("s")
+  wait(6s)
+  expect stars_of(tab) == ["Carried inside", "Carried, with a peek to spare"]
+}
+
+test "settling at 32.5 seconds wins a ride of five streets, and not one of six" {
+  set_time_limit(120s)
+  (seed, time_left, ending) =
+    each((2, 2500ms, "Carried all the way to bed"), (0, 8s, "You got the giggles"))
+  tab = open_ride(:grandma, seed)
+  tab.click("Shut your eyes")
+  wait(32_500ms)
+  tab.press("s")
+  wait(time_left - 500ms)
+  expect tab.is_visible("Keeping still")
+  wait(500ms)
+  expect tab.texts(css("figcaption h2")) == [ending]
+}
