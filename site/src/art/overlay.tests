@@ -3,7 +3,7 @@ import ../rules/level { Level }
 import ../rules/night { arrival_time }
 import ../rules/planner { plan_ride }
 import ../rules/sample { small_ride, small_town }
-import ../words { crayon_note }
+import ../words { crayon_note, legend, moral }
 import ./sheet { direction_of }
 
 fn marks_for(guess: Guess, legs: Int) -> List<Mark> {
@@ -116,6 +116,19 @@ test "peek or no peek, the replay's marks tell the places that a glimpse leaves 
 
     expect marked_alike == lesson.with_peek
   }
+}
+
+test "however she played, the replay holds out nothing for a peek on our street" (
+  level: Level,
+  seed: u8,
+  wishes: [Bool; 11],
+) {
+  night = played(level, seed, wishes)
+  lesson = lessons_of(night)[night.leg()]
+  advice = "{moral(lesson, night.leg())} {legend(lesson)}"
+  expect not advice.contains("would have") and not advice.contains("peek ruled out")
+  expect advice.contains("gave you away") == lesson.did_peek
+  expect not replay_marks(night, lesson, night.now).any(mark => mark is :ring(_))
 }
 
 test "Teddy has an arrow for each place that fits, and one is the car's" (

@@ -149,10 +149,21 @@ pub fn Night.outcome(self) -> Outcome? {
     if leg_at(@ride, time) < @ride.route.size - 2 { result != :carried }
   }
 
+  // Nor can she win by looking for our house.
+  claim every leg, did_peek in @peeked {
+    if did_peek and @ride.town.is_home(@ride.route[leg]) { result != :carried }
+  }
+
   if not @is_over() { return none }
   settled_at = @settled_at else return :wide_awake
   if @now < arrival_time(@ride) { return :giggled }
   if @now - settled_at < settling_time { :too_late } else { :carried }
+}
+
+// No moment for settling wins on two rides of different lengths.
+pub proof fn no_moment_wins_two_lengths(a: Night, b: Night) {
+  require a.outcome() == :carried and b.outcome() == :carried and a.settled_at == b.settled_at
+  claim a.ride.route.size == b.ride.route.size
 }
 
 // Whether two nights have been the same to her so far: the map, the turns, her glimpses and what
