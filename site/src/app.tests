@@ -24,11 +24,11 @@ test "she feels each turn, and is carried in if she settles on our street" {
     == "Carried all the way to bed | You settled down 6.0 seconds before the car stopped."
 }
 
-test "settling too soon ends in giggles, ten seconds later" {
+test "settling too soon ends in giggles, eight seconds later" {
   tab = start_known_ride()
   wait(8s)
   tab.press("s")
-  wait(9s)
+  wait(7s)
   expect caption(tab) == "Slow breaths. Floppy arms. Don’t smile."
   wait(2s)
   expect caption(tab)

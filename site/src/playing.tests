@@ -23,7 +23,7 @@ pub fn open_ride(level: Level, seed: Int) -> BrowserTab {
   tab
 }
 
-// She settles down at once, so the replay comes ten seconds later, and has the whole route.
+// She settles down at once, so the replay comes eight seconds later, and has the whole route.
 pub fn open_replay_of(level: Level, seed: Int) -> BrowserTab {
   tab = open_ride(level, seed)
   tab.click("Shut your eyes")

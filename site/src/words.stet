@@ -81,12 +81,17 @@ pub proof fn words_give_nothing_away(a: Night, b: Night, line: [Lane], leg: Int)
 
 pub table headline(outcome: Outcome) -> Str {
   :carried    => "Carried all the way to bed"
+  :caught     => "Caught by the porch light"
   :giggled    => "You got the giggles"
   :too_late   => "“I saw those eyes move”"
   :wide_awake => "“We’re home. Shoes on!”"
 }
 
 pub fn explanation(night: Night, outcome: Outcome) -> Text {
+  if outcome == :caught {
+    return "You peeked on our own street, and Dad saw your eyes shine."
+  }
+
   settled_at = night.settled_at else return "The car stopped before you had settled down."
   early = (F64(arrival_time(night.ride) - settled_at) / 1000.0).to_fixed(1)
   streets = night.ride.route.size - 1 - leg_at(night.ride, settled_at)
@@ -110,17 +115,29 @@ pub fn tally(lesson: Lesson) -> Text {
 
 pub fn legend(lesson: Lesson) -> Text {
   marks = if lesson.did_peek {
-    "crosses are ruled out"
+    "crosses are ruled out, "
+  } else if lesson.is_our_street() {
+    ""
   } else {
-    "rings are what a peek would have left"
+    "rings are what a peek would have left, "
   }
 
-  "Green arrows still fit, {marks}, and Z is where you settled down."
+  "Green arrows still fit, {marks}and Z is where you settled down."
 }
 
 // What this leg's glimpse told her, or could have.
 pub fn moral(lesson: Lesson, leg: Int) -> Text {
   (before, after) = (lesson.before.size, lesson.with_peek.size)
+  if lesson.is_our_street() {
+    verdict = if lesson.did_peek {
+      "your peek gave you away"
+    } else {
+      "you were right to keep your eyes shut"
+    }
+
+    return "After this corner, {places(before)} fit. This is our street, so {verdict}."
+  }
+
   if before == 1 {
     need = if lesson.did_peek {
       "You could have saved this peek."

@@ -97,7 +97,7 @@ pub fn car_marks(ride: Ride, now: Int) -> List<Mark> {
 }
 
 // The real car, and all the others that she couldn't have told from it. A glimpse takes effect
-// once the corner is over. If she missed it, the places that it would have left get a ring.
+// once the corner is over. If she missed a safe one, the places that it would have left get a ring.
 pub fn replay_marks(night: Night, lesson: Lesson, now: Int) -> List<Mark> {
   (turn, time) = (turn_at(night.ride, now), braked_time(night.ride, now))
   var marks =
@@ -106,7 +106,7 @@ pub fn replay_marks(night: Night, lesson: Lesson, now: Int) -> List<Mark> {
     marks.append(lesson.crossed_out().map(lane => :cross(cruising(lane, :straight, 3000).at)))
   }
 
-  if time >= corner_time and not lesson.did_peek {
+  if time >= corner_time and not lesson.did_peek and not lesson.is_our_street() {
     marks.append(lesson.with_peek.map(lane => :ring(kept_right(cruising(lane, turn, time)))))
   }
 

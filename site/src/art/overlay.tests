@@ -114,7 +114,8 @@ test "peek or no peek, the replay's marks tell the places that a glimpse leaves 
       marks_on(marks, cruising(lane, turn_at(night.ride, now), time)) == on_real_car
     })
 
-    expect marked_alike == lesson.with_peek
+    is_unseen_home = leg == night.ride.route.size - 1 and not lesson.did_peek
+    expect marked_alike == if is_unseen_home { lesson.before } else { lesson.with_peek }
   }
 }
 

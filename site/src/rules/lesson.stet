@@ -16,6 +16,9 @@ pub data Lesson {
   with_peek: List<Lane>,
 }
 
+// A peek on our street gives her away, so the replay doesn't offer one there.
+pub fn Lesson.is_our_street(self) -> Bool { @glimpse.street.has_home() }
+
 // The lanes that she was left with.
 pub fn Lesson.kept(self) -> List<Lane> {
   if @did_peek { @with_peek } else { @before }
@@ -72,6 +75,7 @@ fn lesson_for(ride: Ride, peeked: [Bool], leg: Int) -> Lesson {
 pub fn lessons_of(night: Night) -> List<Lesson> {
   spec route = night.ride.route
   claim result.size == route.size
+  claim every leg in 0..route.size { result[leg].is_our_street() == (leg == route.size - 1) }
 
   // The replay never rules out the car's actual position, or says that a peek would have.
   claim every leg in 0..route.size {

@@ -8,9 +8,9 @@ pub const leg_time = 7000
 
 // It takes her this long to look asleep, and she can't keep still for longer than `still_time`.
 pub const settling_time = 2000
-pub const still_time = 10_000
+pub const still_time = 8000
 
-pub type Outcome = carried | giggled | too_late | wide_awake
+pub type Outcome = carried | caught | giggled | too_late | wide_awake
 
 pub fn arrival_time(ride: Ride) -> Int { ride.route.size * leg_time }
 
@@ -58,6 +58,12 @@ pub fn Night.clues(self) -> List<Clue> {
 // A peek lasts until the next corner, unless she settles down first.
 pub fn Night.is_peeking(self) -> Bool { @peeked[@leg()] and @settled_at is none }
 
+fn Night.has_seen_home(self) -> Bool {
+  claim result == any leg, did_peek in @peeked { did_peek and @ride.town.is_home(@ride.route[leg]) }
+
+  @peeked.get(@ride.route.size - 1) == true
+}
+
 // The night ends when the car stops, or sooner if she can't keep still any longer.
 fn Night.end_time(self) -> Int {
   settled_at = @settled_at else return arrival_time(@ride)
@@ -66,7 +72,7 @@ fn Night.end_time(self) -> Int {
 
 pub fn Night.is_over(self) -> Bool {
   claim result
-    == (@now == arrival_time(@ride) or (@settled_at is some(time) and @now - time == 10_000))
+    == (@now == arrival_time(@ride) or (@settled_at is some(time) and @now - time == 8000))
 
   @now == @end_time()
 }
@@ -126,19 +132,25 @@ pub fn Night.outcome(self) -> Outcome? {
   spec arrival = arrival_time(@ride)
   claim (result is none) == not @is_over()
 
-  // She's carried in only if the car has stopped, and she settled 2 to 10 seconds before it did.
+  // She's carried in exactly when she didn't peek on our street, and settled 2 to 8 seconds before
+  // the car stopped.
+  spec is_home_unseen = @now == arrival and not @has_seen_home()
   claim (result == :carried)
-    == (@now == arrival and (@settled_at is some(time) and 2000 <= arrival - time <= 10_000))
+    == (is_home_unseen and (@settled_at is some(time) and 2000 <= arrival - time <= 8000))
+
+  // A peek on our street gives her away when the car stops, whether or when she settled.
+  claim (result == :caught) == (@now == arrival and @has_seen_home())
+  claim if @has_seen_home() { result is none or result == :caught }
 
   // Each of the other endings gives the true reason.
-  claim (result == :wide_awake) == (@now == arrival and @settled_at is none)
+  claim (result == :wide_awake) == (is_home_unseen and @settled_at is none)
   claim (result == :too_late)
-    == (@now == arrival and (@settled_at is some(time) and arrival - time < 2000))
+    == (is_home_unseen and (@settled_at is some(time) and arrival - time < 2000))
   claim (result == :giggled)
-    == (@now < arrival and (@settled_at is some(time) and @now - time == 10_000))
+    == (@now < arrival and (@settled_at is some(time) and @now - time == 8000))
 
   // Knowing the final street is enough: the first five seconds after the turn are always in time.
-  claim if @is_over() and @settled_at is some(time) {
+  claim if @is_over() and not @has_seen_home() and @settled_at is some(time) {
     if leg_at(@ride, time) == @ride.route.size - 1 and time < arrival and time % leg_time <= 5000 {
       result == :carried
     }
@@ -155,6 +167,7 @@ pub fn Night.outcome(self) -> Outcome? {
   }
 
   if not @is_over() { return none }
+  if @has_seen_home() { return :caught }
   settled_at = @settled_at else return :wide_awake
   if @now < arrival_time(@ride) { return :giggled }
   if @now - settled_at < settling_time { :too_late } else { :carried }

@@ -12,17 +12,43 @@ fn settled_after(time: u32) -> Night {
   night
 }
 
-test "she has to settle between ten seconds and two seconds before the car stops" {
-  expect settled_after(24_999).outcome() == :giggled
-  expect settled_after(25_000).outcome() == :carried
+test "she has to settle between eight seconds and two seconds before the car stops" {
+  expect settled_after(26_999).outcome() == :giggled
+  expect settled_after(27_000).outcome() == :carried
   expect settled_after(33_000).outcome() == :carried
   expect settled_after(33_001).outcome() == :too_late
   expect settled_after(35_000).outcome() == :wide_awake
 }
 
+fn first_night_ending(town: Int, peek_at: u32?, settle_at: u32) -> (Outcome?, Int) {
+  var night = Night(plan_ride(:grandma, town))
+  if peek_at is some(time) {
+    night.advance(time)
+    night.peek()
+  }
+
+  night.advance(settle_at - u32(night.now))
+  night.settle()
+  night.advance(60_000)
+  (night.outcome(), night.now)
+}
+
+// In town 2, our street begins at 28 seconds and the car stops at 35. In town 0 it stops at 42.
+test first_night_ending {
+  2, none, 26_500   => (:giggled, 34_500)
+  2, none, 27_000   => (:carried, 35_000)
+  2, none, 32_500   => (:carried, 35_000)
+  2, none, 33_000   => (:carried, 35_000)
+  0, none, 32_500   => (:giggled, 40_500)
+  2, 27_999, 29_000 => (:carried, 35_000)
+  2, 28_000, 28_000 => (:caught, 35_000)
+  2, 29_000, 34_000 => (:caught, 35_000)
+  2, 34_999, 35_000 => (:caught, 35_000)
+}
+
 test "a giggle ends the night where it happens" {
   night = settled_after(1000)
-  expect night.now == 11_000 and night.leg() == 1
+  expect night.now == 9000 and night.leg() == 1
 }
 
 test "a peek lasts until the corner, and asking twice costs one" {
@@ -64,7 +90,7 @@ fn is_sure_of_our_street(night: Night) -> Bool {
 
 type Delay = u32 where it <= 5000
 
-test "a child who spends her peeks anywhere, and settles once she's sure, is carried in" (
+test "a child who spends her peeks anywhere safe, and settles once she's sure, is carried in" (
   level: Level,
   seed: u16,
   wishes: [Bool; 11],

@@ -148,7 +148,7 @@ test "on later nights, the map gives nothing away" {
 test "the real route shows only when the night is over" {
   tab = start_known_ride()
   tab.press("s")
-  wait(9s)
+  wait(7s)
   expect mark_at(tab, 0.6, 1) == "nothing"
   wait(2s)
   expect mark_at(tab, 0.6, 1) == "red"

@@ -9,7 +9,7 @@ pub view Welcome() {
     <li>
       <h2><Icon name={icons.eye}/>"Peek" <KeyCaps keys="space"/></h2>
       <p>
-        "You’ll wake up somewhere in town. You feel every turn, but you get only {game.level.peeks} peeks, and each lasts until the next corner."
+        "You’ll wake up somewhere in town. You feel every turn, but you get only {game.level.peeks} peeks, and each lasts until the next corner. Don’t peek on our own street, or the porch light will give you away."
       </p>
     </li>
     <li>
