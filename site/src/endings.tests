@@ -1,7 +1,7 @@
 // Plays whole rides, to see what each way of playing earns. On the known ride, our street begins at
 // 28 seconds, the gravel comes after 33, and the car stops at 35.
 import test_tabs { BrowserTab, css, wait }
-import ./playing { caption, open_ride, start_known_ride, tap_map }
+import ./playing { caption, map_note, mark_at, open_ride, start_known_ride, tap_map }
 
 with test_tabs
 
@@ -52,4 +52,53 @@ test "settling at 32.5 seconds wins a ride of five streets, and not one of six" 
   expect tab.is_visible("Keeping still")
   wait(500ms)
   expect tab.texts(css("figcaption h2")) == [ending]
+}
+
+const put_away = "Your crayon is put away."
+
+test "once she has seen our house, a tap on our street draws nothing" {
+  set_time_limit(120s)
+  tab = start_known_ride()
+  wait(29s)
+  tab.press("space")
+  wait(500ms)
+  tap_map(tab, 0, 1.7)
+  wait(500ms)
+  expect map_note(tab) == put_away and mark_at(tab, 0.6, 1) == "nothing"
+  if each(true, false) { tab.press("s") }
+  wait(5s)
+  expect caption(tab) == caught and stars_of(tab).is_empty()
+}
+
+test "on the gravel, a tap on our street draws nothing" {
+  set_time_limit(120s)
+  tab = start_known_ride()
+  wait(33s)
+  expect map_note(tab).starts_with("Tap the street") and tab.count(css(".drawable")) == 1
+  wait(1s)
+  tab.press("p")
+  tap_map(tab, 0, 1.7)
+  wait(500ms)
+  expect mark_at(tab, 0.6, 1) == "nothing"
+  expect map_note(tab) == put_away and tab.count(css(".drawable")) == 0
+  tab.press("p")
+  wait(1s)
+  expect stars_of(tab).is_empty()
+}
+
+test "once she has settled, a tap, an arrow key and Rub out leave her line as it is" {
+  set_time_limit(120s)
+  tab = start_known_ride()
+  tab.press("space")
+  wait(3s)
+  tap_map(tab, 0.7, 1)
+  wait(26s)
+  note = map_note(tab)
+  tab.press("s")
+  wait(2s)
+  tap_map(tab, 1.7, 0)
+  tab.press("up")
+  expect map_note(tab) == "{put_away} {note}" and tab.is_disabled("Rub out")
+  wait(4500ms)
+  expect stars_of(tab).size == 3
 }
