@@ -23,8 +23,6 @@ pub var night = Night(plan_ride(@level, @seed))
 pub var practice = plan_practice(@night.ride.town, @seed)
 pub var phase = Phase.waiting
 
-pub var guess: Guess? = none
-
 // The leg that a tap on the map is about. Each peek chooses its own, and so can a card. Until then
 // it's the one that her line was drawn for, or with no line, the one that the car is on.
 var chosen_leg: Int? = none
@@ -34,6 +32,7 @@ pub var idle_time = 0
 
 pub live is_under_way = @phase is :riding | :paused
 pub live clues = @night.clues()
+pub live guess = @night.guess
 pub live leg_to_place = @chosen_leg else @guess?.leg else @night.leg()
 pub live line = @guess?.line(@clues) else []
 pub live stars = Star.all.filter(star => is_earned(star, @night, @line))
@@ -52,7 +51,6 @@ pub fn deal(level: Level) {
   @night = Night(plan_ride(level, @seed))
   @practice = plan_practice(@night.ride.town, @seed)
   @phase = :waiting
-  @guess = none
   @chosen_leg = none
   @idle_time = 0
 }
@@ -88,7 +86,7 @@ pub fn begin_replay() {
 pub fn choose_leg(leg: Int) { @chosen_leg = leg }
 
 pub fn place_guess(lane: Lane) {
-  if @is_under_way { @guess = tapped(@guess, @clues, @leg_to_place, lane) }
+  if @is_under_way { @night.draw(tapped(@guess, @clues, @leg_to_place, lane)) }
 }
 
 // With no street to move from, the crayon starts at any.
@@ -99,10 +97,10 @@ pub fn nudge_guess(heading: Heading) {
     else => town.streets.keys()[0]
   }
 
-  @guess = Guess { leg: @leg_to_place, lane }
+  @night.draw(Guess { leg: @leg_to_place, lane })
 }
 
-pub fn rub_out() { @guess = none }
+pub fn rub_out() { @night.draw(none) }
 
 fn pass_time(time: u32) {
   match @phase {

@@ -1,6 +1,7 @@
-// One ride as it's played: the clock, her peeks, and the moment when she settles down.
+// One ride as it's played: the clock, her peeks, her guess, and the moment when she settles down.
 // Times are in milliseconds since she woke up.
 import ./clues { Clue }
+import ./guess { Guess }
 import ./ride { Ride }
 import ./route { turn_into }
 
@@ -29,17 +30,27 @@ pub type Night {
   pub readonly now: Int = 0,
   pub readonly peeked: List<Bool> = [false],
   pub readonly settled_at: Int? = none,
+  pub readonly guess: Guess? = none,
 }
   claim 0 <= @now <= arrival_time(@ride)
   claim @peeked.size == leg_at(@ride, @now) + 1
   // She never gets more peeks than the ride allows.
   claim @peeked.count(it => it) <= @ride.peeks
   claim if @settled_at is some(time) { 0 <= time <= @now and @now <= time + still_time }
+  claim if @guess is some(placed) { 0 <= placed.leg < @peeked.size }
+  // Once she has settled, seen our house or reached the gravel, nothing changes her guess.
+  claim every method {
+    if (old self).is_guess_fixed() { @is_guess_fixed() and @guess == old @guess }
+  }
+
+spec fn Night.is_guess_fixed(self) -> Bool {
+  @settled_at is not none or @has_seen_home() or @now > arrival_time(@ride) - 2000
+}
 
 pub fn Night.new(take ride: Ride) -> Night {
   // She wakes at the start of the ride, with all of her peeks.
   claim identical(result.ride, old ride) and result.now == 0 and result.settled_at is none
-  claim result.peeks_left() == result.ride.peeks
+  claim result.peeks_left() == result.ride.peeks and result.guess is none
 
   Night { ride }
 }
@@ -126,6 +137,13 @@ pub fn Night.settle(edit self) {
   claim identical(@ride, old @ride) and @now == old @now and @peeked == old @peeked
 
   if @can_settle() { @settled_at = @now }
+}
+
+// Draws her line afresh, or with none, rubs it out.
+pub fn Night.draw(edit self, guess: Guess?) {
+  require if guess is some(placed) { 0 <= placed.leg <= @leg() }
+
+  @guess = guess
 }
 
 pub fn Night.outcome(self) -> Outcome? {
