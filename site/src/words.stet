@@ -2,8 +2,8 @@
 import ./rules/grid { Lane, Turn }
 import ./rules/lesson { Lesson }
 import ./rules/level { Level }
-import ./rules/night { Night, Outcome, arrival_time, leg_at, settling_time }
-import ./rules/town { Bearing, Glimpse }
+import ./rules/night { Night, Outcome, arrival_time, leg_at, night_gives_nothing_away }
+import ./rules/town { Bearing, Glimpse, Town }
 
 table car_does(turn: Turn) -> Str {
   :left     => "turns left"
@@ -45,7 +45,7 @@ pub fn forecast(level: Level) -> Text {
 
 // What she notices at this moment of the ride.
 pub fn narration(night: Night) -> Text {
-  if arrival_time(night.ride) - night.now < settling_time {
+  if night.is_on_gravel() {
     return "Gravel under the wheels. This is the driveway!"
   }
 
@@ -59,14 +59,22 @@ pub fn narration(night: Night) -> Text {
   "Street {night.leg() + 1}. The car {car_does(clue.turn)}."
 }
 
-// What her crayon line says about this leg, or how to draw one if there's none.
+// What her crayon line says about this leg, or if there's none and she still may, how to draw one.
 pub fn crayon_note(night: Night, line: [Lane], leg: Int) -> Text {
+  if not night.can_draw() {
+    put_away = "Your crayon is put away."
+    return if line.is_empty() { put_away } else { "{put_away} {reading_of(night.ride.town, line, leg)}" }
+  }
+
   if line.is_empty() {
     place = if night.peeked[leg] { "where you saw" } else { "that you think is" }
     return "Tap the street {place} number {leg + 1}. Tap it again to turn round."
   }
 
-  town = night.ride.town
+  reading_of(night.ride.town, line, leg)
+}
+
+fn reading_of(town: Town, line: [Lane], leg: Int) -> Text {
   glimpse =
     town.glimpse(line[leg]) else return "The turns don’t fit. Your line runs off the streets."
   view = "Number {leg + 1}, going {line[leg].heading.name}, would have {describe(glimpse)}."
@@ -77,6 +85,8 @@ pub proof fn words_give_nothing_away(a: Night, b: Night, line: [Lane], leg: Int)
   require a.seems_like(b) and 0 <= leg <= a.leg() and (line.is_empty() or leg < line.size)
   claim narration(a) == narration(b)
   claim crayon_note(a, line, leg) == crayon_note(b, line, leg)
+
+  night_gives_nothing_away(a, b)
 }
 
 pub table headline(outcome: Outcome) -> Str {

@@ -37,6 +37,10 @@ pub type Night {
   // She never gets more peeks than the ride allows.
   claim @peeked.count(it => it) <= @ride.peeks
   claim if @settled_at is some(time) { 0 <= time <= @now and @now <= time + still_time }
+  // She has peeked on no street that began after she settled.
+  claim if @settled_at is some(time) {
+    every leg, did_peek in @peeked { not did_peek or leg * leg_time <= time }
+  }
   claim if @guess is some(placed) { 0 <= placed.leg < @peeked.size }
   // Once she has settled, seen our house or reached the gravel, nothing changes her guess.
   claim every method {
@@ -93,7 +97,7 @@ pub fn Night.advance(edit self, time: u32) {
   claim old @now <= @now <= old @now + time
   claim @now == old @now + time or @is_over()
   claim @peeked[..old @peeked.size] == old @peeked and @peeks_left() == old @peeks_left()
-  claim identical(@ride, old @ride) and @settled_at == old @settled_at
+  claim identical(@ride, old @ride) and @settled_at == old @settled_at and @guess == old @guess
 
   now = min(@now + time, @end_time())
   @peeked.grow_by(leg_at(@ride, now) + 1 - @peeked.size, false)
@@ -124,7 +128,7 @@ pub fn Night.peek(edit self) {
 
   // It counts for the street that she's on. The ride, the clock and her earlier peeks don't change.
   claim identical(@ride, old @ride) and @now == old @now and @settled_at == old @settled_at
-  claim @peeked[..@leg()] == old @peeked[..@leg()]
+  claim @peeked[..@leg()] == old @peeked[..@leg()] and @guess == old @guess
 
   if @can_peek() { @peeked[@leg()] = true }
 }
@@ -133,17 +137,30 @@ pub fn Night.peek(edit self) {
 pub fn Night.settle(edit self) {
   claim if old @can_settle() { @settled_at == @now } else { identical(self, old self) }
 
-  // The ride, the clock and her peeks don't change.
+  // The ride, the clock, her peeks and her guess don't change.
   claim identical(@ride, old @ride) and @now == old @now and @peeked == old @peeked
+  claim @guess == old @guess
 
   if @can_settle() { @settled_at = @now }
+}
+
+// The driveway is the last two seconds, so the gravel comes too late to settle by.
+pub fn Night.is_on_gravel(self) -> Bool { arrival_time(@ride) - @now < settling_time }
+
+pub fn Night.can_draw(self) -> Bool {
+  claim result == not @is_guess_fixed()
+
+  @can_settle() and not @has_seen_home() and not @is_on_gravel()
 }
 
 // Draws her line afresh, or with none, rubs it out.
 pub fn Night.draw(edit self, guess: Guess?) {
   require if guess is some(placed) { 0 <= placed.leg <= @leg() }
+  claim @guess == if old @is_guess_fixed() { old @guess } else { guess }
+  claim identical(@ride, old @ride)
+    and (@now, @peeked, @settled_at) == (old @now, old @peeked, old @settled_at)
 
-  @guess = guess
+  if @can_draw() { @guess = guess }
 }
 
 pub fn Night.outcome(self) -> Outcome? {
@@ -220,4 +237,5 @@ pub proof fn night_gives_nothing_away(a: Night, b: Night) {
   claim a.peeks_left() == b.peeks_left()
     and a.can_peek() == b.can_peek()
     and a.can_settle() == b.can_settle()
+  claim a.can_draw() == b.can_draw()
 }

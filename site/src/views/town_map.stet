@@ -17,7 +17,7 @@ pub view TownMap() {
   <div
     class="paper"
     role="presentation"
-    class.drawable={game.is_under_way}
+    class.drawable={game.is_under_way and game.night.can_draw()}
     key={(game.level, game.seed)}
     on.click={tap(Point(event.x, event.y) * (width / event.width))}
   >
@@ -77,7 +77,7 @@ pub view MapNote() {
       :riding | :paused => {
         <p aria-live="polite">{words.crayon_note(game.night, game.line, game.leg_to_place)}</p>
         if game.guess is not none {
-          <button class="ghost" on.click={game.rub_out()}>
+          <button class="ghost" disabled={not game.night.can_draw()} on.click={game.rub_out()}>
             <Icon name={icons.eraser}/>"Rub out"
           </button>
         }

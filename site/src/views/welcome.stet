@@ -17,7 +17,7 @@ pub view Welcome() {
         <Icon name={icons.pencil}/>"Find yourself" <KeyCaps keys="left"/><KeyCaps keys="right"/>
       </h2>
       <p>
-        "Tap the street that matches what you saw, and your crayon follows the turns from there. Pause to think whenever you like."
+        "Tap the street that matches what you saw, and your crayon follows the turns from there. It’s put away when you settle. Pause to think whenever you like."
       </p>
     </li>
     <li>
