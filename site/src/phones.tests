@@ -5,10 +5,10 @@ with test_tabs
 
 data Phone { tab: BrowserTab, width: F64, height: F64 }
 
-fn open_phone(width: Int, height: Int) -> Phone {
+fn open_phone(width: Int, height: Int, town: Int = 5188) -> Phone {
   tab = open_blank_tab()
   tab.resize(width, height)
-  tab.visit("/?night=5&town=5188")
+  tab.visit("/?night=5&town={town}")
   tab.set_frame_rate(2)
   Phone { tab, width: F64(width), height: F64(height) }
 }
@@ -17,6 +17,14 @@ fn Phone.shows_all_of(self, target: Str) -> Bool {
   box = @tab.bounding_box(target)
   0.0 <= box.x and box.x + box.width <= @width and 0.0 <= box.y and box.y + box.height <= @height
 }
+
+// Whether it's all in view, with none of it under the buttons.
+fn Phone.shows_clear(self, target: Str) -> Bool {
+  @shows_all_of(target)
+    and not @tab.bounding_box(target).overlaps(@tab.bounding_box(css(".controls")))
+}
+
+const chosen_sketch = ".chosen .sketch"
 
 test "on a phone that's held sideways, the ride begins with the whole map in view" {
   phone = open_phone(844, 390)
@@ -29,6 +37,26 @@ test "the buttons fit the narrowest phone" {
   phone.tab.click("Shut your eyes")
   phone.tab.press("p")
   expect phone.shows_all_of("Drive on")
+}
+
+test "two streets on, she can still see what number 2 had, and the replay's map is clear" {
+  set_time_limit(120s)
+  (width, height) = each((375, 667), (844, 390))
+  phone = open_phone(width, height, town: 9)
+  tab = phone.tab
+  for key in ["enter", "space"] { tab.press(key) }
+  wait(8s)
+  tab.press("space")
+  wait(14s)
+  expect tab.has_text(css(".note"), "Tap the street where you saw number 2.")
+  for target in [css(".paper"), "Mute", css(chosen_sketch)] { expect phone.shows_clear(target) }
+  expect phone.shows_all_of(css(".controls"))
+  expect tab.name_of(css(chosen_sketch)) == "oaks on the left, open sky on the right, blue lamps"
+
+  tab.press("s")
+  wait(10s)
+  tab.click("Watch the replay")
+  expect phone.shows_clear(css(".paper"))
 }
 
 // What's left for the page on some common phones, each way up, with the browser's bars and without.
