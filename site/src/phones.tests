@@ -1,4 +1,4 @@
-// On a phone, the picture, the map and the buttons have to be in view all through a ride.
+// On a phone, all that she needs has to be in view without scrolling.
 import test_tabs { BrowserTab, css, open_blank_tab, wait }
 
 with test_tabs
@@ -87,4 +87,49 @@ test "on any phone, a ride has the picture, the map and every button in view" {
   tab.press("s")
   wait(12s)
   expect phone.shows_all_of(css("figcaption h2")) and phone.shows_all_of("Watch the replay")
+}
+
+fn Phone.expect_whole_ride(self) {
+  parts = [
+    css(".picture"),
+    css(".paper"),
+    css(".note"),
+    css(".controls"),
+    css(chosen_sketch),
+    "Mute",
+  ]
+  for i, part in parts {
+    expect @shows_all_of(part)
+    for other in parts[..i] {
+      expect not @tab.bounding_box(part).overlaps(@tab.bounding_box(other))
+    }
+  }
+}
+
+test "on any phone, nothing hides the chosen glimpse, Mute or the map, up to the replay" {
+  set_time_limit(120s)
+  (width, height) = each(sizes)
+  phone = open_phone(width, height)
+  tab = phone.tab
+  for key in ["enter", "space", "up"] { tab.press(key) }
+  wait(7500ms)
+  tab.press("space")
+  phone.expect_whole_ride()
+
+  // She may have to scroll to reach a card.
+  tab.scroll_by(css(".picture"), 0, 400)
+  tab.click(css("li:first-child .street-card"))
+  phone.expect_whole_ride()
+  expect tab.name_of(css(chosen_sketch)) == tab.name_of(css("li:first-child .sketch"))
+
+  // The note is longest once the crayon is put away.
+  tab.press("s")
+  phone.expect_whole_ride()
+  wait(9500ms)
+  expect phone.shows_clear(css(".paper"))
+
+  tab.scroll_by(css(".picture"), 0, 400)
+  tab.press("enter")
+  wait(500ms)
+  expect phone.shows_clear(css(".paper")) and phone.shows_all_of("Time in the replay")
 }
