@@ -387,6 +387,30 @@ canvas {
   width: 8.75rem;
 }
 
+.chosen {
+  grid-area: chosen;
+  z-index: 1;
+  display: none;
+  align-self: start;
+  padding-top: 0.15rem;
+  border-radius: 8px;
+  background: #211e40;
+  box-shadow: 0 0 0 2px #b884f0;
+  font-size: 0.75rem;
+  text-align: center;
+}
+
+.chosen:has(.sketch) {
+  background: var(--cream);
+  color: var(--ink);
+}
+
+.chosen > :last-child {
+  align-content: center;
+  width: 100%;
+  aspect-ratio: 8 / 5;
+}
+
 @keyframes deal {
   from { opacity: 0; translate: 0 0.6rem; }
 }
@@ -406,15 +430,28 @@ canvas {
     --with-buttons: calc((100dvh - 5.5rem) * 2 / 3 + 1rem);
     --with-cards: calc((100dvh - 17rem) * 2 / 3);
 
-    grid-template: "header" "picture" "map" "note" "diary" 1fr "controls" / minmax(0, 1fr);
+    grid-template: "picture" "map" "note" "diary" 1fr "header" "controls" / minmax(0, 1fr);
     gap: 0.4rem;
     width: min(100%, max(clamp(20rem, var(--with-buttons), 24rem), var(--with-cards)));
     min-height: 100dvh;
     padding: 0.4rem 0.5rem 0;
   }
 
-  main.under-way > header { display: none; }
-  main:has(.welcome) { grid-template-areas: "header" "picture" "diary" "map" "note" "controls"; }
+  main:has(.welcome) {
+    grid-template: "header" "picture" "diary" "map" "note" 1fr "controls" / minmax(0, 1fr);
+  }
+
+  /* During a ride, the header is just Mute. That and the chosen glimpse go beside the picture. */
+  main.under-way {
+    grid-template:
+      "picture header" 2.75rem "picture chosen" "map map" "note note" "diary diary" 1fr
+      "controls controls" / minmax(0, 1fr) 5.5rem;
+  }
+
+  .under-way :is(hgroup, .nights, .share) { display: none; }
+  .under-way > header { justify-content: center; }
+  .under-way .picture figcaption { padding: 1rem 0.4rem 0.3rem; font-size: 0.8rem; }
+  .chosen { display: grid; }
 
   h1 { font-size: 1.5rem; }
   hgroup { flex-basis: 100%; }
@@ -423,7 +460,10 @@ canvas {
 
   .picture figcaption { font-size: 0.95rem; }
   .picture h2 { font-size: 1.3rem; }
+  .paused { inset: 0.4rem 0.4rem auto auto; padding-inline: 0.5rem; font-size: 0.8rem; }
   .note { min-height: 2.4rem; font-size: 0.85rem; }
+  .under-way .note { font-size: 0.8rem; }
+  .note button { flex-direction: column; gap: 0; padding: 0.2rem; font-size: 0.75rem; }
 
   .controls {
     container-type: inline-size;
@@ -448,6 +488,15 @@ canvas {
   .tally { font-size: 0.7rem; }
 }
 
+/* A tall phone has room for them under the map, so the picture keeps its whole width. */
+@media (max-width: 46rem) and (min-height: 49rem) {
+  main.under-way {
+    grid-template:
+      "picture picture" "map map" "note chosen" "note header" "diary diary" 1fr
+      "controls controls" / minmax(0, 1fr) 5.5rem;
+  }
+}
+
 /* Held sideways, a phone has room for just the picture, the map and the buttons, so they go first. */
 @media (max-height: 32rem) and (orientation: landscape) {
   main,
@@ -456,6 +505,13 @@ canvas {
       "picture map" "controls note" "diary diary" 1fr "header header"
       / minmax(0, 1fr) minmax(0, 1fr);
     width: min(100%, max(38rem, (100dvh - 4.5rem) * 8 / 3 + 1.4rem));
+  }
+
+  /* The map keeps its half of the screen. */
+  main.under-way {
+    grid-template:
+      "picture header map" 2.75rem "picture chosen map" "controls controls map" "note note map"
+      "diary diary diary" 1fr / minmax(0, 1fr) 5.5rem calc(50% - 0.2rem);
   }
 
   .controls { position: relative; align-self: start; margin: 0; padding: 0; background: none; }

@@ -43,7 +43,7 @@ async function check() {
   await expectPicturesBack("before the ride", 3);
 
   for (const label of ["Shut your eyes", "Peek", "Pause"]) await click(label);
-  await expectPicturesBack("during a peek", 4);
+  await expectPicturesBack("during a peek", 5);
 
   for (const label of ["Settle down", "Watch the replay"]) await click(label);
   await expectPicturesBack("in the replay", 4);

@@ -4,7 +4,7 @@ import widgets/toasts
 import ./game
 import ./rules/grid { Heading }
 import ./views/controls { Controls }
-import ./views/diary { Diary }
+import ./views/diary { ChosenGlimpse, Diary }
 import ./views/lessons { Lessons }
 import ./views/nights { Nights }
 import ./views/picture { Picture }
@@ -54,6 +54,7 @@ view Page() {
       <Tools/>
     </header>
     <Picture/>
+    if game.is_under_way { <ChosenGlimpse/> }
     <Controls/>
     <TownMap/>
     <MapNote/>

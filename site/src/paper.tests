@@ -137,7 +137,11 @@ table edge_of_sketch(bearing: Bearing) -> Point {
 }
 
 fn sketch_on_card(tab: BrowserTab, leg: Int) -> Glimpse? {
-  sketch = Paper { tab, canvas: ".cards li:nth-child({leg + 1}) .sketch", width: 160 }
+  sketch_in(tab, ".cards li:nth-child({leg + 1})")
+}
+
+fn sketch_in(tab: BrowserTab, holder: Str) -> Glimpse? {
+  sketch = Paper { tab, canvas: "{holder} .sketch", width: 160 }
   moons = Bearing.all.filter(bearing => sketch.has_moon_at(edge_of_sketch(bearing), 9))
   if moons.size > 1 { return none }
   street = Street {
@@ -169,12 +173,27 @@ test "each card's sketch is of its own glimpse, during the ride and in the repla
   }
 
   glimpses = legs.map(leg => ride.town.glimpse(ride.route[leg]))
-  expect tab.count(css(".sketch")) == legs.size
+  expect tab.count(css(".cards .sketch")) == legs.size
   expect legs.map(leg => sketch_on_card(tab, leg)) == glimpses
 
   tab.press("s")
   wait(12s)
   tab.click("Watch the replay")
-  expect tab.count(css(".sketch")) == legs.size
+  expect tab.count(css(".cards .sketch")) == legs.size
   expect legs.map(leg => sketch_on_card(tab, leg)) == glimpses
+}
+
+test "on a phone, the sketch by the picture follows the chosen card" {
+  ride = plan_ride(:seaside, 9)
+  tab = open_ride(:seaside, 9)
+  tab.resize(375, 667)
+  for key in ["enter", "space"] { tab.press(key) }
+  wait(8s)
+  tab.press("space")
+  expect sketch_in(tab, ".chosen") == ride.town.glimpse(ride.route[1])
+  tab.click(css("li:nth-child(1) .street-card"))
+  expect sketch_in(tab, ".chosen") == ride.town.glimpse(ride.route[0])
+  wait(7s)
+  tab.click(css("li:nth-child(3) .street-card"))
+  expect tab.texts(css(".chosen > *")) == ["Number 3", "No peek"]
 }

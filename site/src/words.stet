@@ -45,9 +45,7 @@ pub fn forecast(level: Level) -> Text {
 
 // What she notices at this moment of the ride.
 pub fn narration(night: Night) -> Text {
-  if night.is_on_gravel() {
-    return "Gravel under the wheels. This is the driveway!"
-  }
+  if night.is_on_gravel() { return "Gravel under the wheels. This is the driveway!" }
 
   clue = night.clues()[night.leg()]
   if night.is_peeking() and clue.glimpse is some(glimpse) { return "You see {describe(glimpse)}." }
@@ -63,7 +61,11 @@ pub fn narration(night: Night) -> Text {
 pub fn crayon_note(night: Night, line: [Lane], leg: Int) -> Text {
   if not night.can_draw() {
     put_away = "Your crayon is put away."
-    return if line.is_empty() { put_away } else { "{put_away} {reading_of(night.ride.town, line, leg)}" }
+    return if line.is_empty() {
+      put_away
+    } else {
+      "{put_away} {reading_of(night.ride.town, line, leg)}"
+    }
   }
 
   if line.is_empty() {

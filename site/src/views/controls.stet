@@ -25,6 +25,11 @@ fn start() {
   Window.scroll("html", 0, 0)
 }
 
+fn open_replay() {
+  replay.open()
+  Window.scroll("html", 0, 0)
+}
+
 view RideControls() {
   live night = game.night
 
@@ -62,7 +67,7 @@ view EndControls() {
   // A press that was meant for "Settle down" mustn't skip the ending.
   live is_ready = game.idle_time >= 1000
 
-  <button class="primary" disabled={not @is_ready} autofocus={@is_ready} on.click={replay.open()}>
+  <button class="primary" disabled={not @is_ready} autofocus={@is_ready} on.click={open_replay()}>
     <Icon name={icons.history}/>
     "Watch the replay"
   </button>

@@ -1,4 +1,5 @@
 // What she has felt and seen so far, with a card for each street.
+import browser
 import ../game
 import ./cards { Sketch, TurnLabel }
 
@@ -11,7 +12,7 @@ pub view Diary() {
           class.peeked={clue.glimpse is not none}
           disabled={not game.is_under_way}
           aria-pressed={game.is_under_way and leg == game.leg_to_place}
-          on.click={game.choose_leg(leg)}
+          on.click={choose(leg)}
         >
           <TurnLabel leg={leg} turn={clue.turn}/>
           if clue.glimpse is some(glimpse) { <Sketch glimpse={glimpse}/> }
@@ -19,4 +20,22 @@ pub view Diary() {
       </li>
     }
   </ol>
+}
+
+// On a phone, she may have scrolled down to reach the card, and her next tap is on the map.
+fn choose(leg: Int) {
+  game.choose_leg(leg)
+  if document.query_selector(".chosen") is some(chosen) { chosen.scroll_into_view(block: :end) }
+}
+
+// Only a phone shows this, since its cards may be off the screen.
+pub view ChosenGlimpse() {
+  <div class="chosen">
+    <b>"Number {game.leg_to_place + 1}"</b>
+    if game.clues[game.leg_to_place].glimpse is some(glimpse) {
+      <Sketch glimpse={glimpse} key={game.leg_to_place}/>
+    } else {
+      <span>"No peek"</span>
+    }
+  </div>
 }

@@ -9,7 +9,7 @@ import ../sound
 pub view Tools() {
   <div class="tools">
     <button
-      class="ghost icon"
+      class="ghost icon share"
       aria-label="Copy a link to this ride"
       data-tip="Copy a link to this ride"
       on.click={await copy_link()}
