@@ -101,4 +101,8 @@ test "once she has settled, a tap, an arrow key and Rub out leave her line as it
   expect map_note(tab) == "{put_away} {note}" and tab.is_disabled("Rub out")
   wait(4500ms)
   expect stars_of(tab).size == 3
+
+  // Both cars are at our house, and nothing is at the next corner.
+  expect mark_at(tab, 0, 1.86) == "nothing"
+  expect mark_at(tab, 0, 1.48) == "red" and mark_at(tab, 0.12, 1.48) == "purple"
 }

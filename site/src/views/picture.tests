@@ -1,5 +1,7 @@
 import test_tabs { BrowserTab, TestColor, css, wait }
-import ../playing { open_ride, start_known_ride }
+import ../art/sheet { Sheet }
+import ../playing { colors_at, open_ride, start_known_ride }
+import ../rules/planner { plan_ride }
 
 with test_tabs
 
@@ -78,6 +80,25 @@ test "after a giggle she walks, and the replay shows the clock tower that she ne
   tab.type("Time in the replay", "18000")
   wait(1s)
   expect is_brick(color_at(tab, 110, 300))
+}
+
+// The attic window is lit.
+fn shows_our_house(tab: BrowserTab) -> Bool { color_at(tab, 608, 165).g > 200 }
+
+test "she gets the giggles in the back seat, while the car is far from home" {
+  tab = open_ride(:film, 77)
+  tab.click("Shut your eyes")
+  wait(3s)
+  tab.press("s")
+  wait(8s)
+  expect tab.is_visible("You got the giggles")
+  wait(500ms)
+  expect not shows_our_house(tab) and shows_her_face(tab)
+
+  // The real trail goes along the second street, and not the third.
+  ride = plan_ride(:film, 77)
+  places = ride.route[1..3].map(lane => Sheet(ride.town).along(lane, 0.4))
+  expect colors_at(tab, ".marks", places).map(pixel => pixel.a > 0) == [true, false]
 }
 
 // The turn's arrow is on a cream disc, on the side that it points to. Its shaft starts at the
