@@ -65,7 +65,7 @@ fn arrow_marks(lanes: [Lane], turn: Turn?, time: Int) -> List<Mark> {
 
 fn kept_right(pose: Pose) -> Pose { Pose { ..pose, at: pose.at + pose.forward.to_right() * 1.5 } }
 
-pub fn her_marks(night: Night, guess: Guess?) -> List<Mark> {
+fn her_marks(night: Night, guess: Guess?) -> List<Mark> {
   placed = guess else return []
   guess_marks(night.ride.town, placed, night.clues(), time_in_leg(night.ride, night.now))
 }
@@ -94,6 +94,11 @@ pub fn car_marks(ride: Ride, now: Int) -> List<Mark> {
   trail =
     trail_of(ride.route[..legs], ride.clues(List.filled(legs, false)), 0, braked_time(ride, now))
   [:trail(:truth, trail), :car(:truth, pose_at(ride, now))]
+}
+
+// All that's on the map once the night is over.
+pub fn ending_marks(night: Night, guess: Guess?) -> List<Mark> {
+  her_marks(night, guess) + car_marks(night.ride, night.now)
 }
 
 // The real car, and all the others that she couldn't have told from it. A glimpse takes effect

@@ -178,3 +178,25 @@ test "the replay puts a Z where she settled down, once the car has got there" {
   expect not replay_marks(night, lessons[1], 11_000).any(mark => mark is :badge(_, _))
   expect replay_marks(night, lessons[3], 25_000).has(z)
 }
+
+test "however the night ends, her crayon car is level with the real one just if her line is right" (
+  level: Level,
+  seed: u8,
+  early: u16,
+) {
+  var night = Night(plan_ride(level, seed))
+  night.advance(u32(arrival_time(night.ride) - early % 20_000))
+  night.settle()
+  night.advance(60_000)
+  real = pose_at(night.ride, night.now)
+  for lane, _ in night.ride.town.streets {
+    marks = ending_marks(night, Guess { leg: 0, lane })
+    is_level = marks.any(mark => {
+      :car(:child, hers) = mark else return false
+      gap = hers.at - real.at
+      hers.forward == real.forward and gap.dot(real.forward).abs() < 0.01 and gap.length() < 10.0
+    })
+
+    expect marks.has(:car(:truth, real)) and is_level == (lane == night.ride.route[0])
+  }
+}

@@ -101,6 +101,22 @@ test "she gets the giggles in the back seat, while the car is far from home" {
   expect colors_at(tab, ".marks", places).map(pixel => pixel.a > 0) == [true, false]
 }
 
+test "each ending shows our house just if the car has got there" {
+  set_time_limit(120s)
+  (time, key, has_arrived) = each(
+    (26_500ms, "s", false),
+    (27s, "s", true),
+    (34s, "s", true),
+    (29s, "space", true),
+    (1s, "space", true),
+  )
+  tab = start_known_ride()
+  wait(time)
+  tab.press(key)
+  wait(36s - time)
+  expect tab.is_visible("Watch the replay") and shows_our_house(tab) == has_arrived
+}
+
 // The turn's arrow is on a cream disc, on the side that it points to. Its shaft starts at the
 // bottom.
 fn arrows_over_her(tab: BrowserTab) -> List<Text> {

@@ -4,7 +4,7 @@ import icons { Icon }
 import ../art/drawing { Pen, height, pen_for, width }
 import ../art/map { draw_map }
 import ../art/marks { Mark, draw_marks }
-import ../art/overlay { car_marks, her_marks, replay_marks, ride_marks }
+import ../art/overlay { car_marks, ending_marks, replay_marks, ride_marks }
 import ../art/point { Point }
 import ../art/sheet { Sheet }
 import ../game
@@ -65,7 +65,7 @@ fn current_marks() -> List<Mark> {
   match game.phase {
     :waiting => game.practice.map(drive => car_marks(drive, game.practice_time(drive))) else []
     :riding | :paused => ride_marks(night, game.guess, game.level.has_help())
-    :home => her_marks(night, game.guess) + car_marks(night.ride, night.now)
+    :home => ending_marks(night, game.guess)
     :replaying => replay_marks(night, replay.lessons[replay.leg], replay.time)
   }
 }
