@@ -158,15 +158,15 @@ canvas {
   font: italic 1.1rem var(--font-heading);
 }
 
-/* The ending's words go in the sky, clear of the garden path. */
-.picture figcaption:has(h2) {
+/* At our house, the ending's words go in the sky, clear of the garden path. */
+.picture figcaption.outdoors {
   inset: 0 0 auto;
   padding: 0.8rem 1.1rem 2rem;
   background: linear-gradient(#070614b0, #07061400);
   text-align: left;
 }
 
-.picture figcaption h2 + p {
+.picture .outdoors h2 + p {
   max-width: 55%;
   margin-top: 0.2rem;
 }

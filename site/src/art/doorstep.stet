@@ -1,4 +1,4 @@
-// How the night ends: up the garden path, in Dad's arms or on her own two feet.
+// Once the car has stopped: up the garden path, in Dad's arms or on her own two feet.
 import browser
 import ./drawing { Pen, disc, fill, fill_path, glow, placed, stroke_path }
 import ./drive { Pose }

@@ -3,7 +3,7 @@ import ../rules/clues { Clue }
 import ../rules/grid { Lane, Turn }
 import ../rules/guess { Guess }
 import ../rules/lesson { Lesson }
-import ../rules/night { Night, leg_at, leg_time, night_gives_nothing_away }
+import ../rules/night { Night, arrival_time, leg_at, leg_time, night_gives_nothing_away }
 import ../rules/ride { Ride }
 import ../rules/town { Town }
 import ./drive { Pose, braked_time, corner_time, cruising, pose_at, time_in_leg, turn_at }
@@ -96,9 +96,32 @@ pub fn car_marks(ride: Ride, now: Int) -> List<Mark> {
   [:trail(:truth, trail), :car(:truth, pose_at(ride, now))]
 }
 
-// All that's on the map once the night is over.
+// All that's on the map once the night is over. There's nothing left to give away, so if her line
+// is right, its car has slowed down with the real one.
 pub fn ending_marks(night: Night, guess: Guess?) -> List<Mark> {
-  her_marks(night, guess) + car_marks(night.ride, night.now)
+  (ride, now) = (night.ride, night.now)
+  hers = match guess {
+    some(placed) if placed.lane == ride.route[placed.leg] => guess_marks(
+      ride.town,
+      placed,
+      night.clues(),
+      braked_time(ride, now),
+    )
+      .map(mark => match mark {
+        :car(author, pose) if now == arrival_time(ride) =>
+          Mark.car(author, parked_beside(ride, pose))
+        else => mark
+      })
+    else => her_marks(night, guess)
+  }
+
+  hers + car_marks(ride, now)
+}
+
+// It's on the far side from our house, so that both cars and the house all show.
+fn parked_beside(ride: Ride, pose: Pose) -> Pose {
+  is_home_on_right = ride.town.streets.get(ride.route[ride.route.size - 1])?.right == :home
+  Pose { ..pose, at: pose.at + pose.forward.to_right() * if is_home_on_right { -9.0 } else { 9.0 } }
 }
 
 // The real car, and all the others that she couldn't have told from it. A glimpse takes effect

@@ -1,6 +1,6 @@
 // The large picture: the child, what she sees when she peeks, and how the night ends.
 import browser
-import ../art/back_seat { draw_back_seat, feeling_of }
+import ../art/back_seat { Feeling, draw_back_seat, feeling_of }
 import ../art/doorstep { draw_doorstep }
 import ../art/drawing { Pen, pen_for }
 import ../art/eyelids { are_eyes_open, through_eyelids }
@@ -27,7 +27,10 @@ pub view Picture() {
       on.mount={await animate(pen_for(element))}
     ></canvas>
     if game.phase == :paused { <p class="paused">"Paused"</p> }
-    <figcaption role="status">
+    <figcaption
+      role="status"
+      class.outdoors={game.phase == :home and game.night.outcome() != :giggled}
+    >
       if game.phase == :replaying {
         <p>{words.recollection(replay.lessons[replay.leg])}</p>
       } else if game.night.outcome() is some(outcome) {
@@ -64,6 +67,10 @@ fn paint(pen: Pen, openness: F64) {
 
   if night.outcome() is some(outcome) {
     seconds = F64(game.idle_time) / 1000.0
+    if outcome == :giggled {
+      return draw_back_seat(pen, Feeling { mood: :giggling, seconds, turn: none, since_turn: 0.0 })
+    }
+
     return draw_doorstep(pen, outcome == :carried, night.ride.town.is_cloudy, seconds)
   }
 

@@ -71,7 +71,7 @@ test "she goes up the path in Dad's arms if she seemed asleep" {
   expect shows_her_carried(tab)
 }
 
-test "after a giggle she walks, and the replay shows the clock tower that she never reached" {
+test "after a giggle she isn't carried, and the replay shows the tower that she never reached" {
   tab = start_known_ride()
   tab.press("s")
   wait(18s)
