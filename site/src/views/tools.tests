@@ -1,5 +1,5 @@
 import test_tabs { BrowserTab, open_tab, wait }
-import ../playing { caption, open_known_ride }
+import ../playing { caption, open_known_ride, open_ride, seed_of }
 
 with test_tabs
 
@@ -18,6 +18,15 @@ test "a copied link gives a friend the same ride" {
   query = (tab.copied() else "").cut('?').1 else panic("the link has no query")
   expect query.starts_with("night=3&town=")
   expect first_glimpse(tab) == first_glimpse(open_tab("/?{query}", browser: "friend"))
+}
+
+test "a link gives its ride after a reload, until she chooses another" {
+  tab = open_ride(:film, 77)
+  tab.reload()
+  expect seed_of(tab) == 77 and tab.attribute("Night 3, 0 stars", "aria-pressed") == "true"
+  tab.click("Night 2, 0 stars")
+  tab.reload()
+  expect tab.address() == "/" and tab.attribute("Night 1, 0 stars", "aria-pressed") == "true"
 }
 
 test "muting lasts past a reload" {
