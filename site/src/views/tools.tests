@@ -29,6 +29,21 @@ test "a link gives its ride after a reload, until she chooses another" {
   expect tab.address() == "/" and tab.attribute("Night 1, 0 stars", "aria-pressed") == "true"
 }
 
+test "the address keeps a link through its ride and replay, and every way onward drops it" {
+  set_time_limit(120s)
+  (settle_at, way) = each((1s, "Another ride"), (1s, "Night 1, 0 stars"), (28s, "Next night"))
+  tab = open_known_ride()
+  tab.click("Shut your eyes")
+  wait(settle_at)
+  tab.press("s")
+  wait(10s)
+  tab.click("Watch the replay")
+  wait(1s)
+  expect tab.address() == "/?night=1&town=2"
+  tab.click(way)
+  expect tab.address() == "/" and tab.is_visible("Shut your eyes")
+}
+
 test "muting lasts past a reload" {
   tab = open_known_ride()
   expect tab.attribute("Mute", "aria-pressed") == "false"
