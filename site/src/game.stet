@@ -46,6 +46,9 @@ pub fn practice_time(drive: Ride) -> Int {
 fn number_in_address(name: Str) -> Int? { (try router.query(name)).to_int() }
 
 pub fn deal(level: Level) {
+  // A link was for the ride that she's leaving, so a reload mustn't find it.
+  if router.query("night") is not none or router.query("town") is not none { router.replace("?") }
+
   @level = level
   @seed = Random.below(seed_count)
   @night = Night(plan_ride(level, @seed))
