@@ -3,6 +3,7 @@ import widgets/shortcuts { Command }
 import widgets/toasts
 import ./game
 import ./rules/grid { Heading }
+import ./speaker { Speaker, WebAudio }
 import ./views/controls { Controls }
 import ./views/diary { ChosenGlimpse, Diary }
 import ./views/lessons { Lessons }
@@ -11,6 +12,8 @@ import ./views/picture { Picture }
 import ./views/tools { Tools }
 import ./views/town_map { MapNote, TownMap }
 import ./views/welcome { Welcome }
+
+with Speaker = WebAudio {}
 
 // The built page works from any folder.
 const config = site.Config { base: "./" }

@@ -1,30 +1,12 @@
 // The engine, the turn signal and a lullaby. The game never depends on hearing them.
-import browser
 import storage
 import ./game
+import ./speaker { Note, Speaker }
 
 pub live is_muted = storage.slot("nearly-home-muted", false)
 
-// A browser allows sound only after a click or a key press, so this is made for the first note.
-var audio: AudioContext? = none
-
-// `delay` and `length` are in seconds, and `attack` is how much of the length it takes to swell.
-data Note { pitch: F64, volume: F64, length: F64, delay: F64 = 0.0, attack: F64 = 0.02 }
-
 fn play(note: Note) {
-  if @is_muted.value or not window.supports("AudioContext") { return }
-  if @audio is none { @audio = AudioContext() }
-  context = @audio else return
-  start = context.current_time + note.delay
-  (tone, volume) =
-    (OscillatorNode(context, frequency: note.pitch, type: :triangle), GainNode(context, gain: 0.0))
-  volume.gain.set_value_at_time(0, start)
-  volume.gain.linear_ramp_to_value_at_time(note.volume, start + note.length * note.attack)
-  volume.gain.linear_ramp_to_value_at_time(0, start + note.length)
-  tone.connect(volume)
-  volume.connect(context.destination)
-  tone.start(start)
-  tone.stop(start + note.length)
+  if not @is_muted.value { Speaker.sound(note) }
 }
 
 // The hum is made of overlapping swells, so it dies away by itself when the car stops.
