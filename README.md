@@ -11,43 +11,33 @@ It's a web page written in Stet, whose pages are experimental. It has only been 
     stet prove
     stet release        # writes the site to site/dist
 
-## Open questions for the owner
-
-The spec doesn't settle these, so each is left as it was built.
-
-1. **Should she be able to win without the map?** Each night has only a few lengths of ride, and a
-   peek on her own street shows her house. Saving the peeks for the streets that could be the last
-   wins every ride on nights 1 to 4, and two in three on night 5. With no peeks at all, settling 4.5
-   seconds into the first such street wins two in three on night 1, and one in three on night 5,
-   since the 8 seconds for settling cover two lengths. A wider range of lengths, or under 7 seconds
-   for settling, would make that harder.
-2. **Should the crayon line count if it's drawn after she settles?** Now she can wait for the gravel,
-   pause, and draw it back from her house for a star. It could be fixed when she settles.
-3. **Should a place be ruled out if the car would have passed her house to get there?** She can tell
-   that it didn't stop, but Teddy and the replay use only the turns and the glimpses. So they can
-   show more places than she has to consider, though never fewer.
-4. **Should a shared link be forgotten after its ride?** It stays in the address, so a reload goes
-   back to that ride, even from a later night.
-5. **Should the practice drive avoid the real route?** It's the same in about 1 ride in 150. Since
-   it's chosen without looking at the real one, it's no hint.
-6. **Should Mute be within reach during a ride on a phone?** It's hidden then, with the title.
-
 ## How to play
 
 - **Peek** (Space) to see what stands on each side, the color of the lamps, and where the moon is. A
   peek lasts until the next corner, and counts for that whole street however late it's taken. You
-  feel every turn for free.
+  feel every turn for free. A peek on your own street gets you caught by the porch light.
 - **Tap the street** that matches (or use the arrow keys), and tap again to turn round. Your crayon
   line follows the turns from there. A tap places the street whose card is outlined. That's your
-  latest peek, unless you choose another card.
-- **Settle down** (S) as the car turns into your street. You get one try, which has to be 2 to 10
+  latest peek, unless you choose another card. The crayon is put away once you settle, peek on your
+  street or reach the gravel, though the line still follows the turns.
+- **Settle down** (S) as the car turns into your street. You get one try, which has to be 2 to 8
   seconds before the car stops. **Pause** (P) costs nothing.
 - **Watch the replay** to see which places each glimpse ruled out. Where you didn't peek, rings mark
-  the places that a peek would have left.
+  the places that a peek would have left, except on your street, where it never recommends one.
 
 There are five nights, and every ride has a new town. Teddy helps on the first, and the last two have
 no moon. A ride earns a star for being carried, another if that left a peek to spare, and one for a
 correct crayon line. The browser keeps each night's best, and the link button shares a ride.
+
+- A link always gives the same town and route. It stays in the address until another ride is dealt.
+- Teddy and the replay use only the turns and the glimpses, so they keep a place even if the car
+  would have passed her house to get there.
+- The practice drive is chosen without looking at the real route. It's the same in about 1 ride in
+  150, and is no hint.
+- The giggles end a ride in the back seat, and the other endings are at her house. When the car has
+  stopped, a right line's car is parked beside it.
+- On a phone, a ride has the whole map, the buttons, the chosen card's sketch and Mute in view, and
+  the ending and the replay have their whole map clear. The title and the nights then go below.
 
 ## The rules that it keeps
 
@@ -69,9 +59,9 @@ A *street* runs from one junction to the next, and a *place* is a street and a d
 - Proved: on any ride, once she has spent her peeks, *on whichever streets she likes*, the car's
   actual place is the only one that fits, and it stays that way. Every ride is long enough to spend
   them with a whole street to go before hers, and ends the first time that it's on hers. Settling in
-  the first five seconds of that street always gets her carried in. If she's right about any one
-  street, the crayon line that's worked out from it is the whole route so far, and it stays right
-  when she taps the true place of another.
+  the first five seconds of that street always gets her carried in, unless she peeked there. If
+  she's right about any one street, the crayon line that's worked out from it is the whole route so
+  far, and it stays right when she taps the true place of another.
 - Only tested: that the search for such a route finds one, and that these add up to a win for a
   player who uses nothing but the map and her clues.
 
@@ -83,27 +73,37 @@ A *street* runs from one junction to the next, and a *place* is a street and a d
   those that fit before her peek there and now fit in neither direction, so never the car's.
 - Only tested: the counts and sentences on the page, and where the arrows, crosses and rings go.
 
-**Until the driveway, a ride shows only what follows from the map, the turns, her peeks and what she
-does.** The driveway is the last two seconds. Even the clouds give no heading, since they're fixed to
-the way that the car set off.
+**She's carried exactly when she didn't peek on our street, and settled 2 to 8 seconds before the
+stop,** ends included.
+- Proved: that rule, and that no moment for settling wins on two rides of different lengths. After a
+  peek on our street she's caught when the car stops, and each other ending comes for its own reason.
+- Only tested: each ending's words, picture and map.
+
+**Once she has settled, seen our house or reached the gravel, nothing that she does changes her
+guess.**
+- Proved: that rule, for everything that can be done to a night. Until then she can draw or rub out.
+- Only tested: that the page says the crayon is put away, and gives the star for that guess.
+
+**Until the driveway, nothing that she sees or hears tells her more than the map, the turns and her
+peeks do.** The driveway is the last two seconds. Even the clouds give no heading, since they're
+fixed to the way that the car set off.
 - Proved: take any two nights that have been alike in those ways, wherever the cars are and however
   far they have to go. They give the same captions, crayon notes, marks for the map, clues for the
   cards, peeks left and chances to act, and she has the same look on her face. Her eyes open only
   for a peek, and only streets that she peeked on are listed for the windows.
 - Only tested: that the page shows those answers and nothing more, and that the view through the
-  windows is the same. One pair of rides is compared for that, by its text and a sample of its pixels.
+  windows and the sound are the same. One pair of rides is compared for that, by its text, a sample
+  of its pixels, and every note to the half second.
 
 It's also proved that she never gets more peeks than the ride allows, and can have one on any street
 until they run out or she settles. Peeking and settling down leave the ride, the clock and her
-earlier peeks as they were. She's carried in exactly when she settled 2 to 10 seconds before the
-stop, and each other ending comes for its own reason. Recording a night loses no stars, and changes
-no other night's.
+earlier peeks as they were. Recording a night loses no stars, and changes no other night's.
 
 The proofs stop at the page's state and its views, so it's only tested that those pass the rules the
 right values. They're about calls that return, and don't show that the page never panics. Awarding
 the stars, the controls, the layout, and drawing again after the browser wipes a canvas are only
-tested. The sound has no test, and hasn't been heard. Its notes were logged once, on the pair of rides
-above, and were the same until the driveway.
+tested. So are the links, that the signal ticks for left and right turns alone, and that no note
+starts while Mute is on. The tests read the notes that go to the speaker, and nobody has heard them.
 
 ## Where things are
 
@@ -112,12 +112,14 @@ above, and were the same until the driveway.
 | rules/ | The town, the deduction, the clock and most of the claims. Start with ride.stet |
 | art/ | The drawing, which has no state. The map and the sky share shapes.stet |
 | game.stet, replay.stet, sound.stet, wipes.stet | The page's state |
+| speaker.stet | Plays a note, behind a port that sound.tests listens at |
 | app.stet, views/, words.stet | The markup, and what it says |
 | window.tests, paper.tests | Read the windows, the map and the sketches back from their pixels |
 | twins.tests | Plays two rides that should look the same |
+| endings.tests | Plays whole rides, for their endings and stars |
 | phones.tests | Plays a ride on small screens |
 
-The page tests play particular towns, so a change to how towns are made means choosing new ones.
+A change to how towns are made would break every link, and the page tests, which play chosen towns.
 window.tests and twins.tests each begin with a test that says what theirs need.
 
 The page uses Stet's look, icons, shortcuts, toasts and tooltips. It leaves two parts that might
