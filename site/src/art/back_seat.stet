@@ -42,7 +42,11 @@ table pull_of(turn: Turn?) -> F64 {
 pub fn draw_back_seat(pen: Pen, feeling: Feeling) {
   sway = pull_of(feeling.turn) * (pi * ease(feeling.since_turn, 0, 2.4)).sin()
   breath = (feeling.seconds * if feeling.mood == :asleep { 1.5 } else { 2.6 }).sin()
-  shiver = if feeling.mood is :bursting | :giggling { 0.02 * (feeling.seconds * 24.0).sin() } else { 0.0 }
+  shiver = if feeling.mood is :bursting | :giggling {
+    0.02 * (feeling.seconds * 24.0).sin()
+  } else {
+    0.0
+  }
 
   draw_seat(pen)
   placed(
