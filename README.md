@@ -25,11 +25,12 @@ It's a web page written in Stet, whose pages are experimental. It has only been 
 - **Watch the replay** to see which places each glimpse ruled out. Where you didn't peek, rings mark
   the places that a peek would have left, except on your street, where it never recommends one.
 
-There are five nights, and every ride has a new town. Teddy helps on the first, and the last two have
-no moon. A ride earns a star for being carried, another if that left a peek to spare, and one for a
-correct crayon line. The browser keeps each night's best, and the link button shares a ride.
+There are eight nights, and every ride has a new town. Teddy helps on nights 1 and 6, and nights 4, 5
+and 8 have no moon. A ride earns a star for being carried, another if that left a peek to spare, and
+one for a correct crayon line. The browser keeps each night's best, and the link button shares a ride.
 
-- A link always gives the same town and route. It stays in the address until another ride is dealt.
+- A link always gives the same town, route and nap. It stays in the address until another ride is
+  dealt.
 - Teddy and the replay use only the turns and the glimpses, so they keep a place even if the car
   would have passed her house to get there.
 - The practice drive is chosen without looking at the real route. It's the same in about 1 ride in
@@ -38,6 +39,32 @@ correct crayon line. The browser keeps each night's best, and the link button sh
   stopped, a right line's car is parked beside it.
 - On a phone, a ride has the whole map, the buttons, the chosen card's sketch and Mute in view, and
   the ending and the replay have their whole map clear. The title and the nights then go below.
+
+### The sleepy nights
+
+On nights 6 to 8 she sleeps through one whole street, and so misses two turns. Keep a peek for
+afterward. No practice drive has a nap.
+
+- She nods off 1 second before the corner into that street, and wakes 2 seconds after the corner out
+  of it. 2 to 4 streets come before it. Between it and ours come 2 to 5, each about equally often.
+- Asleep, she can't peek or settle, and an open peek ends. Pause and the crayon still work, and if
+  she had already settled, the giggles come on time.
+- The slept street's card says "asleep", and can't be chosen. The next says "woke". It appears when
+  she wakes, and becomes the chosen one.
+- Her line has a part before the nap and a part after it. Taps, arrow keys and Rub out act on the
+  chosen card's part. If one street joins the two without a U-turn, it's dashed, and otherwise the
+  note says that they don't meet. A part that runs off the streets before it gets to the nap meets
+  nothing.
+- The crayon star needs both parts right, or just the first if the night ends before she wakes.
+- At a missed turn, Teddy and the replay spread each place to every street that leads left, right or
+  straight on. A place that's reached in two ways counts once.
+- The replay shows the true turns, marked as slept through, and offers no peek on the slept street.
+  On the next it says how many places the nap left, and if she woke with no peek, that she should
+  have kept one. It doesn't say that if the night ended before she woke.
+- A ride is used only if its nap matters: even if she knew where she nodded off, the turns alone
+  would leave at least two places on our street.
+- However she spends her three peeks, if at least one comes after the nap, then from the last one on
+  only the car's real place fits.
 
 ## The rules that it keeps
 
@@ -84,9 +111,9 @@ guess.**
 - Proved: that rule, for everything that can be done to a night. Until then she can draw or rub out.
 - Only tested: that the page says the crayon is put away, and gives the star for that guess.
 
-**Until the driveway, nothing that she sees or hears tells her more than the map, the turns and her
-peeks do.** The driveway is the last two seconds. Even the clouds give no heading, since they're
-fixed to the way that the car set off.
+**Until the driveway, nothing that she sees or hears tells her more than the map, the turns that she
+felt, her peeks and when she slept.** The driveway is the last two seconds. Even the clouds give no
+heading, since they wheel round only with the turns that she felt.
 - Proved: take any two nights that have been alike in those ways, wherever the cars are and however
   far they have to go. They give the same captions, crayon notes, marks for the map, clues for the
   cards, peeks left and chances to act, and she has the same look on her face. Her eyes open only
