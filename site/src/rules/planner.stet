@@ -10,6 +10,9 @@ import ./town { Town }
 const tries_per_town = 40
 const practice_length = 7
 
+// Links depend on which of a seed's streams of random numbers each drive is drawn from.
+const practice_stream = 5
+
 // The same level and seed always give the same ride.
 pub fn plan_ride(level: Level, seed: Int) -> Ride {
   var rng = random.stream(seed, Int(level))
@@ -51,7 +54,7 @@ fn is_interesting(ride: Ride) -> Bool {
 // Another way home through the same town, to watch before the ride. It's drawn from other random
 // numbers and always has the same length, so it's no hint about the real one.
 pub fn plan_practice(town: Town, seed: Int) -> Ride? {
-  var rng = random.stream(seed, Level.all.size)
+  var rng = random.stream(seed, practice_stream)
   for _ in 0..10 * tries_per_town {
     route = wander_home(town, practice_length, edit rng) else continue
     if Ride.of(town, route, practice_length - 2) is some(ride) { return ride }

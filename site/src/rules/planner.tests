@@ -22,3 +22,35 @@ test "there's a practice drive for every town" (level: Level, seed: u16) {
   town = plan_ride(level, seed).town
   expect plan_practice(town, seed)?.town == town
 }
+
+// Sums up the rides and the practice drives of a night's first twenty towns.
+fn fingerprint(level: Level) -> u32 {
+  var sum: u32 = 0
+  for seed in 0..20 {
+    ride = plan_ride(level, seed)
+    for lane in ride.route + (plan_practice(ride.town, seed)?.route else []) {
+      left = ride.town.streets.get(lane)?.left.name else ""
+      for byte in "{lane.from.x}{lane.from.y}{lane.heading.name}{left}".bytes {
+        sum = sum *% 31 +% u32(byte)
+      }
+    }
+  }
+
+  sum
+}
+
+// If one of these changes, so have the links that people have shared.
+test fingerprint {
+  :grandma  => 4_272_798_032
+  :swimming => 3_544_811_564
+  :film     => 95_531_458
+  :wedding  => 1_435_976_336
+  :seaside  => 2_197_392_104
+}
+
+test "night 1, town 2 has five streets, and its practice drive goes from (3,1) to our house" {
+  ride = plan_ride(:grandma, 2)
+  drive = plan_practice(ride.town, 2) else panic("there's a practice drive for every town")
+  expect ride.route.size == 5
+  expect drive.route.first() == Lane(3, 1, :north) and drive.route.last() == Lane(0, 2, :north)
+}
