@@ -34,7 +34,7 @@ pub live is_under_way = @phase is :riding | :paused
 pub live clues = @night.clues()
 pub live guess = @night.guess
 pub live leg_to_place = @chosen_leg else @guess?.leg else @night.leg()
-pub live line = @guess?.line(@clues) else []
+pub live line = @guess?.line(@clues).lanes else []
 pub live stars = Star.all.filter(star => is_earned(star, @night, @line))
 
 // The practice drive goes round and round, unless the player has asked for less motion.

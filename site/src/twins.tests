@@ -24,7 +24,7 @@ test "the twins give the same clues, though they go different ways and only one 
   expect short.town.glimpse(wrong_guess.lane) == long.town.glimpse(wrong_guess.lane)
   for ride in [short, long] {
     expect ride.route[4] != wrong_guess.lane
-    expect wrong_guess.line(ride.clues(peeked)).all(lane => ride.town.has(lane))
+    expect wrong_guess.line(ride.clues(peeked)).lanes.all(lane => ride.town.has(lane))
   }
 }
 

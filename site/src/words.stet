@@ -50,11 +50,8 @@ pub fn narration(night: Night) -> Text {
   clue = night.clues()[night.leg()]
   if night.is_peeking() and clue.glimpse is some(glimpse) { return "You see {describe(glimpse)}." }
   if night.settled_at is not none { return "Slow breaths. Floppy arms. Don’t smile." }
-  if night.leg() == 0 {
-    return "You wake up somewhere in town, and keep your eyes shut."
-  }
-
-  "Street {night.leg() + 1}. The car {car_does(clue.turn)}."
+  turn = clue.turn else return "You wake up somewhere in town, and keep your eyes shut."
+  "Street {night.leg() + 1}. The car {car_does(turn)}."
 }
 
 // What her crayon line says about this leg, or if there's none and she still may, how to draw one.

@@ -12,7 +12,7 @@ import ./point { Point }
 
 // A car that's `time` into this leg, in this lane.
 fn pose_on(leg: Int, lane: Lane, clues: [Clue], time: Int) -> Pose {
-  cruising(lane, if leg == 0 { none } else { clues[leg].turn }, time)
+  cruising(lane, clues[leg].turn, time)
 }
 
 // The track of a car from the start of leg `first`, until it's `time` into the line's last leg.
@@ -29,7 +29,7 @@ fn trail_of(line: [Lane], clues: [Clue], first: Int, time: Int) -> List<Point> {
 // Her line goes as far each way as the streets allow. It has a cross where it leaves them, or else
 // a car that's `time` into the latest leg.
 fn guess_marks(town: Town, guess: Guess, clues: [Clue], time: Int) -> List<Mark> {
-  line = guess.line(clues)
+  line = guess.line(clues).lanes
   first = (line[..guess.leg].find_last_where(lane => not town.has(lane)) else -1) + 1
   end = first + (line[first..].find_where(lane => not town.has(lane)) else line.size - first)
   trail = if end < line.size {

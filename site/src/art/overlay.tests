@@ -155,7 +155,7 @@ test "any guess has marks and a note, however far its line runs off the streets"
   leg = Int(seed) % (night.leg() + 1)
   for lane, _ in night.ride.town.streets {
     guess = Guess { leg, lane }
-    line = guess.line(night.clues())
+    line = guess.line(night.clues()).lanes
     is_on_streets = line.all(it => night.ride.town.has(it))
     expect crosses_in(ride_marks(night, guess, level.has_help())).is_empty() == is_on_streets
     expect crayon_note(night, line, night.leg()).contains("don’t fit") != is_on_streets

@@ -38,3 +38,17 @@ test "the moon gives the direction on a street that looks the same both ways" {
 test "clues that fit nowhere leave no lanes" {
   expect possible_lanes(small_town(), [saw(:straight, :windmill, :sky)]).is_empty()
 }
+
+const missed = Clue { turn: none, glimpse: none }
+
+test "at a missed turn, a place spreads left, right and straight on, but never back" {
+  wires = saw(:straight, :wires, :sky)
+  expect possible_lanes(small_town(), [wires]) == [Lane(2, 1, :west)]
+  expect possible_lanes(small_town(), [wires, missed]) == [Lane(1, 1, :west), Lane(1, 1, :north)]
+  expect possible_lanes(small_town(), [wires, missed, missed])
+    == [Lane(0, 1, :north), Lane(1, 0, :west), Lane(1, 0, :east)]
+}
+
+test "a place that's reached in two ways counts once" {
+  expect possible_lanes(small_town(), [missed, missed]).size == 14
+}

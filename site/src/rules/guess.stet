@@ -6,27 +6,44 @@ import ./town { Town }
 
 pub data Guess { leg: Int, lane: Lane }
 
-// The lane for each leg so far, which may be off the streets if the guess is wrong.
-pub fn Guess.line(self, clues: [Clue]) -> List<Lane> {
-  require 0 <= @leg < clues.size
-  claim result.size == clues.size and result[@leg] == @lane
-  claim every leg in 1..clues.size { result[leg] == result[leg - 1].after(clues[leg].turn) }
+// A lane for each leg from `first` on. They may be off the streets, if the guess is wrong.
+pub data Line { first: Int, lanes: List<Lane> }
 
-  var line = List.filled(clues.size, @lane)
-  for leg in reverse 0..@leg { line[leg] = line[leg + 1].before(clues[leg + 1].turn) }
-  for leg in @leg + 1..clues.size { line[leg] = line[leg - 1].after(clues[leg].turn) }
-  line
+pub fn Line.end(self) -> Int { @first + @lanes.size }
+
+pub fn Line.lane_on(self, leg: Int) -> Lane? { @lanes.get(leg - @first) }
+
+// The line goes each way from the guess, until it comes to a turn that she missed.
+pub fn Guess.line(self, clues: [Clue]) -> Line {
+  require 0 <= @leg < clues.size
+  claim 0 <= result.first <= @leg < result.end() <= clues.size and result.lane_on(@leg) == @lane
+  claim result.first == 0 or clues[result.first].turn is none
+  claim result.end() == clues.size or clues[result.end()].turn is none
+  claim every i in 1..result.lanes.size {
+    clues[result.first + i].turn is some(turn)
+      and result.lanes[i] == result.lanes[i - 1].after(turn)
+  }
+
+  var first = @leg, lanes: List<Lane> = [@lane]
+  while first > 0 {
+    turn = clues[first].turn else break
+    lanes.insert(0, lanes[0].before(turn))
+    first -= 1
+  }
+
+  for leg in @leg + 1..clues.size {
+    turn = clues[leg].turn else break
+    lanes.push(lanes[lanes.size - 1].after(turn))
+  }
+
+  Line { first, lanes }
 }
 
 // If she's right about any one leg, her line is the whole route so far.
 pub proof fn right_guess_draws_route(ride: Ride, peeked: [Bool], clues: [Clue], guess: Guess) {
   require ride.gives(peeked, clues)
   require 0 <= guess.leg < clues.size and guess.lane == ride.route[guess.leg]
-  claim guess.line(clues) == ride.route[..clues.size]
-
-  line = guess.line(clues)
-  prove every leg in guess.leg..clues.size { line[leg] == ride.route[leg] }
-  prove every back in 0..=guess.leg { line[guess.leg - back] == ride.route[guess.leg - back] }
+  claim guess.line(clues).lanes == ride.route[..clues.size]
 }
 
 // Her guess after she taps this lane to place this leg. If her line already has the leg on that
@@ -39,7 +56,7 @@ pub fn tapped(guess: Guess?, clues: [Clue], leg: Int, lane: Lane) -> Guess {
   }
 
   placed = guess else return Guess { leg, lane }
-  drawn = placed.line(clues)[leg]
+  drawn = placed.line(clues).lane_on(leg) else return Guess { leg, lane }
   if not drawn.shares_street_with(lane) { return Guess { leg, lane } }
   Guess { leg, lane: if placed.leg == leg { drawn.reversed() } else { drawn } }
 }
@@ -57,7 +74,7 @@ pub proof fn true_tap_keeps_right_line(
   require ride.gives(peeked, clues)
   require 0 <= guess.leg < clues.size and guess.lane == ride.route[guess.leg]
   require 0 <= leg < clues.size and leg != guess.leg and ride.route[leg].shares_street_with(lane)
-  claim tapped(guess, clues, leg, lane).line(clues) == ride.route[..clues.size]
+  claim tapped(guess, clues, leg, lane).line(clues).lanes == ride.route[..clues.size]
 
   right_guess_draws_route(ride, peeked, clues, guess)
   right_guess_draws_route(ride, peeked, clues, tapped(guess, clues, leg, lane))

@@ -26,7 +26,7 @@ test "no cross goes on a street that still fits in the other direction" {
 // A plain version, which keeps a list of places and moves them all along at each turn.
 fn moved_on(ride: Ride, lanes: [Lane], clue: Clue, is_first: Bool) -> List<Lane> {
   lanes
-    .map(lane => if is_first { lane } else { lane.after(clue.turn) })
+    .map(lane => if is_first { lane } else { lane.after(clue.turn else panic("she felt it")) })
     .filter(lane => ride.town.has(lane))
     .filter(lane => clue.glimpse is none or ride.town.glimpse(lane) == clue.glimpse)
 }

@@ -1,7 +1,7 @@
 // The way home. A Ride can only be made from a route that she has a fair chance of working out.
-import ./clues { Clue, explains, lane_on, possible_lanes }
-import ./grid { Lane }
-import ./route { is_telling, leads_home, lookalikes, rival_on, turn_into }
+import ./clues { Clue, leads_to, possible_lanes }
+import ./grid { Lane, Turn }
+import ./route { is_telling, leads_home, turn_into }
 import ./town { Town }
 
 pub type Ride { pub readonly town: Town, pub readonly route: List<Lane>, pub readonly peeks: Int }
@@ -25,10 +25,17 @@ pub fn Ride.of(town: Town, take route: List<Lane>, peeks: Int) -> Ride? {
   Ride { town, route, peeks }
 }
 
+// The turn into this leg, unless she missed it.
+pub fn Ride.felt_turn(self, leg: Int) -> Turn? {
+  require 0 <= leg < @route.size
+
+  if leg == 0 { none } else { turn_into(@route, leg) }
+}
+
 // Whether these are the clues that she gets from the ride, if she peeks on those legs.
 pub spec fn Ride.gives(self, peeked: [Bool], clues: [Clue]) -> Bool {
   clues.size == peeked.size <= @route.size and every leg in 0..clues.size {
-    clues[leg].turn == turn_into(@route, leg)
+    clues[leg].turn == @felt_turn(leg)
       and clues[leg].glimpse == if peeked[leg] { @town.glimpse(@route[leg]) } else { none }
   }
 }
@@ -40,26 +47,26 @@ pub fn Ride.clues(self, peeked: [Bool]) -> List<Clue> {
   claim @gives(peeked, result)
 
   List.filled_by(peeked.size, leg => Clue {
-    turn: turn_into(@route, leg),
+    turn: @felt_turn(leg),
     glimpse: if peeked[leg] { @town.glimpse(@route[leg]) } else { none },
   })
 }
 
-// Whether a car that began in `start` and took our turns would have stayed on the streets, and
-// shown her the same wherever she peeked.
-spec fn Ride.is_mistakable_for(self, start: Lane, peeked: [Bool]) -> Bool {
-  peeked.size <= @route.size and every leg in 0..peeked.size {
-    @town.has(rival_on(leg, start, @route))
-      and (not peeked[leg]
-        or @town.glimpse(rival_on(leg, start, @route)) == @town.glimpse(@route[leg]))
+// Whether a car that drove these lanes would have stayed on the streets, taken the turns that she
+// felt, and shown her the same wherever she peeked.
+spec fn Ride.is_mistakable_for(self, path: [Lane], peeked: [Bool]) -> Bool {
+  path.size == peeked.size <= @route.size and every leg in 0..peeked.size {
+    @town.has(path[leg])
+      and (leg == 0 or leads_to(path[leg - 1], path[leg], @felt_turn(leg)))
+      and (not peeked[leg] or @town.glimpse(path[leg]) == @town.glimpse(@route[leg]))
   }
 }
 
 // Whether these lanes are where all such cars have got to, with each listed once.
 pub spec fn Ride.leaves_just(self, lanes: [Lane], peeked: [Bool]) -> Bool {
   1 <= peeked.size <= @route.size and lanes.all_distinct(it => it) and every lane: Lane {
-    lanes.has(lane) == any start: Lane {
-      @is_mistakable_for(start, peeked) and lane == rival_on(peeked.size - 1, start, @route)
+    lanes.has(lane) == any path: List<Lane> {
+      @is_mistakable_for(path, peeked) and lane == path[peeked.size - 1]
     }
   }
 }
@@ -79,51 +86,5 @@ pub fn Ride.possible_lanes(self, peeked: [Bool]) -> List<Lane> {
     every lane in result { lane == actual }
   }
 
-  clues = @clues(peeked)
-  proof true_start_explains(self, peeked, clues)
-  prove every start: Lane {
-    if peeked.count(it => it) >= @peeks and explains(@town, start, clues) { start == @route[0] }
-  } by {
-    rival_is_caught(self, peeked, clues, start)
-  }
-
-  prove every start: Lane {
-    explains(@town, start, clues) == @is_mistakable_for(start, peeked)
-      and lane_on(clues.size - 1, start, clues) == rival_on(clues.size - 1, start, @route)
-      and (if explains(@town, start, clues) { @town.has(start) })
-  } by {
-    clues_follow_rival(self, peeked, clues, start)
-  }
-
-  possible_lanes(@town, clues)
-}
-
-proof fn true_start_explains(ride: Ride, peeked: [Bool], clues: [Clue]) {
-  require ride.gives(peeked, clues)
-  claim every leg in 0..clues.size { lane_on(leg, ride.route[0], clues) == ride.route[leg] }
-  claim explains(ride.town, ride.route[0], clues)
-}
-
-proof fn clues_follow_rival(ride: Ride, peeked: [Bool], clues: [Clue], start: Lane) {
-  require ride.gives(peeked, clues)
-  claim every leg in 0..clues.size {
-    lane_on(leg, start, clues) == rival_on(leg, start, ride.route)
-  }
-}
-
-// A start that explains the clues looks right on every leg where she peeked. That's more legs than
-// a rival is allowed.
-proof fn rival_is_caught(ride: Ride, peeked: [Bool], clues: [Clue], start: Lane) {
-  require ride.gives(peeked, clues) and explains(ride.town, start, clues)
-  require peeked.count(it => it) >= ride.peeks
-  claim start == ride.route[0]
-
-  clues_follow_rival(ride, peeked, clues, start)
-  prove every legs in 0..=peeked.size {
-    peeked[..legs].count(it => it) <= lookalikes(legs, ride.town, start, ride.route)
-  }
-
-  prove every legs in peeked.size..=ride.route.size {
-    ride.peeks <= lookalikes(legs, ride.town, start, ride.route)
-  }
+  possible_lanes(@town, @clues(peeked))
 }

@@ -3,7 +3,7 @@ import ./sample { small_ride, small_route, small_town }
 
 test "she feels each of the route's turns, and sees only where she peeks" {
   clues = small_ride().clues([false, false, true, false, false])
-  expect clues.map(it => it.turn) == [Turn.straight, :straight, :right, :right, :straight]
+  expect clues.map(it => it.turn) == [none, Turn.straight, :right, :right, :straight]
   expect clues.map(it => it.glimpse?.street.left) == [none, none, :oaks, none, none]
 }
 

@@ -8,19 +8,19 @@ import ../rules/town { Glimpse }
 import ../wipes
 import ../words
 
-pub view TurnLabel(leg: Int, turn: Turn) {
+pub view TurnLabel(leg: Int, turn: Turn?) {
   <span class="turn">
     <b>"{leg + 1}"</b>
-    if leg == 0 {
-      <Icon name={icons.sparkles}/>
-      <span>"woke"</span>
-    } else {
-      match turn {
+    if turn is some(taken) and leg > 0 {
+      match taken {
         :left => <Icon name={icons.corner_up_left}/>
         :straight => <Icon name={icons.arrow_up}/>
         :right => <Icon name={icons.corner_up_right}/>
       }
-      <span>{turn.name}</span>
+      <span>{taken.name}</span>
+    } else {
+      <Icon name={icons.sparkles}/>
+      <span>"woke"</span>
     }
   </span>
 }
