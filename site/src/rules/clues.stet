@@ -4,7 +4,7 @@ import ./town { Glimpse, Town }
 
 // What she knows about one leg of the ride: the turn that led into it if she felt that, and what
 // she saw if she peeked. She wakes up during the first leg, so she has missed its turn.
-pub data Clue { turn: Turn?, glimpse: Glimpse? }
+pub data Clue { turn: Turn?, glimpse: Glimpse?, is_slept: Bool = false }
 
 // Whether a car could go from one lane into the other, for all that she felt.
 pub spec fn leads_to(from: Lane, to: Lane, felt: Turn?) -> Bool {

@@ -1,41 +1,66 @@
 // The way home. A Ride can only be made from a route that she has a fair chance of working out.
 import ./clues { Clue, leads_to, possible_lanes }
 import ./grid { Lane, Turn }
-import ./route { is_telling, leads_home, turn_into }
+import ./nap { is_telling_after, is_well_placed, nap_matters }
+import ./route { felt_turn, is_telling, leads_home }
 import ./town { Town }
 
-pub type Ride { pub readonly town: Town, pub readonly route: List<Lane>, pub readonly peeks: Int }
+// `nap` is the leg that she sleeps through, if there is one.
+pub type Ride {
+  pub readonly town: Town,
+  pub readonly route: List<Lane>,
+  pub readonly peeks: Int,
+  pub readonly nap: Int?,
+}
   // There's time to spend every peek, and a whole street more, before the turn into ours.
-  claim 1 <= @peeks and @peeks + 2 <= @route.size
+  claim 1 <= @peeks and @peeks + (if @nap is none { 2 } else { 3 }) <= @route.size
   claim leads_home(@town, @route)
-  claim is_telling(@town, @route, @peeks)
+  claim if @nap is none { is_telling(@town, @route, @peeks) }
+  claim if @nap is some(leg) { is_fair_nap(@town, @route, @peeks, leg) }
 
-pub fn Ride.of(town: Town, take route: List<Lane>, peeks: Int) -> Ride? {
-  // A fair route is never refused, and the ride is the one that was asked for.
-  claim (result is not none)
-    == (1 <= peeks <= (old route).size - 2
-      and leads_home(town, old route)
-      and is_telling(town, old route, peeks))
-  claim if result is some(ride) {
-    identical(ride.town, town) and ride.route == old route and ride.peeks == peeks
-  }
-
-  if not (1 <= peeks <= route.size - 2) { return none }
-  if not leads_home(town, route) or not is_telling(town, route, peeks) { return none }
-  Ride { town, route, peeks }
+fn is_fair_nap(town: Town, route: [Lane], peeks: Int, nap: Int) -> Bool {
+  is_well_placed(route, nap)
+    and nap_matters(town, route, nap)
+    and is_telling_after(town, route, nap, peeks)
 }
 
-// The turn into this leg, unless she missed it.
+pub fn Ride.of(town: Town, take route: List<Lane>, peeks: Int, nap: Int? = none) -> Ride? {
+  // A fair route is never refused, and the ride is the one that was asked for.
+  claim (result is not none)
+    == (leads_home(town, old route) and match nap {
+      none => 1 <= peeks <= (old route).size - 2 and is_telling(town, old route, peeks)
+      some(leg) => 1 <= peeks <= (old route).size - 3 and is_fair_nap(town, old route, peeks, leg)
+    })
+
+  claim if result is some(ride) {
+    identical(ride.town, town)
+      and ride.route == old route
+      and (ride.peeks, ride.nap) == (peeks, nap)
+  }
+
+  streets_awake = if nap is none { route.size } else { route.size - 1 }
+  if not (1 <= peeks <= streets_awake - 2) or not leads_home(town, route) { return none }
+  is_fair = match nap {
+    none => is_telling(town, route, peeks)
+    some(leg) => is_fair_nap(town, route, peeks, leg)
+  }
+
+  if is_fair { Ride { town, route, peeks, nap } } else { none }
+}
+
 pub fn Ride.felt_turn(self, leg: Int) -> Turn? {
   require 0 <= leg < @route.size
 
-  if leg == 0 { none } else { turn_into(@route, leg) }
+  felt_turn(@route, @nap, leg)
 }
+
+pub fn Ride.is_after_nap(self, leg: Int) -> Bool { @nap is some(slept) and leg > slept }
 
 // Whether these are the clues that she gets from the ride, if she peeks on those legs.
 pub spec fn Ride.gives(self, peeked: [Bool], clues: [Clue]) -> Bool {
   clues.size == peeked.size <= @route.size and every leg in 0..clues.size {
     clues[leg].turn == @felt_turn(leg)
+      and clues[leg].is_slept == (@nap == leg)
       and clues[leg].glimpse == if peeked[leg] { @town.glimpse(@route[leg]) } else { none }
   }
 }
@@ -49,6 +74,7 @@ pub fn Ride.clues(self, peeked: [Bool]) -> List<Clue> {
   List.filled_by(peeked.size, leg => Clue {
     turn: @felt_turn(leg),
     glimpse: if peeked[leg] { @town.glimpse(@route[leg]) } else { none },
+    is_slept: @nap == leg,
   })
 }
 
@@ -81,9 +107,17 @@ pub fn Ride.possible_lanes(self, peeked: [Bool]) -> List<Lane> {
   // The car's actual position is never ruled out.
   claim result.has(actual)
 
-  // Once she has spent her peeks, on any legs at all, no other position is left.
-  claim if peeked.count(it => it) >= @peeks {
+  // Once she has spent her peeks, on any legs at all, no other position is left. If there's a nap,
+  // one of them has to come after it, and none can be on the street that she sleeps through.
+  spec has_peeked_since = any leg, did_peek in peeked { did_peek and @is_after_nap(leg) }
+  spec are_well_spent = if @nap is some(slept) { has_peeked_since and peeked.get(slept) != true }
+  claim if peeked.count(it => it) >= @peeks and are_well_spent {
     every lane in result { lane == actual }
+  }
+
+  // A nap always matters: until she peeks again, she can't be sure where she is.
+  claim if @is_after_nap(peeked.size - 1) and not has_peeked_since and @nap is some(slept) {
+    peeked[slept] or any lane in result { lane != actual }
   }
 
   possible_lanes(@town, @clues(peeked))

@@ -11,6 +11,14 @@ pub fn turn_into(route: [Lane], leg: Int) -> Turn {
   if route[leg] == route[leg - 1].after(:right) { :right } else { :straight }
 }
 
+// The turn into this leg, unless she missed it. She misses the one before she first wakes, and
+// those into and out of the leg that she sleeps through.
+pub fn felt_turn(route: [Lane], nap: Int?, leg: Int) -> Turn? {
+  require 0 <= leg < route.size
+
+  if leg == 0 or nap == leg or nap == leg - 1 { none } else { turn_into(route, leg) }
+}
+
 // Whether the route keeps to the streets, never jumps, and ends the first time that it's on ours.
 pub fn leads_home(town: Town, route: [Lane]) -> Bool {
   claim result == every leg in 0..route.size {

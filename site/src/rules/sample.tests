@@ -8,6 +8,7 @@
 //     (0,1)-------(1,1)-------(2,1)
 //          home           wires
 import ./grid { Lane }
+import ./planner { plan_ride }
 import ./ride { Ride }
 import ./town { Sight, Street, Town }
 
@@ -36,4 +37,16 @@ pub const small_route: List<Lane> = [
 
 pub fn small_ride() -> Ride {
   Ride.of(small_town(), small_route, 2) else panic("the small route is fair with two peeks")
+}
+
+// Night 3, town 77, as if she slept through its street 4. She nods off at 20 seconds and wakes at
+// 30, and the car stops at 63.
+pub fn sleepy_ride() -> Ride {
+  ride = plan_ride(:film, 77)
+  Ride.of(ride.town, ride.route, 3, nap: 3) else panic("town 77 is fair with that nap")
+}
+
+// Whether she peeked on each of the first `count` streets, given the numbers on their cards.
+pub fn peeks_on(streets: [Int], count: Int) -> List<Bool> {
+  List.filled_by(count, leg => streets.has(leg + 1))
 }
