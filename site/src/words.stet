@@ -47,10 +47,16 @@ pub fn forecast(level: Level) -> Text {
 pub fn narration(night: Night) -> Text {
   if night.is_on_gravel() { return "Gravel under the wheels. This is the driveway!" }
 
+  if night.is_asleep() { return "You’ve really nodded off, and you’re dreaming." }
+
   clue = night.clues()[night.leg()]
   if night.is_peeking() and clue.glimpse is some(glimpse) { return "You see {describe(glimpse)}." }
   if night.settled_at is not none { return "Slow breaths. Floppy arms. Don’t smile." }
-  turn = clue.turn else return "You wake up somewhere in town, and keep your eyes shut."
+  if night.leg() == 0 {
+    return "You wake up somewhere in town, and keep your eyes shut."
+  }
+
+  turn = clue.turn else return "Street {night.leg() + 1}. You wake up, and you’ve missed two turns."
   "Street {night.leg() + 1}. The car {car_does(turn)}."
 }
 

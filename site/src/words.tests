@@ -1,4 +1,4 @@
-import ./rules/sample { small_ride, street }
+import ./rules/sample { sleepy_night, small_ride, street }
 import ./rules/town { Sight }
 
 test "a glimpse is described from left to right" {
@@ -14,6 +14,13 @@ test "nothing gives away our street until it's too late to settle" {
   expect narration(night) == "Street 5. The car goes straight on."
   night.advance(1)
   expect narration(night) == "Gravel under the wheels. This is the driveway!"
+}
+
+test "she's told of no turn that she slept through" {
+  expect narration(sleepy_night(each(20_000, 22_000, 29_999), peeks: [19_500]))
+    == "You’ve really nodded off, and you’re dreaming."
+  expect narration(sleepy_night(30_000)) == "Street 5. You wake up, and you’ve missed two turns."
+  expect narration(sleepy_night(35_000)) == "Street 6. The car turns right."
 }
 
 test "each sight and each place of the moon is called by its own name" {

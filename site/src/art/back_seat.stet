@@ -1,23 +1,23 @@
 // The child on the back seat, which is what shows while her eyes are shut. It's drawn from the
-// time and the turns alone, so it can't give away where the car is.
+// time and the turns that she feels, so it can't give away where the car is.
 import browser
 import math { pi }
 import ../rules/grid { Turn }
 import ../rules/night { Night, settling_time, still_time }
 import ./crayon { draw_line }
 import ./drawing { Pen, disc, fill_path, glow, height, placed, stroke_path, width }
-import ./drive { time_in_leg, turn_at }
+import ./drive { time_in_leg }
 import ./figures { Mood, draw_face, draw_teddy, skin }
 import ./point { Point, ease, points }
 
-// `turn` is the latest one, which began `since_turn` seconds ago.
+// `turn` is the one at the latest corner, which began `since_turn` seconds ago, if she felt it.
 pub data Feeling { mood: Mood, seconds: F64, turn: Turn?, since_turn: F64 }
 
 pub fn feeling_of(night: Night) -> Feeling {
   Feeling {
     mood: mood_of(night),
     seconds: F64(night.now) / 1000.0,
-    turn: turn_at(night.ride, night.now),
+    turn: night.ride.felt_turn(night.leg()),
     since_turn: F64(time_in_leg(night.ride, night.now)) / 1000.0,
   }
 }

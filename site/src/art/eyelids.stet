@@ -11,11 +11,12 @@ pub fn are_eyes_open(night: Night) -> Bool {
   claim if night.is_peeking() { result }
   claim if result {
     night.settled_at is none
+      and not night.is_asleep()
       and (night.peeked[night.leg()] or night.peeked.get(night.leg() - 1) == true)
   }
 
-  lingering_leg = leg_at(night.ride, night.now - lingering_time)
-  night.is_peeking() or (night.peeked[lingering_leg] and night.settled_at is none)
+  if night.settled_at is not none or night.is_asleep() { return false }
+  night.is_peeking() or night.peeked[leg_at(night.ride, night.now - lingering_time)]
 }
 
 pub proof fn eyes_give_nothing_away(a: Night, b: Night) {

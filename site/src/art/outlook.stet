@@ -1,15 +1,15 @@
 // The whole of what she sees when her eyes are open.
 import browser
-import ../rules/night { leg_at }
+import ../rules/grid { Lane }
+import ../rules/night { Night, leg_at }
 import ../rules/ride { Ride }
 import ../rules/scenery { Prop, overhead }
 import ./cabin { Spill, draw_cabin }
-import ./drive { Pose, corner_time, pose_at, time_in_leg }
+import ./drive { Pose, corner_time, cruising, pose_at, time_in_leg }
 import ./lens { project }
 import ./map { crayon_for }
 import ./drawing { Pen }
 import ./point { Point, ease }
-import ./sheet { direction_of }
 import ./sky { draw_sky }
 import ./street { bulb_of, draw_street }
 
@@ -32,7 +32,7 @@ fn legs_in_view(ride: Ride, now: Int, peeked: [Bool]) -> List<Showing> {
 
 pub fn draw_outlook(pen: Pen, ride: Ride, now: Int, peeked: [Bool]) {
   (pose, seconds) = (pose_at(ride, now), F64(now) / 1000.0)
-  draw_sky(pen, pose_under_sky(ride, pose), ride.town.is_cloudy, seconds)
+  draw_sky(pen, pose_under_sky(ride, now), ride.town.is_cloudy, seconds)
   var spills = List<Spill>()
   for showing in legs_in_view(ride, now, peeked) {
     props = overhead(ride, showing.leg)
@@ -47,11 +47,20 @@ pub fn draw_outlook(pen: Pen, ride: Ride, now: Int, peeked: [Bool]) {
 }
 
 // Every town has the same clouds, so if they were fixed to the map she could steer by them. They're
-// fixed to the way that the car set off, and show only the turns that she has felt.
-fn pose_under_sky(ride: Ride, pose: Pose) -> Pose {
-  if not ride.town.is_cloudy { return pose }
-  first = direction_of(ride.route[0].heading)
-  Pose { ..pose, forward: Point(pose.forward.dot(first), pose.forward.dot(first.to_right())) }
+// seen from a car that always sets off the same way, and takes only the turns that she has felt.
+fn pose_under_sky(ride: Ride, now: Int) -> Pose {
+  if not ride.town.is_cloudy { return pose_at(ride, now) }
+  var lane = Lane(0, 0, :east)
+  for leg in 0..=leg_at(ride, now) {
+    if ride.felt_turn(leg) is some(turn) { lane = lane.after(turn) }
+  }
+
+  cruising(lane, ride.felt_turn(leg_at(ride, now)), time_in_leg(ride, now))
+}
+
+pub proof fn clouds_give_nothing_away(a: Night, b: Night) {
+  require a.seems_like(b) and a.ride.town.is_cloudy
+  claim identical(pose_under_sky(a.ride, a.now), pose_under_sky(b.ride, b.now))
 }
 
 fn spill_from(pose: Pose, prop: Prop, clearness: F64) -> Spill? {

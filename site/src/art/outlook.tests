@@ -1,4 +1,3 @@
-import ../rules/grid { Lane }
 import ../rules/level { Level }
 import ../rules/planner { plan_ride }
 import ../rules/sample { small_ride }
@@ -26,15 +25,13 @@ test "the clouds start the same whichever way the car is going, and the moon doe
 ) {
   ride = plan_ride(level, seed)
   pose = pose_at(ride, 0)
-  expect pose_under_sky(ride, pose).forward
-    == if level.is_cloudy { Point(1, 0) } else { pose.forward }
+  expect pose_under_sky(ride, 0).forward == if level.is_cloudy { Point(1, 0) } else { pose.forward }
 }
 
 test "the clouds wheel round with the turns" {
   // The small ride is cloudy, and turns right into its third street.
-  (before, after) = (pose_at(small_ride(), 13_000), pose_at(small_ride(), 17_000))
-  expect pose_under_sky(small_ride(), after).forward
-    == pose_under_sky(small_ride(), before).forward.to_right()
+  expect pose_under_sky(small_ride(), 17_000).forward
+    == pose_under_sky(small_ride(), 13_000).forward.to_right()
 }
 
 test "a lamp lights the cabin in its own color" (lamps: Lamps) {

@@ -3,13 +3,17 @@
 import ./clues { Clue }
 import ./guess { Guess }
 import ./ride { Ride }
-import ./route { turn_into }
 
 pub const leg_time = 7000
 
 // It takes her this long to look asleep, and she can't keep still for longer than `still_time`.
 pub const settling_time = 2000
 pub const still_time = 8000
+
+// She nods off this long before the corner into the slept street, and wakes this long after the
+// corner out of it.
+const nodding_time = 1000
+const waking_time = 2000
 
 pub type Outcome = carried | caught | giggled | too_late | wide_awake
 
@@ -22,6 +26,20 @@ pub fn leg_at(ride: Ride, time: Int) -> Int {
   claim if time >= arrival_time(ride) { result == ride.route.size - 1 }
 
   (time / leg_time).clamp(0, ride.route.size - 1)
+}
+
+fn has_nodded_off_by(ride: Ride, time: Int) -> Bool {
+  ride.nap is some(leg) and time >= leg * leg_time - nodding_time
+}
+
+fn has_woken_by(ride: Ride, time: Int) -> Bool {
+  ride.nap is some(leg) and time >= (leg + 1) * leg_time + waking_time
+}
+
+fn is_asleep_at(ride: Ride, time: Int) -> Bool {
+  claim result == (ride.nap is some(leg) and 7000 * leg - 1000 <= time < 7000 * (leg + 1) + 2000)
+
+  has_nodded_off_by(ride, time) and not has_woken_by(ride, time)
 }
 
 // `peeked` has an item for each leg that has begun.
@@ -40,6 +58,13 @@ pub type Night {
   // She has peeked on no street that began after she settled.
   claim if @settled_at is some(time) {
     every leg, did_peek in @peeked { not did_peek or leg * leg_time <= time }
+  }
+  // She never settles in her sleep, or sees anything from the slept street until she wakes.
+  claim if @settled_at is some(time) { not is_asleep_at(@ride, time) }
+  claim every leg, did_peek in @peeked {
+    if did_peek {
+      @ride.nap != leg and (not @ride.is_after_nap(leg) or has_woken_by(@ride, @now))
+    }
   }
   claim if @guess is some(placed) { 0 <= placed.leg < @peeked.size }
   // Once she has settled, seen our house or reached the gravel, nothing changes her guess.
@@ -61,17 +86,24 @@ pub fn Night.new(take ride: Ride) -> Night {
 
 pub fn Night.leg(self) -> Int { @peeked.size - 1 }
 
+pub fn Night.is_asleep(self) -> Bool { is_asleep_at(@ride, @now) }
+
+pub fn Night.has_woken(self) -> Bool { has_woken_by(@ride, @now) }
+
 pub fn Night.peeks_left(self) -> Int { @ride.peeks - @peeked.count(it => it) }
 
 pub fn Night.clues(self) -> List<Clue> {
-  // She has felt every turn so far, and has a glimpse of just the streets where she peeked.
+  // She has felt every turn that she was awake for, and has a glimpse of just the streets where she
+  // peeked.
   claim @ride.gives(@peeked, result)
 
   @ride.clues(@peeked)
 }
 
-// A peek lasts until the next corner, unless she settles down first.
-pub fn Night.is_peeking(self) -> Bool { @peeked[@leg()] and @settled_at is none }
+// A peek lasts until the next corner, unless she settles down or nods off first.
+pub fn Night.is_peeking(self) -> Bool {
+  @peeked[@leg()] and @settled_at is none and not @is_asleep()
+}
 
 fn Night.has_seen_home(self) -> Bool {
   claim result == any leg, did_peek in @peeked { did_peek and @ride.town.is_home(@ride.route[leg]) }
@@ -105,14 +137,15 @@ pub fn Night.advance(edit self, time: u32) {
 }
 
 pub fn Night.can_settle(self) -> Bool {
-  claim result == (@settled_at is none and @now < arrival_time(@ride))
+  claim result == (@settled_at is none and @now < arrival_time(@ride) and not @is_asleep())
 
-  @settled_at is none and not @is_over()
+  @settled_at is none and not @is_over() and not @is_asleep()
 }
 
 pub fn Night.can_peek(self) -> Bool {
-  // Until she settles or the car stops, she can have one peek on each street while they last.
-  spec is_awake_in_car = @settled_at is none and @now < arrival_time(@ride)
+  // Until she settles or the car stops, she can have one peek on each street while they last,
+  // except in her sleep.
+  spec is_awake_in_car = @settled_at is none and @now < arrival_time(@ride) and not @is_asleep()
   claim result
     == (is_awake_in_car and not @peeked[@leg()] and @peeked.count(it => it) < @ride.peeks)
 
@@ -150,7 +183,7 @@ pub fn Night.is_on_gravel(self) -> Bool { arrival_time(@ride) - @now < settling_
 pub fn Night.can_draw(self) -> Bool {
   claim result == not @is_guess_fixed()
 
-  @can_settle() and not @has_seen_home() and not @is_on_gravel()
+  @settled_at is none and not @has_seen_home() and not @is_on_gravel()
 }
 
 // Draws her line afresh, or with none, rubs it out.
@@ -214,17 +247,20 @@ pub proof fn no_moment_wins_two_lengths(a: Night, b: Night) {
   claim a.ride.route.size == b.ride.route.size
 }
 
-// Whether two nights have been the same to her so far: the map, the turns, her glimpses and what
-// she did. The cars may be in different places, and have different ways left to go, but neither has
-// reached the driveway. Whatever shows during a ride has to be the same on both.
+// Whether two nights have been the same to her so far: the map, the turns that she felt, her
+// glimpses, when she slept and what she did. The cars may be in different places, and have
+// different ways left to go and different naps to come, but neither has reached the driveway.
+// Whatever shows during a ride has to be the same on both.
 pub spec fn Night.seems_like(self, other: Night) -> Bool {
   (ours, theirs) = (@ride, other.ride)
   identical(ours.town, theirs.town)
     and ours.peeks == theirs.peeks
     and (@now, @peeked, @settled_at) == (other.now, other.peeked, other.settled_at)
+    and (ours.nap == theirs.nap
+      or not (has_nodded_off_by(ours, @now) or has_nodded_off_by(theirs, @now)))
     and @now <= min(arrival_time(ours), arrival_time(theirs)) - 2000
     and every leg, did_peek in @peeked {
-      turn_into(ours.route, leg) == turn_into(theirs.route, leg)
+      ours.felt_turn(leg) == theirs.felt_turn(leg)
         and (not did_peek
           or ours.town.glimpse(ours.route[leg]) == theirs.town.glimpse(theirs.route[leg]))
     }
@@ -238,4 +274,5 @@ pub proof fn night_gives_nothing_away(a: Night, b: Night) {
     and a.can_peek() == b.can_peek()
     and a.can_settle() == b.can_settle()
   claim a.can_draw() == b.can_draw()
+  claim a.is_asleep() == b.is_asleep() and a.has_woken() == b.has_woken()
 }

@@ -8,6 +8,7 @@
 //     (0,1)-------(1,1)-------(2,1)
 //          home           wires
 import ./grid { Lane }
+import ./night { Night }
 import ./planner { plan_ride }
 import ./ride { Ride }
 import ./town { Sight, Street, Town }
@@ -49,4 +50,20 @@ pub fn sleepy_ride() -> Ride {
 // Whether she peeked on each of the first `count` streets, given the numbers on their cards.
 pub fn peeks_on(streets: [Int], count: Int) -> List<Bool> {
   List.filled_by(count, leg => streets.has(leg + 1))
+}
+
+pub fn sleepy_night(now: u32, peeks: [u32] = []) -> Night {
+  played_until(sleepy_ride(), now, peeks)
+}
+
+// She asks for a peek at each of those times.
+pub fn played_until(ride: Ride, now: u32, peeks: [u32]) -> Night {
+  var night = Night(ride)
+  for time in peeks {
+    night.advance(time - u32(night.now))
+    night.peek()
+  }
+
+  night.advance(now - u32(night.now))
+  night
 }

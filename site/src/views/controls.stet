@@ -50,7 +50,7 @@ view RideControls() {
       "Peek"
       <small id="peeks">"{@night.peeks_left()} left"</small>
     </button>
-    <button on.click={game.settle()}>
+    <button disabled={not @night.can_settle()} on.click={game.settle()}>
       <Icon name={icons.moon_star}/>"Settle down"
     </button>
   }
