@@ -3,7 +3,7 @@ import router
 import storage
 import ./frames { Ticker }
 import ./rules/grid { Heading, Lane }
-import ./rules/guess { Guess, nudged, tapped }
+import ./rules/guess { nudged, tapped }
 import ./rules/level { Level }
 import ./rules/night { Night, arrival_time }
 import ./rules/planner { plan_practice, plan_ride }
@@ -23,8 +23,9 @@ pub var night = Night(plan_ride(@level, @seed))
 pub var practice = plan_practice(@night.ride.town, @seed)
 pub var phase = Phase.waiting
 
-// The leg that a tap on the map is about. Each peek chooses its own, and so can a card. Until then
-// it's the one that her line was drawn for, or with no line, the one that the car is on.
+// The leg that a tap on the map is about. Each peek chooses its own, and so does waking from a nap
+// or pressing a card. Until then it's the one that her line was drawn for, or with no line, the
+// last that she has been awake on.
 var chosen_leg: Int? = none
 
 // Milliseconds since the ride was dealt, or since it ended.
@@ -32,10 +33,11 @@ pub var idle_time = 0
 
 pub live is_under_way = @phase is :riding | :paused
 pub live clues = @night.clues()
-pub live guess = @night.guess
-pub live leg_to_place = @chosen_leg else @guess?.leg else @night.leg()
-pub live line = @guess?.line(@clues).lanes else []
-pub live stars = Star.all.filter(star => is_earned(star, @night, @line))
+pub live leg_to_place = @chosen_leg else @night.guesses.first?.leg else @night.last_leg_awake()
+
+// Her guess for the part of her line that has that leg.
+pub live guess = @night.guesses.for_leg(@night.ride, @leg_to_place)
+pub live stars = Star.all.filter(star => is_earned(star, @night))
 
 // The practice drive goes round and round, unless the player has asked for less motion.
 pub fn practice_time(drive: Ride) -> Int {
@@ -86,31 +88,37 @@ pub fn begin_replay() {
   if @phase == :home { @phase = :replaying }
 }
 
-pub fn choose_leg(leg: Int) { @chosen_leg = leg }
+pub fn choose_leg(leg: Int) {
+  if @night.can_place(leg) { @chosen_leg = leg }
+}
 
 pub fn place_guess(lane: Lane) {
-  if @is_under_way { @night.draw(tapped(@guess, @clues, @leg_to_place, lane)) }
+  if @is_under_way {
+    @night.draw(@leg_to_place, tapped(@guess, @clues, @leg_to_place, lane).lane)
+  }
 }
 
 // With no street to move from, the crayon starts at any.
 pub fn nudge_guess(heading: Heading) {
   town = @night.ride.town
-  lane = match @line.get(@leg_to_place) {
+  lane = match @night.drawn_lane(@leg_to_place) {
     some(drawn) if town.has(drawn) => nudged(town, drawn, heading)
     else => town.streets.keys()[0]
   }
 
-  @night.draw(Guess { leg: @leg_to_place, lane })
+  @night.draw(@leg_to_place, lane)
 }
 
-pub fn rub_out() { @night.draw(none) }
+pub fn rub_out() { @night.draw(@leg_to_place, none) }
 
 fn pass_time(time: u32) {
   match @phase {
     :waiting | :home => @idle_time += time
     :paused | :replaying => return
     :riding => {
+      was_asleep = @night.is_asleep()
       @night.advance(time)
+      if was_asleep and @night.has_woken() { @chosen_leg = @night.leg() }
       if @night.is_over() { arrive() }
     }
   }

@@ -1,5 +1,6 @@
 // What the page says about a ride.
-import ./rules/grid { Lane, Turn }
+import ./rules/grid { Turn }
+import ./rules/guess { Guesses, Line }
 import ./rules/lesson { Lesson }
 import ./rules/level { Level }
 import ./rules/night { Night, Outcome, arrival_time, leg_at, night_gives_nothing_away }
@@ -60,36 +61,37 @@ pub fn narration(night: Night) -> Text {
   "Street {night.leg() + 1}. The car {car_does(turn)}."
 }
 
-// What her crayon line says about this leg, or if there's none and she still may, how to draw one.
-pub fn crayon_note(night: Night, line: [Lane], leg: Int) -> Text {
-  if not night.can_draw() {
-    put_away = "Your crayon is put away."
-    return if line.is_empty() {
-      put_away
-    } else {
-      "{put_away} {reading_of(night.ride.town, line, leg)}"
-    }
-  }
-
-  if line.is_empty() {
+// What this leg's part of her line says about it, or if there's none and she still may, how to draw
+// one.
+pub fn crayon_note(night: Night, guesses: Guesses, leg: Int) -> Text {
+  put_away = "Your crayon is put away."
+  guess = guesses.for_leg(night.ride, leg) else {
+    if not night.can_draw() { return put_away }
     place = if night.peeked[leg] { "where you saw" } else { "that you think is" }
     return "Tap the street {place} number {leg + 1}. Tap it again to turn round."
   }
 
-  reading_of(night.ride.town, line, leg)
+  (town, clues) = (night.ride.town, night.clues())
+  var note = reading_of(town, guess.line(clues), leg)
+  has_two_parts = guesses.first is not none and guesses.second is not none
+  if has_two_parts and guesses.joining_street(town, clues) is none {
+    note += " The two parts don’t meet."
+  }
+
+  if night.can_draw() { note } else { "{put_away} {note}" }
 }
 
-fn reading_of(town: Town, line: [Lane], leg: Int) -> Text {
-  glimpse =
-    town.glimpse(line[leg]) else return "The turns don’t fit. Your line runs off the streets."
-  view = "Number {leg + 1}, going {line[leg].heading.name}, would have {describe(glimpse)}."
-  if line.all(lane => town.has(lane)) { view } else { "{view} The turns don’t fit." }
+fn reading_of(town: Town, line: Line, leg: Int) -> Text {
+  lane = line.lane_on(leg) else panic("a part has every leg on its side of the nap")
+  glimpse = town.glimpse(lane) else return "The turns don’t fit. Your line runs off the streets."
+  view = "Number {leg + 1}, going {lane.heading.name}, would have {describe(glimpse)}."
+  if line.lanes.all(it => town.has(it)) { view } else { "{view} The turns don’t fit." }
 }
 
-pub proof fn words_give_nothing_away(a: Night, b: Night, line: [Lane], leg: Int) {
-  require a.seems_like(b) and 0 <= leg <= a.leg() and (line.is_empty() or leg < line.size)
+pub proof fn words_give_nothing_away(a: Night, b: Night, guesses: Guesses, leg: Int) {
+  require a.seems_like(b) and 0 <= leg <= a.leg() and guesses.are_within(a.peeked.size)
   claim narration(a) == narration(b)
-  claim crayon_note(a, line, leg) == crayon_note(b, line, leg)
+  claim crayon_note(a, guesses, leg) == crayon_note(b, guesses, leg)
 
   night_gives_nothing_away(a, b)
 }

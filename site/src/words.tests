@@ -1,3 +1,4 @@
+import ./rules/grid { Lane }
 import ./rules/sample { sleepy_night, small_ride, street }
 import ./rules/town { Sight }
 
@@ -21,6 +22,24 @@ test "she's told of no turn that she slept through" {
     == "You’ve really nodded off, and you’re dreaming."
   expect narration(sleepy_night(30_000)) == "Street 5. You wake up, and you’ve missed two turns."
   expect narration(sleepy_night(35_000)) == "Street 6. The car turns right."
+}
+
+test "the note says when the two parts don't meet, whichever of them is chosen" {
+  (fifth, do_meet) = each(
+    (Lane(0, 1, :north), true),
+    (Lane(2, 1, :east), true),
+    (Lane(3, 0, :east), false),
+    (Lane(0, 1, :east), false),
+  )
+  var night = sleepy_night(30_000)
+  night.draw(4, fifth)
+  expect not crayon_note(night, night.guesses, 4).contains("meet")
+  expect crayon_note(night, night.guesses, 0).starts_with("Tap the street")
+
+  night.draw(0, Lane(0, 1, :south))
+  for leg in [0, 4] {
+    expect crayon_note(night, night.guesses, leg).ends_with("The two parts don’t meet.") != do_meet
+  }
 }
 
 test "each sight and each place of the moon is called by its own name" {

@@ -1,5 +1,6 @@
 // What gets added on top of the map as the ride goes on. Places are in meters.
 import browser
+import ../rules/grid { Lane }
 import ./crayon { draw_line }
 import ./drawing { Pen, disc, fill_path, placed, stroke, stroke_path }
 import ./drive { Pose }
@@ -14,6 +15,7 @@ pub table Author | color: Str {
 
 pub type Mark =
   | trail(Author, List<Point>)
+  | dashes(Lane)
   | car(Author, Pose)
   | badge(Text, Point)
   | arrow(Pose)
@@ -24,7 +26,7 @@ const paper = "#fffaf0"
 const green = "#0a7a3c"
 
 table layer_of(mark: Mark) -> Int {
-  :trail(_, _)                          => 0
+  :trail(_, _) or :dashes(_)            => 0
   :ring(_) or :cross(_) or :badge(_, _) => 1
   :arrow(_)                             => 2
   :car(_, _)                            => 3
@@ -41,6 +43,7 @@ fn draw_mark(pen: Pen, sheet: Sheet, mark: Mark) {
       stroke(pen, paper, 8, line)
       draw_line(pen, author.color, 5, line)
     }
+    :dashes(lane) => draw_dashes(pen, sheet, lane)
     :car(author, pose) =>
       placed(pen, sheet.place(pose.at), pose.forward.angle(), 1, () => draw_car(pen, author))
     :badge(label, at) => draw_badge(pen, label, sheet.place(at))
@@ -48,6 +51,14 @@ fn draw_mark(pen: Pen, sheet: Sheet, mark: Mark) {
       placed(pen, sheet.place(pose.at), pose.forward.angle(), 1, () => draw_arrow(pen))
     :ring(pose) => draw_ring(pen, sheet.place(pose.at))
     :cross(at) => placed(pen, sheet.place(at), 0, 1, () => draw_cross(pen))
+  }
+}
+
+fn draw_dashes(pen: Pen, sheet: Sheet, lane: Lane) {
+  for middle in [0.125, 0.375, 0.625, 0.875] {
+    dash = [sheet.along(lane, middle - 0.05), sheet.along(lane, middle + 0.05)]
+    stroke(pen, paper, 8, dash)
+    draw_line(pen, Author.child.color, 5, dash)
   }
 }
 

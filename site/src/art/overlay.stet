@@ -1,7 +1,7 @@
 // Which marks go on the map. Those that show during a ride use only her clues.
 import ../rules/clues { Clue }
 import ../rules/grid { Lane, Turn }
-import ../rules/guess { Guess }
+import ../rules/guess { Guess, Guesses }
 import ../rules/lesson { Lesson }
 import ../rules/night { Night, arrival_time, leg_at, leg_time, night_gives_nothing_away }
 import ../rules/ride { Ride }
@@ -10,51 +10,72 @@ import ./drive { Pose, braked_time, corner_time, cruising, pose_at, time_in_leg,
 import ./marks { Mark }
 import ./point { Point }
 
-// A car that's `time` into this leg, in this lane.
+// In the middle of a corner, a car that's going straight on is at the junction.
+const junction_time = corner_time / 2
+
+// A car that's `time` into this leg, in this lane. If she slept through the way in, it begins at
+// the junction.
 fn pose_on(leg: Int, lane: Lane, clues: [Clue], time: Int) -> Pose {
+  if leg > 0 and clues[leg].turn is none {
+    return cruising(lane, :straight, max(time, junction_time))
+  }
+
   cruising(lane, clues[leg].turn, time)
 }
 
-// The track of a car from the start of leg `first`, until it's `time` into the line's last leg.
-fn trail_of(line: [Lane], clues: [Clue], first: Int, time: Int) -> List<Point> {
+// The track of a car that drives these lanes from the start of leg `first`, until it's `time` into
+// the last of them.
+fn trail_of(lanes: [Lane], clues: [Clue], first: Int, time: Int) -> List<Point> {
   var trail = List<Point>()
-  for leg in first..line.size {
-    end = if leg == line.size - 1 { time } else { leg_time }
-    for moment in 0..end by 500 { trail.push(pose_on(leg, line[leg], clues, moment).at) }
+  for i, lane in lanes {
+    end = if i == lanes.size - 1 { time } else { leg_time }
+    for moment in 0..end by 500 { trail.push(pose_on(first + i, lane, clues, moment).at) }
   }
 
-  trail + [pose_on(line.size - 1, line[line.size - 1], clues, time).at]
+  trail + [pose_on(first + lanes.size - 1, lanes[lanes.size - 1], clues, time).at]
 }
 
-// Her line goes as far each way as the streets allow. It has a cross where it leaves them, or else
-// a car that's `time` into the latest leg.
+// A part of her line goes as far each way as the streets allow. It has a cross where it leaves
+// them, or else a car. That's `time` into the latest leg, or waits at the corner where she lost
+// track.
 fn guess_marks(town: Town, guess: Guess, clues: [Clue], time: Int) -> List<Mark> {
-  line = guess.line(clues).lanes
-  first = (line[..guess.leg].find_last_where(lane => not town.has(lane)) else -1) + 1
-  end = first + (line[first..].find_where(lane => not town.has(lane)) else line.size - first)
-  trail = if end < line.size {
-    trail_of(line[..end + 1], clues, first, corner_time)
+  line = guess.line(clues)
+  lanes = line.lanes
+  from = (lanes[..guess.leg - line.first].find_last_where(lane => not town.has(lane)) else -1) + 1
+  to = from + (lanes[from..].find_where(lane => not town.has(lane)) else lanes.size - from)
+  car_time = if line.end() < clues.size { leg_time + junction_time } else { time }
+  trail = if to < lanes.size {
+    trail_of(lanes[from..to + 1], clues, line.first + from, corner_time)
   } else {
-    trail_of(line, clues, first, time)
+    trail_of(lanes[from..], clues, line.first + from, car_time)
   }
 
   var marks: List<Mark> = [:trail(:child, trail)]
-  for leg in first..end {
+  for i in from..to {
+    leg = line.first + i
     if leg == guess.leg or clues[leg].glimpse is not none {
-      marks.push(:badge("{leg + 1}", cruising(line[leg], :straight, 2700).at))
+      marks.push(:badge("{leg + 1}", cruising(lanes[i], :straight, 2700).at))
     }
   }
 
-  if first > 0 { marks.push(:cross(trail[0])) }
-  last = line.size - 1
+  if from > 0 { marks.push(:cross(trail[0])) }
   marks.push(
-    if end < line.size {
+    if to < lanes.size {
       :cross(trail[trail.size - 1])
     } else {
-      :car(:child, pose_on(last, line[last], clues, time))
+      :car(:child, pose_on(line.end() - 1, lanes[lanes.size - 1], clues, car_time))
     }
   )
   marks
+}
+
+// Both parts of her line, and any street that joins them. Only the later part has a car.
+fn line_marks(town: Town, guesses: Guesses, clues: [Clue], time: Int) -> List<Mark> {
+  var marks = guesses.first.map(guess => guess_marks(town, guess, clues, time)) else []
+  second = guesses.second else return marks
+  marks.retain(mark => mark is not :car(_, _))
+  if guesses.joining_street(town, clues) is some(lane) { marks.push(:dashes(lane)) }
+  marks + guess_marks(town, second, clues, time)
 }
 
 // An arrow for each lane that the car could be in. They keep to the right, so that two which are
@@ -65,9 +86,8 @@ fn arrow_marks(lanes: [Lane], turn: Turn?, time: Int) -> List<Mark> {
 
 fn kept_right(pose: Pose) -> Pose { Pose { ..pose, at: pose.at + pose.forward.to_right() * 1.5 } }
 
-fn her_marks(night: Night, guess: Guess?) -> List<Mark> {
-  placed = guess else return []
-  guess_marks(night.ride.town, placed, night.clues(), time_in_leg(night.ride, night.now))
+fn her_marks(night: Night, guesses: Guesses) -> List<Mark> {
+  line_marks(night.ride.town, guesses, night.clues(), time_in_leg(night.ride, night.now))
 }
 
 fn teddys_marks(night: Night) -> List<Mark> {
@@ -76,14 +96,14 @@ fn teddys_marks(night: Night) -> List<Mark> {
 }
 
 // All that's on the map during a ride.
-pub fn ride_marks(night: Night, guess: Guess?, has_help: Bool) -> List<Mark> {
-  if has_help { teddys_marks(night) + her_marks(night, guess) } else { her_marks(night, guess) }
+pub fn ride_marks(night: Night, guesses: Guesses, has_help: Bool) -> List<Mark> {
+  if has_help { teddys_marks(night) + her_marks(night, guesses) } else { her_marks(night, guesses) }
 }
 
 // For one thing, her crayon car doesn't slow down when the real one does.
-pub proof fn marks_give_nothing_away(a: Night, b: Night, guess: Guess?, has_help: Bool) {
-  require a.seems_like(b) and (if guess is some(placed) { 0 <= placed.leg <= a.leg() })
-  claim identical(ride_marks(a, guess, has_help), ride_marks(b, guess, has_help))
+pub proof fn marks_give_nothing_away(a: Night, b: Night, guesses: Guesses, has_help: Bool) {
+  require a.seems_like(b) and guesses.are_within(a.peeked.size)
+  claim identical(ride_marks(a, guesses, has_help), ride_marks(b, guesses, has_help))
 
   night_gives_nothing_away(a, b)
 }
@@ -91,19 +111,19 @@ pub proof fn marks_give_nothing_away(a: Night, b: Night, guess: Guess?, has_help
 // Where a car really is, and the way that it came.
 pub fn car_marks(ride: Ride, now: Int) -> List<Mark> {
   legs = leg_at(ride, now) + 1
-  trail =
-    trail_of(ride.route[..legs], ride.clues(List.filled(legs, false)), 0, braked_time(ride, now))
+  turns = List.filled_by(legs, leg => Clue { turn: turn_at(ride, leg * leg_time), glimpse: none })
+  trail = trail_of(ride.route[..legs], turns, 0, braked_time(ride, now))
   [:trail(:truth, trail), :car(:truth, pose_at(ride, now))]
 }
 
-// All that's on the map once the night is over. There's nothing left to give away, so if her line
-// is right, its car has slowed down with the real one.
-pub fn ending_marks(night: Night, guess: Guess?) -> List<Mark> {
+// All that's on the map once the night is over. There's nothing left to give away, so if the
+// latest part of her line is right, its car has slowed down with the real one.
+pub fn ending_marks(night: Night, guesses: Guesses) -> List<Mark> {
   (ride, now) = (night.ride, night.now)
-  hers = match guess {
-    some(placed) if placed.lane == ride.route[placed.leg] => guess_marks(
+  hers = match guesses.for_leg(ride, night.leg()) {
+    some(placed) if placed.lane == ride.route[placed.leg] => line_marks(
       ride.town,
-      placed,
+      guesses,
       night.clues(),
       braked_time(ride, now),
     )
@@ -112,7 +132,7 @@ pub fn ending_marks(night: Night, guess: Guess?) -> List<Mark> {
           Mark.car(author, parked_beside(ride, pose))
         else => mark
       })
-    else => her_marks(night, guess)
+    else => her_marks(night, guesses)
   }
 
   hers + car_marks(ride, now)

@@ -2,7 +2,7 @@ import ../rules/lesson { lessons_of }
 import ../rules/level { Level }
 import ../rules/night { arrival_time }
 import ../rules/planner { plan_ride }
-import ../rules/sample { small_ride, small_town }
+import ../rules/sample { sleepy_night, small_ride, small_town }
 import ../words { crayon_note, legend, moral }
 import ./sheet { direction_of }
 
@@ -26,6 +26,45 @@ test "a line that runs off the streets ends in a cross, and has no car" {
 
 test "a line that can't have come from anywhere begins with a cross" {
   expect marks_for(Guess { leg: 1, lane: Lane(0, 0, :east) }, 2).has(:cross(Point(-10, 0)))
+}
+
+// Her marks on the sleepy ride, with the first part right, and number 5 placed like this.
+fn sleepy_marks(now: u32, fifth: Lane?) -> List<Mark> {
+  var night = sleepy_night(now)
+  night.draw(0, Lane(0, 1, :south))
+  if fifth is not none { night.draw(4, fifth) }
+  ride_marks(night, night.guesses, false)
+}
+
+fn trail_ends(marks: [Mark]) -> List<(Point?, Point?)> {
+  marks.filter_map(mark => if mark is :trail(_, trail) {
+    (trail.first(), trail.last())
+  } else {
+    none
+  })
+}
+
+test "the first part stops at the first missed corner, and its car waits there" {
+  marks = sleepy_marks(each(21_000, 29_000, 60_000), none)
+  expect marks == sleepy_marks(25_000, none)
+    and trail_ends(marks) == [(Point(0, 70), Point(70, 70))]
+  expect marks.last() == :car(:child, Pose { at: Point(70, 70), forward: Point(0, -1) })
+}
+
+test "the second part goes back to the corner where she woke, and has the only car" {
+  marks = sleepy_marks(39_500, Lane(0, 1, :north))
+  expect trail_ends(marks) == [(Point(0, 70), Point(70, 70)), (Point(0, 70), Point(35, 0))]
+  expect marks.filter(mark => mark is not :trail(_, _)) == [
+    Mark.badge("1", Point(0, 87)),
+    :dashes(Lane(1, 1, :west)),
+    :badge("5", Point(0, 53)),
+    :car(:child, Pose { at: Point(35, 0), forward: Point(1, 0) }),
+  ]
+}
+
+test "nothing is dashed between parts that don't meet" {
+  fifth = each(Lane(3, 0, :east), Lane(0, 1, :east))
+  expect not sleepy_marks(31_000, fifth).any(mark => mark is :dashes(_))
 }
 
 fn arrows_in(marks: [Mark]) -> List<Pose> {
@@ -138,10 +177,10 @@ test "Teddy has an arrow for each place that fits, and one is the car's" (
 ) {
   var night = played(:grandma, seed, wishes)
   night.advance(1000)
-  marks = ride_marks(night, none, true)
+  marks = ride_marks(night, Guesses {}, true)
   expect marks.size == night.ride.possible_lanes(night.peeked).size
   expect has_arrow_on(marks, pose_at(night.ride, night.now))
-  expect ride_marks(night, none, false).is_empty()
+  expect ride_marks(night, Guesses {}, false).is_empty()
 }
 
 // The proofs about these two assume that they return.
@@ -157,15 +196,18 @@ test "any guess has marks and a note, however far its line runs off the streets"
     guess = Guess { leg, lane }
     line = guess.line(night.clues()).lanes
     is_on_streets = line.all(it => night.ride.town.has(it))
-    expect crosses_in(ride_marks(night, guess, level.has_help())).is_empty() == is_on_streets
-    expect crayon_note(night, line, night.leg()).contains("don’t fit") != is_on_streets
+    expect crosses_in(ride_marks(night, Guesses { first: guess }, level.has_help())).is_empty()
+      == is_on_streets
+    expect crayon_note(night, Guesses { first: guess }, night.leg()).contains("don’t fit")
+      != is_on_streets
   }
 }
 
 test "her crayon car keeps going while the real one slows down" {
   var night = Night(small_ride())
   night.advance(32_500)
-  expect ride_marks(night, Guess { leg: 4, lane: Lane(1, 1, :west) }, false).last()
+  night.draw(4, Lane(1, 1, :west))
+  expect ride_marks(night, night.guesses, false).last()
     == :car(:child, Pose { at: Point(35, 70), forward: Point(-1, 0) })
   expect pose_at(night.ride, night.now).at.x > 41.0
 }
@@ -190,7 +232,7 @@ test "however the night ends, her crayon car is level with the real one just if 
   night.advance(60_000)
   real = pose_at(night.ride, night.now)
   for lane, _ in night.ride.town.streets {
-    marks = ending_marks(night, Guess { leg: 0, lane })
+    marks = ending_marks(night, Guesses { first: Guess { leg: 0, lane } })
     is_level = marks.any(mark => {
       :car(:child, hers) = mark else return false
       gap = hers.at - real.at

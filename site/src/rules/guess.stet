@@ -1,10 +1,26 @@
 // Her crayon line. She says where one leg was, and the turns that she felt draw the rest.
-import ./clues { Clue }
-import ./grid { Heading, Lane }
+import ./clues { Clue, leads_to }
+import ./grid { Heading, Lane, Turn }
 import ./ride { Ride }
 import ./town { Town }
 
 pub data Guess { leg: Int, lane: Lane }
+
+// A nap cuts her line into two parts, which each have a guess. With no nap, there's only the first.
+pub data Guesses { first: Guess? = none, second: Guess? = none }
+
+pub fn Guesses.for_leg(self, ride: Ride, leg: Int) -> Guess? {
+  if ride.is_after_nap(leg) { @second } else { @first }
+}
+
+pub fn Guesses.are_within(self, legs: Int) -> Bool {
+  is_within(@first, legs) and is_within(@second, legs)
+}
+
+fn is_within(guess: Guess?, legs: Int) -> Bool {
+  placed = guess else return true
+  0 <= placed.leg < legs
+}
 
 // A lane for each leg from `first` on. They may be off the streets, if the guess is wrong.
 pub data Line { first: Int, lanes: List<Lane> }
@@ -39,11 +55,64 @@ pub fn Guess.line(self, clues: [Clue]) -> Line {
   Line { first, lanes }
 }
 
-// If she's right about any one leg, her line is the whole route so far.
+// The route's first `legs` legs, or if there's a nap, those that are on this leg's side of it.
+spec fn is_true_part(line: Line, ride: Ride, legs: Int, leg: Int) -> Bool {
+  (first, end) = match ride.nap {
+    none => (0, legs)
+    some(slept) => if leg < slept { (0, min(slept, legs)) } else { (slept + 1, legs) }
+  }
+
+  0 <= first <= end <= ride.route.size
+    and line.first == first
+    and line.lanes == ride.route[first..end]
+}
+
+// If she's right about any one leg, that part of her line is all right.
 pub proof fn right_guess_draws_route(ride: Ride, peeked: [Bool], clues: [Clue], guess: Guess) {
   require ride.gives(peeked, clues)
-  require 0 <= guess.leg < clues.size and guess.lane == ride.route[guess.leg]
-  claim guess.line(clues).lanes == ride.route[..clues.size]
+  require 0 <= guess.leg < clues.size
+    and guess.lane == ride.route[guess.leg]
+    and ride.nap != guess.leg
+  claim is_true_part(guess.line(clues), ride, clues.size, guess.leg)
+}
+
+fn street_between(town: Town, from: Lane, to: Lane) -> Lane? {
+  // It finds a street just if a car could take it with no U-turn at either end.
+  claim every lane: Lane {
+    (result == lane) == (town.has(lane) and leads_to(from, lane, none) and leads_to(lane, to, none))
+  }
+
+  Turn.all
+    .map(turn => from.after(turn))
+    .first_where(lane => town.has(lane) and lane.to() == to.from and lane.reversed() != to)
+}
+
+// The street that joins the two parts. One that runs off the streets on its way to the nap is drawn
+// no farther, and so meets nothing.
+pub fn Guesses.joining_street(self, town: Town, clues: [Clue]) -> Lane? {
+  require @are_within(clues.size)
+
+  (first, second) = (try @first, try @second)
+  (before, after) = (first.line(clues), second.line(clues))
+  (way_in, way_out) =
+    (before.lanes[first.leg - before.first..], after.lanes[..second.leg - after.first + 1])
+  if not way_in.all(it => town.has(it)) or not way_out.all(it => town.has(it)) { return none }
+  street_between(town, way_in[way_in.size - 1], way_out[0])
+}
+
+// If both parts are right, they meet, along the street that she really slept through.
+pub proof fn right_parts_meet(
+  ride: Ride,
+  peeked: [Bool],
+  clues: [Clue],
+  first: Guess,
+  second: Guess,
+) {
+  require ride.gives(peeked, clues)
+  require ride.nap is some(slept) and 0 <= first.leg < slept < second.leg < clues.size
+  require first.lane == ride.route[first.leg] and second.lane == ride.route[second.leg]
+  claim ride.nap is some(slept)
+    and Guesses { first, second }.joining_street(ride.town, clues) == ride.route[slept]
 }
 
 // Her guess after she taps this lane to place this leg. If her line already has the leg on that
@@ -61,8 +130,8 @@ pub fn tapped(guess: Guess?, clues: [Clue], leg: Int, lane: Lane) -> Guess {
   Guess { leg, lane: if placed.leg == leg { drawn.reversed() } else { drawn } }
 }
 
-// If her line is right, then placing another leg on its true street leaves it right, whichever end
-// of that street she taps.
+// If a part of her line is right, then placing another of its legs on its true street leaves it
+// right, whichever end of that street she taps.
 pub proof fn true_tap_keeps_right_line(
   ride: Ride,
   peeked: [Bool],
@@ -74,7 +143,9 @@ pub proof fn true_tap_keeps_right_line(
   require ride.gives(peeked, clues)
   require 0 <= guess.leg < clues.size and guess.lane == ride.route[guess.leg]
   require 0 <= leg < clues.size and leg != guess.leg and ride.route[leg].shares_street_with(lane)
-  claim tapped(guess, clues, leg, lane).line(clues).lanes == ride.route[..clues.size]
+  require ride.nap != guess.leg and ride.nap != leg
+  require ride.is_after_nap(leg) == ride.is_after_nap(guess.leg)
+  claim is_true_part(tapped(guess, clues, leg, lane).line(clues), ride, clues.size, leg)
 
   right_guess_draws_route(ride, peeked, clues, guess)
   right_guess_draws_route(ride, peeked, clues, tapped(guess, clues, leg, lane))

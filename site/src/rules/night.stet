@@ -1,7 +1,8 @@
 // One ride as it's played: the clock, her peeks, her guess, and the moment when she settles down.
 // Times are in milliseconds since she woke up.
 import ./clues { Clue }
-import ./guess { Guess }
+import ./grid { Lane }
+import ./guess { Guess, Guesses }
 import ./ride { Ride }
 
 pub const leg_time = 7000
@@ -48,7 +49,7 @@ pub type Night {
   pub readonly now: Int = 0,
   pub readonly peeked: List<Bool> = [false],
   pub readonly settled_at: Int? = none,
-  pub readonly guess: Guess? = none,
+  pub readonly guesses: Guesses = Guesses {},
 }
   claim 0 <= @now <= arrival_time(@ride)
   claim @peeked.size == leg_at(@ride, @now) + 1
@@ -66,10 +67,13 @@ pub type Night {
       @ride.nap != leg and (not @ride.is_after_nap(leg) or has_woken_by(@ride, @now))
     }
   }
-  claim if @guess is some(placed) { 0 <= placed.leg < @peeked.size }
+  // Each part of her line keeps to its own side of the nap.
+  claim @guesses.are_within(@peeked.size)
+  claim if @guesses.first is some(guess) and @ride.nap is some(slept) { guess.leg < slept }
+  claim if @guesses.second is some(guess) { @ride.is_after_nap(guess.leg) }
   // Once she has settled, seen our house or reached the gravel, nothing changes her guess.
   claim every method {
-    if (old self).is_guess_fixed() { @is_guess_fixed() and @guess == old @guess }
+    if (old self).is_guess_fixed() { @is_guess_fixed() and @guesses == old @guesses }
   }
 
 spec fn Night.is_guess_fixed(self) -> Bool {
@@ -79,7 +83,7 @@ spec fn Night.is_guess_fixed(self) -> Bool {
 pub fn Night.new(take ride: Ride) -> Night {
   // She wakes at the start of the ride, with all of her peeks.
   claim identical(result.ride, old ride) and result.now == 0 and result.settled_at is none
-  claim result.peeks_left() == result.ride.peeks and result.guess is none
+  claim result.peeks_left() == result.ride.peeks and result.guesses == Guesses {}
 
   Night { ride }
 }
@@ -89,6 +93,13 @@ pub fn Night.leg(self) -> Int { @peeked.size - 1 }
 pub fn Night.is_asleep(self) -> Bool { is_asleep_at(@ride, @now) }
 
 pub fn Night.has_woken(self) -> Bool { has_woken_by(@ride, @now) }
+
+// The leg that the car is on, or while she's asleep, the one that she nodded off on.
+pub fn Night.last_leg_awake(self) -> Int {
+  claim 0 <= result <= @leg() and @ride.nap != result
+
+  if @ride.nap is some(slept) and @is_asleep() { slept - 1 } else { @leg() }
+}
 
 pub fn Night.peeks_left(self) -> Int { @ride.peeks - @peeked.count(it => it) }
 
@@ -129,7 +140,7 @@ pub fn Night.advance(edit self, time: u32) {
   claim old @now <= @now <= old @now + time
   claim @now == old @now + time or @is_over()
   claim @peeked[..old @peeked.size] == old @peeked and @peeks_left() == old @peeks_left()
-  claim identical(@ride, old @ride) and @settled_at == old @settled_at and @guess == old @guess
+  claim identical(@ride, old @ride) and @settled_at == old @settled_at and @guesses == old @guesses
 
   now = min(@now + time, @end_time())
   @peeked.grow_by(leg_at(@ride, now) + 1 - @peeked.size, false)
@@ -161,7 +172,7 @@ pub fn Night.peek(edit self) {
 
   // It counts for the street that she's on. The ride, the clock and her earlier peeks don't change.
   claim identical(@ride, old @ride) and @now == old @now and @settled_at == old @settled_at
-  claim @peeked[..@leg()] == old @peeked[..@leg()] and @guess == old @guess
+  claim @peeked[..@leg()] == old @peeked[..@leg()] and @guesses == old @guesses
 
   if @can_peek() { @peeked[@leg()] = true }
 }
@@ -172,7 +183,7 @@ pub fn Night.settle(edit self) {
 
   // The ride, the clock, her peeks and her guess don't change.
   claim identical(@ride, old @ride) and @now == old @now and @peeked == old @peeked
-  claim @guess == old @guess
+  claim @guesses == old @guesses
 
   if @can_settle() { @settled_at = @now }
 }
@@ -186,14 +197,37 @@ pub fn Night.can_draw(self) -> Bool {
   @settled_at is none and not @has_seen_home() and not @is_on_gravel()
 }
 
-// Draws her line afresh, or with none, rubs it out.
-pub fn Night.draw(edit self, guess: Guess?) {
-  require if guess is some(placed) { 0 <= placed.leg <= @leg() }
-  claim @guess == if old @is_guess_fixed() { old @guess } else { guess }
+// She can say where any leg was that she has been awake on.
+pub fn Night.can_place(self, leg: Int) -> Bool {
+  0 <= leg <= @last_leg_awake() and @ride.nap != leg
+}
+
+// Where her line has this leg.
+pub fn Night.drawn_lane(self, leg: Int) -> Lane? {
+  (try @guesses.for_leg(@ride, leg)).line(@clues()).lane_on(leg)
+}
+
+// Draws this leg's part of her line afresh, or with no lane, rubs that part out.
+pub fn Night.draw(edit self, leg: Int, lane: Lane?) {
+  require @can_place(leg)
+  claim if not old @is_guess_fixed() {
+    @guesses.for_leg(@ride, leg)
+      == if lane is some(placed) { Guess { leg, lane: placed } } else { none }
+  }
+
+  // The other part doesn't move.
+  claim if @ride.is_after_nap(leg) {
+    @guesses.first == old @guesses.first
+  } else {
+    @guesses.second == old @guesses.second
+  }
+
   claim identical(@ride, old @ride)
     and (@now, @peeked, @settled_at) == (old @now, old @peeked, old @settled_at)
 
-  if @can_draw() { @guess = guess }
+  if not @can_draw() { return }
+  guess = lane.map(placed => Guess { leg, lane: placed })
+  if @ride.is_after_nap(leg) { @guesses.second = guess } else { @guesses.first = guess }
 }
 
 pub fn Night.outcome(self) -> Outcome? {
@@ -275,4 +309,6 @@ pub proof fn night_gives_nothing_away(a: Night, b: Night) {
     and a.can_settle() == b.can_settle()
   claim a.can_draw() == b.can_draw()
   claim a.is_asleep() == b.is_asleep() and a.has_woken() == b.has_woken()
+  claim a.last_leg_awake() == b.last_leg_awake()
+  claim every leg: Int { a.can_place(leg) == b.can_place(leg) }
 }

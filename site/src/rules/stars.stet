@@ -1,6 +1,6 @@
 // The gold stars that a night can earn, and the best that each night has.
 import json { Json }
-import ./grid { Lane }
+import ./guess { Guess }
 import ./level { Level }
 import ./night { Night }
 
@@ -10,12 +10,28 @@ pub table Star | label: Str {
   thrifty      | "Carried, with a peek to spare"
 }
 
-// `line` is her crayon line as the night ended, which is empty if she drew none.
-pub fn is_earned(star: Star, night: Night, line: [Lane]) -> Bool {
+fn is_line_right(night: Night) -> Bool {
+  // It takes both parts, or just the first until she has woken from a nap.
+  claim result
+    == (is_right(night.guesses.first, night)
+      and (not night.has_woken() or is_right(night.guesses.second, night)))
+
+  for leg, lane in night.ride.route {
+    if night.can_place(leg) and night.drawn_lane(leg) != lane { return false }
+  }
+
+  true
+}
+
+spec fn is_right(guess: Guess?, night: Night) -> Bool {
+  guess is some(placed) and night.ride.route.get(placed.leg) == placed.lane
+}
+
+pub fn is_earned(star: Star, night: Night) -> Bool {
   is_carried = night.outcome() == :carried
   match star {
     :carried => is_carried
-    :found => night.is_over() and line == night.ride.route[..night.leg() + 1]
+    :found => night.is_over() and is_line_right(night)
     :thrifty => is_carried and night.peeks_left() > 0
   }
 }
