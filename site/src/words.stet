@@ -120,6 +120,7 @@ pub fn explanation(night: Night, outcome: Outcome) -> Text {
 }
 
 pub fn recollection(lesson: Lesson) -> Text {
+  if lesson.doze == :slept { return "You slept past {describe(lesson.glimpse)}." }
   "You {if lesson.did_peek { "saw" } else { "missed" }} {describe(lesson.glimpse)}."
 }
 
@@ -133,10 +134,10 @@ pub fn tally(lesson: Lesson) -> Text {
 pub fn legend(lesson: Lesson) -> Text {
   marks = if lesson.did_peek {
     "crosses are ruled out, "
-  } else if lesson.is_our_street() {
-    ""
-  } else {
+  } else if lesson.offers_peek() {
     "rings are what a peek would have left, "
+  } else {
+    ""
   }
 
   "Green arrows still fit, {marks}and Z is where you settled down."
@@ -155,6 +156,10 @@ pub fn moral(lesson: Lesson, leg: Int) -> Text {
     return "After this corner, {places(before)} fit. This is our street, so {verdict}."
   }
 
+  if lesson.doze == :slept {
+    return "You slept through this street. With its corner missed, {places(before)} fit."
+  }
+
   if before == 1 {
     need = if lesson.did_peek {
       "You could have saved this peek."
@@ -165,7 +170,13 @@ pub fn moral(lesson: Lesson, leg: Int) -> Text {
     return "By now only one place fit, the real one. {need}"
   }
 
-  doubt = "{if leg == 0 { "When you woke" } else { "After this corner" }}, {places(before)} fit."
+  doubt = match lesson.doze {
+    :woke(true) =>
+      "The nap left {places(before)}. You woke with no peek left, and should have kept one."
+    :woke(false) => "The nap left {places(before)}."
+    else => "{if leg == 0 { "When you woke" } else { "After this corner" }}, {places(before)} fit."
+  }
+
   peek = if lesson.did_peek { "Your peek" } else { "A peek would have" }
   if after == before {
     return "{doubt} {peek} ruled out none, since they all look alike."

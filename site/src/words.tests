@@ -1,4 +1,5 @@
 import ./rules/grid { Lane }
+import ./rules/lesson { lessons_of }
 import ./rules/sample { sleepy_night, small_ride, street }
 import ./rules/town { Sight }
 
@@ -69,4 +70,20 @@ test moral_of {
   3, 3, true  => "3 → 3 places. After this corner, 3 places fit. Your peek ruled out none, since they all look alike."
   3, 2, false => "3 places. After this corner, 3 places fit. A peek would have ruled out 1, leaving 2."
   3, 1, true  => "3 → 1 place. After this corner, 3 places fit. Your peek ruled out 2, leaving only the real one."
+}
+
+test "the replay says how many places the nap left, and whether she should have kept a peek" {
+  spent = lessons_of(sleepy_night(63_000, peeks: [0, 7000, 14_000]))
+  expect moral(spent[4], 4)
+    == "The nap left 6 places. You woke with no peek left, and should have kept one. A peek would have ruled out 5, leaving only the real one."
+
+  kept = lessons_of(sleepy_night(63_000, peeks: [0, 30_000]))
+  expect moral(kept[4], 4)
+    == "The nap left 8 places. Your peek ruled out 7, leaving only the real one."
+}
+
+test "the replay says nothing of a peek on the slept street" {
+  lesson = lessons_of(sleepy_night(63_000, peeks: [0, 7000]))[3]
+  expect moral(lesson, 3) == "You slept through this street. With its corner missed, 3 places fit."
+  expect recollection(lesson).starts_with("You slept past") and not legend(lesson).contains("peek")
 }

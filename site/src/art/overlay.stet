@@ -78,10 +78,27 @@ fn line_marks(town: Town, guesses: Guesses, clues: [Clue], time: Int) -> List<Ma
   marks + guess_marks(town, second, clues, time)
 }
 
-// An arrow for each lane that the car could be in. They keep to the right, so that two which are
-// going opposite ways can pass.
-fn arrow_marks(lanes: [Lane], turn: Turn?, time: Int) -> List<Mark> {
-  lanes.map(lane => :arrow(kept_right(cruising(lane, turn, time))))
+// An arrow for each lane that the car could be in, `time` into this leg. They keep to the right, so
+// that two which are going opposite ways can pass.
+fn arrow_marks(night: Night, leg: Int, lanes: [Lane], time: Int) -> List<Mark> {
+  turn = night.ride.felt_turn(leg)
+  poses = if leg == 0 or turn is not none {
+    lanes.map(lane => cruising(lane, turn, time))
+  } else if time < corner_time {
+    spreading(night.ride.possible_lanes(night.peeks_before(leg)), lanes, time)
+  } else {
+    lanes.map(lane => cruising(lane, :straight, time))
+  }
+
+  poses.map(pose => :arrow(kept_right(pose)))
+}
+
+// At a corner that she slept through, each arrow goes every way that it can. Those that take the
+// same street have become one by the end of the corner.
+fn spreading(earlier: [Lane], lanes: [Lane], time: Int) -> List<Pose> {
+  lanes.flat_map(lane => {
+    Turn.all.filter(turn => earlier.has(lane.before(turn))).map(turn => cruising(lane, turn, time))
+  })
 }
 
 fn kept_right(pose: Pose) -> Pose { Pose { ..pose, at: pose.at + pose.forward.to_right() * 1.5 } }
@@ -91,8 +108,8 @@ fn her_marks(night: Night, guesses: Guesses) -> List<Mark> {
 }
 
 fn teddys_marks(night: Night) -> List<Mark> {
-  (ride, now) = (night.ride, night.now)
-  arrow_marks(ride.possible_lanes(night.peeked), turn_at(ride, now), time_in_leg(ride, now))
+  lanes = night.ride.possible_lanes(night.peeked)
+  arrow_marks(night, night.leg(), lanes, time_in_leg(night.ride, night.now))
 }
 
 // All that's on the map during a ride.
@@ -148,13 +165,13 @@ fn parked_beside(ride: Ride, pose: Pose) -> Pose {
 // once the corner is over. If she missed a safe one, the places that it would have left get a ring.
 pub fn replay_marks(night: Night, lesson: Lesson, now: Int) -> List<Mark> {
   (turn, time) = (turn_at(night.ride, now), braked_time(night.ride, now))
-  var marks =
-    arrow_marks(if time < corner_time { lesson.before } else { lesson.kept() }, turn, time)
+  lanes = if time < corner_time { lesson.before } else { lesson.kept() }
+  var marks = arrow_marks(night, leg_at(night.ride, now), lanes, time)
   if time >= corner_time {
     marks.append(lesson.crossed_out().map(lane => :cross(cruising(lane, :straight, 3000).at)))
   }
 
-  if time >= corner_time and not lesson.did_peek and not lesson.is_our_street() {
+  if time >= corner_time and lesson.offers_peek() {
     marks.append(lesson.with_peek.map(lane => :ring(kept_right(cruising(lane, turn, time)))))
   }
 

@@ -183,6 +183,27 @@ test "Teddy has an arrow for each place that fits, and one is the car's" (
   expect ride_marks(night, Guesses {}, false).is_empty()
 }
 
+test "Teddy's arrows spread at each missed corner" {
+  moments: List<u32> = [20_500, 21_500, 23_000, 28_500, 30_000, 37_000]
+  counts = moments.map(now => {
+    night = sleepy_night(now, peeks: [0, 7000, 14_000])
+    marks = ride_marks(night, Guesses {}, true)
+    expect has_arrow_on(marks, pose_at(night.ride, night.now))
+    marks.size
+  })
+
+  expect counts == [1, 3, 3, 6, 6, 2]
+}
+
+test "the replay rings nothing on the slept street, and does on the next" {
+  night = sleepy_night(63_000, peeks: [0, 7000, 14_000])
+  rings = [3, 4].map(leg => {
+    replay_marks(night, lessons_of(night)[leg], 7000 * leg + 3500).count(mark => mark is :ring(_))
+  })
+
+  expect rings == [0, 1]
+}
+
 // The proofs about these two assume that they return.
 test "any guess has marks and a note, however far its line runs off the streets" (
   level: Level,

@@ -1,7 +1,7 @@
 import ./clues { Clue }
 import ./level { Level }
 import ./planner { plan_ride }
-import ./sample { small_ride }
+import ./sample { sleepy_night, small_ride }
 
 test "one peek at the second street of pines" {
   var night = Night(small_ride())
@@ -21,6 +21,21 @@ test "no cross goes on a street that still fits in the other direction" {
 
   // Two of the seven streets have pines, and each of the other five gets a cross for each lane.
   expect lessons_of(night)[0].crossed_out().size == 10
+}
+
+fn doze_on_waking(now: u32, peeks: List<u32>) -> Doze {
+  lessons_of(sleepy_night(now, peeks: peeks))[4].doze
+}
+
+test "the replay has the true turns, and knows whether she woke with a peek" {
+  lessons = lessons_of(sleepy_night(63_000, peeks: [0, 7000, 14_000]))
+  expect lessons.map(it => it.kept().size) == [2, 1, 1, 3, 6, 2, 2, 2, 2]
+  expect lessons[2..6].map(it => (it.turn, it.doze))
+    == [(Turn.left, Doze.awake), (:left, :slept), (:right, :woke(true)), (:right, :awake)]
+
+  // She spends her last peek on waking, or the night ends before that.
+  expect doze_on_waking(63_000, [0, 7000, 30_000]) == :woke(false)
+  expect doze_on_waking(23_000, [0, 7000, 14_000]) == :woke(false)
 }
 
 // A plain version, which keeps a list of places and moves them all along at each turn.

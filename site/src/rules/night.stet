@@ -103,6 +103,12 @@ pub fn Night.last_leg_awake(self) -> Int {
 
 pub fn Night.peeks_left(self) -> Int { @ride.peeks - @peeked.count(it => it) }
 
+// Whether she peeked on each leg before this one. A night that ended early has no record of its
+// later legs, and she didn't peek on those.
+pub fn Night.peeks_before(self, leg: Int) -> List<Bool> {
+  List.filled_by(leg, earlier => @peeked.get(earlier) == true)
+}
+
 pub fn Night.clues(self) -> List<Clue> {
   // She has felt every turn that she was awake for, and has a glimpse of just the streets where she
   // peeked.
