@@ -88,8 +88,9 @@ fn is_on_street(point: Point, lane: Lane) -> Bool {
 fn played(level: Level, seed: u8, wishes: [Bool]) -> Night {
   var night = Night(plan_ride(level, seed))
   for wants_peek in wishes {
+    night.advance(2000)
     if wants_peek { night.peek() }
-    night.advance(7000)
+    night.advance(5000)
   }
 
   night
@@ -116,9 +117,18 @@ test "once a corner is over, the replay's marks are on just the places in its le
   wishes: [Bool; 11],
 ) {
   night = played(level, seed, wishes)
-  for leg, lesson in lessons_of(night) {
+  lessons = lessons_of(night)
+  for leg, lesson in lessons {
+    // In a corner that she slept through, there's an arrow for each way round it.
+    ways = if lesson.doze == :awake {
+      lesson.before.size
+    } else {
+      lessons[leg - 1].kept()
+        .sum(lane => Turn.all.count(turn => night.ride.town.has(lane.after(turn))))
+    }
+
     turning = replay_marks(night, lesson, 7000 * leg + 1000)
-    expect arrows_in(turning).size == lesson.before.size and crosses_in(turning).is_empty()
+    expect arrows_in(turning).size == ways and crosses_in(turning).is_empty()
 
     marks = replay_marks(night, lesson, 7000 * leg + 4000)
     (arrows, crosses) = (arrows_in(marks), crosses_in(marks))
@@ -204,6 +214,26 @@ test "the replay rings nothing on the slept street, and does on the next" {
   expect rings == [0, 1]
 }
 
+test "on night 6, one of Teddy's arrows is always on the car, until it slows down" {
+  set_time_limit(120s)
+  for seed in 0..200 {
+    var night = Night(plan_ride(:fireworks, seed))
+    while night.now < arrival_time(night.ride) - 5000 {
+      if seed % 4 == night.leg() % 4 { night.peek() }
+      expect has_arrow_on(ride_marks(night, Guesses {}, true), pose_at(night.ride, night.now))
+      night.advance(1750)
+    }
+  }
+}
+
+fn only(guess: Guess, night: Night) -> Guesses {
+  if night.ride.is_after_nap(guess.leg) {
+    Guesses { second: guess }
+  } else {
+    Guesses { first: guess }
+  }
+}
+
 // The proofs about these two assume that they return.
 test "any guess has marks and a note, however far its line runs off the streets" (
   level: Level,
@@ -212,14 +242,19 @@ test "any guess has marks and a note, however far its line runs off the streets"
   legs: u8,
 ) {
   night = played(level, seed, wishes[..legs % 12])
-  leg = Int(seed) % (night.leg() + 1)
+  choices = List.filled_by(11, leg => leg).filter(leg => night.can_place(leg))
+  leg = choices[Int(seed) % choices.size]
+  last_of_part = choices
+      .filter(it => night.ride.is_after_nap(it) == night.ride.is_after_nap(leg))
+      .last()
+    else leg
   for lane, _ in night.ride.town.streets {
     guess = Guess { leg, lane }
     line = guess.line(night.clues()).lanes
     is_on_streets = line.all(it => night.ride.town.has(it))
-    expect crosses_in(ride_marks(night, Guesses { first: guess }, level.has_help())).is_empty()
+    expect crosses_in(ride_marks(night, only(guess, night), level.has_help())).is_empty()
       == is_on_streets
-    expect crayon_note(night, Guesses { first: guess }, night.leg()).contains("don’t fit")
+    expect crayon_note(night, only(guess, night), last_of_part).contains("don’t fit")
       != is_on_streets
   }
 }
@@ -252,14 +287,15 @@ test "however the night ends, her crayon car is level with the real one just if 
   night.settle()
   night.advance(60_000)
   real = pose_at(night.ride, night.now)
+  leg = if night.ride.nap is some(slept) { slept + 1 } else { 0 }
   for lane, _ in night.ride.town.streets {
-    marks = ending_marks(night, Guesses { first: Guess { leg: 0, lane } })
+    marks = ending_marks(night, only(Guess { leg, lane }, night))
     is_level = marks.any(mark => {
       :car(:child, hers) = mark else return false
       gap = hers.at - real.at
       hers.forward == real.forward and gap.dot(real.forward).abs() < 0.01 and gap.length() < 10.0
     })
 
-    expect marks.has(:car(:truth, real)) and is_level == (lane == night.ride.route[0])
+    expect marks.has(:car(:truth, real)) and is_level == (lane == night.ride.route[leg])
   }
 }

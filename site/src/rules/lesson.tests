@@ -1,4 +1,3 @@
-import ./clues { Clue }
 import ./level { Level }
 import ./planner { plan_ride }
 import ./sample { sleepy_night, small_ride }
@@ -38,12 +37,18 @@ test "the replay has the true turns, and knows whether she woke with a peek" {
   expect doze_on_waking(23_000, [0, 7000, 14_000]) == :woke(false)
 }
 
-// A plain version, which keeps a list of places and moves them all along at each turn.
-fn moved_on(ride: Ride, lanes: [Lane], clue: Clue, is_first: Bool) -> List<Lane> {
-  lanes
-    .map(lane => if is_first { lane } else { lane.after(clue.turn else panic("she felt it")) })
-    .filter(lane => ride.town.has(lane))
-    .filter(lane => clue.glimpse is none or ride.town.glimpse(lane) == clue.glimpse)
+// A plain version, which follows every car that she could be in. Two may be in one place.
+fn moved_on(ride: Ride, cars: [Lane], leg: Int, did_peek: Bool) -> List<Lane> {
+  is_missed = ride.nap == leg or ride.nap == leg - 1
+  cars
+    .flat_map(car => {
+      if leg == 0 { return [car] }
+      Turn.all
+        .filter(turn => is_missed or ride.route[leg - 1].after(turn) == ride.route[leg])
+        .map(turn => car.after(turn))
+    })
+    .filter(car => ride.town.has(car))
+    .filter(car => not did_peek or ride.town.glimpse(car) == ride.town.glimpse(ride.route[leg]))
 }
 
 test "the replay agrees with the plain version, however she peeks" (
@@ -53,13 +58,14 @@ test "the replay agrees with the plain version, however she peeks" (
 ) {
   var night = Night(plan_ride(level, seed))
   for wants_peek in wishes {
+    night.advance(2000)
     if wants_peek { night.peek() }
-    night.advance(7000)
+    night.advance(5000)
   }
 
-  var lanes = night.ride.town.streets.keys()
+  var cars = night.ride.town.streets.keys()
   for leg, lesson in lessons_of(night) {
-    lanes = moved_on(night.ride, lanes, night.clues()[leg], leg == 0)
-    expect lesson.kept() == lanes
+    cars = moved_on(night.ride, cars, leg, night.peeked[leg])
+    expect lesson.kept() == Map.of(cars, car => (car, true)).keys()
   }
 }

@@ -81,7 +81,7 @@ fn places_on(ride: Ride, nap: Int, peeks: [Int], leg: Int) -> List<Lane> {
 }
 
 // The rules for a sleepy ride, tried for every way of spending three peeks.
-pub fn is_plainly_fair(ride: Ride, nap: Int) -> Bool {
+fn is_plainly_fair(ride: Ride, nap: Int) -> Bool {
   ours = ride.route.size - 1
   if not (2 <= nap <= 4 and 2 <= ours - nap - 1 <= 5) { return false }
   if distinct(ends_of(ride, nap, [], [ride.route[nap - 1]], nap - 1, ours)).size < 2 {
@@ -109,5 +109,24 @@ test "a nap is used just when the plain version finds it fair" (seed: u16) {
   ride = plan_ride(each(Level.film, Level.wedding), seed)
   for nap in -1..=ride.route.size {
     expect (Ride.of(ride.town, ride.route, 3, nap: nap) is not none) == is_plainly_fair(ride, nap)
+  }
+}
+
+const sleepy_levels = [Level.fireworks, Level.auntie, Level.ferry]
+
+test "in towns 0 to 199 of each sleepy night, the plain version finds every ride fair" {
+  set_time_limit(120s)
+  level = each(sleepy_levels)
+  for seed in 0..200 {
+    ride = plan_ride(level, seed)
+    expect ride.nap is some(nap) and is_plainly_fair(ride, nap)
+  }
+}
+
+test "no number of streets between the nap and ours is a safe guess" {
+  level = each(sleepy_levels)
+  rides = List.filled_by(200, seed => plan_ride(level, seed))
+  for between in 2..=5 {
+    expect 30 <= rides.count(ride => ride.nap == ride.route.size - 2 - between) <= 70
   }
 }

@@ -146,11 +146,18 @@ test "a child who spends her peeks anywhere safe, and settles once she's sure, i
 ) {
   var night = Night(plan_ride(level, seed))
   while not night.is_over() {
-    night.advance(delay)
-    streets_before_ours = night.ride.route.size - 1 - night.leg()
-    if wishes[night.leg()] or night.peeks_left() >= streets_before_ours { night.peek() }
+    // She's asleep for the first two seconds of the street where she wakes from a nap.
+    lateness = if night.ride.nap == night.leg() - 1 { max(delay, 2000) } else { delay }
+    night.advance(lateness)
+    is_nap_ahead = level.has_nap and not night.has_woken()
+    chances = night.ride.route.size - night.leg() - if is_nap_ahead { 2 } else { 1 }
+    is_keeping_one = is_nap_ahead and night.peeks_left() == 1
+    if (wishes[night.leg()] and not is_keeping_one) or night.peeks_left() >= chances {
+      night.peek()
+    }
+
     if is_sure_of_our_street(night) { night.settle() }
-    night.advance(7000 - delay)
+    night.advance(7000 - lateness)
   }
 
   expect night.outcome() == :carried

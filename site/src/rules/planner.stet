@@ -3,6 +3,7 @@ import random { Rng }
 import ./builder { build_town }
 import ./grid { Lane, Turn }
 import ./level { Level }
+import ./nap { counts_before, counts_between }
 import ./ride { Ride }
 import ./route { turn_into }
 import ./town { Town }
@@ -13,20 +14,39 @@ const practice_length = 7
 // Links depend on which of a seed's streams of random numbers each drive is drawn from.
 const practice_stream = 5
 
+fn stream_for(level: Level) -> Int {
+  claim result != practice_stream
+
+  if Int(level) < practice_stream { Int(level) } else { Int(level) + 1 }
+}
+
 // The same level and seed always give the same ride.
 pub fn plan_ride(level: Level, seed: Int) -> Ride {
-  var rng = random.stream(seed, Int(level))
+  var rng = random.stream(seed, stream_for(level))
 
   // The length is chosen first, or the ones that are easiest to find would become a safe guess.
-  length = level.shortest + rng.below(level.longest - level.shortest + 1)
+  (length, nap) = choose_length_and_nap(level, edit rng)
   loop {
     town = build_town(level, edit rng)
     for _ in 0..tries_per_town {
       route = wander_home(town, length, edit rng) else continue
-      ride = Ride.of(town, route, level.peeks) else continue
+      ride = Ride.of(town, route, level.peeks, nap: nap) else continue
       if is_interesting(ride) { return ride }
     }
   }
+}
+
+// When she nods off says nothing about how far there is to go afterward.
+fn choose_length_and_nap(level: Level, edit rng: Rng) -> (Int, Int?) {
+  if not level.has_nap {
+    return (level.shortest + rng.below(level.longest - level.shortest + 1), none)
+  }
+
+  before = counts_before[rng.below(counts_before.size)]
+  between = counts_between[rng.below(counts_between.size)]
+
+  // The other two are the slept street and ours.
+  (before + between + 2, before)
 }
 
 // Works backward from our house, and gives up rather than use a street twice.

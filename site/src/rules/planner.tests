@@ -3,6 +3,7 @@ test "every night finds a ride of its own length" (level: Level, seed: Int) {
   ride = plan_ride(level, seed)
   expect level.shortest <= ride.route.size <= level.longest
   expect ride.peeks == level.peeks and ride.town.is_cloudy == level.is_cloudy
+  expect (ride.nap is not none) == level.has_nap
 }
 
 test "a seed always gives the same ride, and the next seed gives another" {
@@ -20,7 +21,7 @@ test "no length of ride is a safe guess" {
 
 test "there's a practice drive for every town" (level: Level, seed: u16) {
   town = plan_ride(level, seed).town
-  expect plan_practice(town, seed)?.town == town
+  expect plan_practice(town, seed) is some(drive) and drive.town == town and drive.nap is none
 }
 
 // Sums up the rides and the practice drives of a night's first twenty towns.
@@ -51,6 +52,6 @@ test fingerprint {
 test "night 1, town 2 has five streets, and its practice drive goes from (3,1) to our house" {
   ride = plan_ride(:grandma, 2)
   drive = plan_practice(ride.town, 2) else panic("there's a practice drive for every town")
-  expect ride.route.size == 5
+  expect ride.route.size == 5 and ride.nap is none
   expect drive.route.first() == Lane(3, 1, :north) and drive.route.last() == Lane(0, 2, :north)
 }

@@ -57,5 +57,5 @@ pub fn Chart.record(edit self, level: Level, stars: StarCount) {
 
 // The first night that has no stars, or the last if they all have some.
 pub fn Chart.next_level(self) -> Level {
-  Level.all.first_where(level => @stars_for(level) == 0) else Level.seaside
+  Level.all.first_where(level => @stars_for(level) == 0) else Level.ferry
 }

@@ -52,11 +52,17 @@ test "the first part is enough if the night ends before she wakes" {
   expect ending_of(night, settle_at) == [Star.found]
 }
 
+test "stars that were saved on the first five nights are kept, and the sixth comes next" {
+  chart = json.decode<Chart>(`{"best":{"grandma":3,"swimming":1,"film":2,"wedding":1,"seaside":2}}`)
+  expect Level.all.map(level => Int(chart.stars_for(level))) == [3, 1, 2, 1, 2, 0, 0, 0]
+  expect chart.next_level() == :fireworks
+}
+
 test "the next night is the first one without a star" {
   var chart = Chart {}
   chart.record(:grandma, 1)
   chart.record(:film, 3)
   expect chart.next_level() == :swimming
   for level in Level.all { chart.record(level, 2) }
-  expect chart.next_level() == :seaside and chart.stars_for(:film) == 3
+  expect chart.next_level() == :ferry and chart.stars_for(:film) == 3
 }

@@ -12,6 +12,14 @@ pub view Welcome() {
         "You’ll wake up somewhere in town. You feel every turn, but you get only {game.level.peeks} peeks, and each lasts until the next corner. Don’t peek on our own street, or the porch light will give you away."
       </p>
     </li>
+    if game.level.has_nap {
+      <li>
+        <h2><Icon name={icons.cloud_moon}/>"Nod off"</h2>
+        <p>
+          "Tonight you’ll really sleep through one street, and miss two turns. Keep a peek for afterward, and draw your line in two parts. The first two streets after the nap are never ours."
+        </p>
+      </li>
+    }
     <li>
       <h2>
         <Icon name={icons.pencil}/>"Find yourself" <KeyCaps keys="left"/><KeyCaps keys="right"/>
