@@ -65,11 +65,19 @@ h1 {
   gap: 0.25rem;
 }
 
+/* The nights squeeze up before they take a line of their own. */
+.nights {
+  flex: 1 1 25rem;
+  gap: 0;
+  max-width: 35rem;
+}
+
 .nights button {
   display: grid;
+  flex: 1;
   gap: 0.1rem;
   justify-items: center;
-  padding: 0.25rem 0.7rem;
+  padding: 0.25rem 0;
   color: var(--dim);
   font-size: 0.85rem;
 }
@@ -338,6 +346,10 @@ canvas {
   color: var(--ink);
 }
 
+.street-card.slept {
+  border: 1px dashed var(--dim);
+}
+
 .street-card:disabled {
   opacity: 1;
 }
@@ -381,6 +393,23 @@ canvas {
 .lesson:not(.peeked) .tally {
   grid-column: 1;
   color: var(--dim);
+}
+
+.lesson.slept .tally {
+  grid-column: 1 / 3;
+}
+
+.lesson.slept.peeked .tally {
+  grid-column: 1 / 4;
+}
+
+.missed {
+  width: min-content;
+  color: inherit;
+  font-size: 0.75rem;
+  font-style: italic;
+  line-height: 1.2;
+  white-space: normal;
 }
 
 .sketch {
@@ -438,7 +467,7 @@ canvas {
   }
 
   main:has(.welcome) {
-    grid-template: "header" "picture" "diary" "map" "note" 1fr "controls" / minmax(0, 1fr);
+    grid-template: "header" "picture" "map" "note" "diary" 1fr "controls" / minmax(0, 1fr);
   }
 
   /* During a ride, the header is just Mute. That and the chosen glimpse go beside the picture. */
@@ -454,9 +483,11 @@ canvas {
   .chosen { display: grid; }
 
   h1 { font-size: 1.5rem; }
-  hgroup { flex-basis: 100%; }
-  .nights { flex: 1; }
-  .nights button { flex: 1; padding-inline: 0; }
+  main > header { column-gap: 0; }
+  hgroup { flex: 1; }
+  hgroup p { font-size: 0.8rem; line-height: 1.25; }
+  .nights { order: 1; flex-basis: 100%; max-width: none; }
+  .nights .stars { gap: 0; }
 
   .picture figcaption { font-size: 0.95rem; }
   .picture h2 { font-size: 1.3rem; }
@@ -464,6 +495,9 @@ canvas {
   .note { min-height: 2.4rem; font-size: 0.85rem; }
   .under-way .note { font-size: 0.8rem; }
   .note button { flex-direction: column; gap: 0; padding: 0.2rem; font-size: 0.75rem; }
+
+  /* After a nap the note can be a sentence longer, and needs the room once the crayon is put away. */
+  main:has(.slept) .note button:disabled { display: none; }
 
   .controls {
     container-type: inline-size;
@@ -486,6 +520,16 @@ canvas {
   .turn svg { width: 1.3rem; height: 1.3rem; }
   .sketch { width: 6.4rem; }
   .tally { font-size: 0.7rem; }
+}
+
+/* The practice drive's sky gives up some width, to be in view with its map and the title. */
+@media (max-width: 46rem) and (orientation: portrait) {
+  main:has(.welcome) .picture {
+    justify-self: center;
+    width: clamp(70%, (100dvh - 12rem) * 4 / 3 - 100%, 100%);
+  }
+
+  main:has(.welcome) figcaption { padding: 1rem 0.4rem 0.3rem; font-size: 0.8rem; }
 }
 
 /* A tall phone has room for them under the map, so the picture keeps its whole width. */

@@ -5,10 +5,10 @@ with test_tabs
 
 data Phone { tab: BrowserTab, width: F64, height: F64 }
 
-fn open_phone(width: Int, height: Int, town: Int = 5188) -> Phone {
+fn open_phone(width: Int, height: Int, town: Int = 5188, night: Int = 5) -> Phone {
   tab = open_blank_tab()
   tab.resize(width, height)
-  tab.visit("/?night=5&town={town}")
+  tab.visit("/?night={night}&town={town}")
   tab.set_frame_rate(2)
   Phone { tab, width: F64(width), height: F64(height) }
 }
@@ -132,4 +132,50 @@ test "on any phone, nothing hides the chosen glimpse, Mute or the map, up to the
   tab.press("enter")
   wait(500ms)
   expect phone.shows_clear(css(".paper")) and phone.shows_all_of("Time in the replay")
+}
+
+fn Phone.expect_eight_nights(self) {
+  expect not @tab.overflows_horizontally(css("html"))
+    and not @tab.overflows_horizontally(css(".nights"))
+  boxes = List.filled_by(8, i => @tab.bounding_box(css(".nights button:nth-child({i + 1}) .stars")))
+  expect boxes[0].x >= 0.0 and boxes[7].x + boxes[7].width <= @width
+  for i in 1..8 { expect boxes[i].x > boxes[i - 1].x + boxes[i - 1].width }
+}
+
+test "on any phone, the eight nights fit, and the practice drive's map is next to its sky" {
+  set_time_limit(120s)
+  (width, height) = each(sizes)
+  phone = open_phone(width, height, night: 7)
+  phone.expect_eight_nights()
+  (sky, map) = (phone.tab.bounding_box(css(".picture")), phone.tab.bounding_box(css(".paper")))
+  expect map.y <= sky.y + sky.height + 10.0 and map.y + map.height - sky.y <= phone.height - 60.0
+}
+
+test "at 375x667, the practice drive's sky and map are in view with the nights and a nap's warning" {
+  night = each(1, 8)
+  phone = open_phone(375, 667, night: night)
+  for target in [".nights", ".picture", ".paper"] { expect phone.shows_clear(css(target)) }
+  expect phone.tab.has_text(css("figcaption"), "keep a peek") == (night == 8)
+}
+
+// naps.tests has this ride. With no line, an arrow key starts a part on our street.
+test "on any phone, a sleepy ride fits with its longest note, and so does its replay" {
+  set_time_limit(120s)
+  (width, height) = each(sizes)
+  phone = open_phone(width, height, town: 57, night: 6)
+  tab = phone.tab
+  for key in ["enter", "space", "up"] { tab.press(key) }
+  wait(30s)
+  for key in ["space", "up"] { tab.press(key) }
+  tab.click(css("li:first-child .street-card"))
+  phone.expect_whole_ride()
+  tab.press("s")
+  for words in ["put away", "don’t fit", "don’t meet"] { expect tab.has_text(css(".note"), words) }
+  phone.expect_whole_ride()
+
+  wait(10s)
+  tab.click("Watch the replay")
+  wait(500ms)
+  expect phone.shows_clear(css(".paper"))
+  phone.expect_eight_nights()
 }

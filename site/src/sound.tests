@@ -70,3 +70,15 @@ test "with Mute on, a ride and its ending play no note" {
     expect pitches.has(55.0) and pitches.has(1100.0) and pitches.has(1046.5)
   }
 }
+
+test "the signal doesn't tick at the two corners that she sleeps through" {
+  set_time_limit(120s)
+
+  // naps.tests has this ride, which turns left or right at all five corners.
+  times =
+    listen(open_ride(:fireworks, 57), [], 38_000).filter(it => it.1.length < 0.1).map(it => it.0)
+  corners = [7000, 14_000, 21_000, 28_000, 35_000]
+  expect corners.map(corner => times.count(time => corner <= time <= corner + 2000))
+    == [6, 6, 0, 0, 6]
+  expect times.size == 18
+}

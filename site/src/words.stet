@@ -44,6 +44,15 @@ pub fn forecast(level: Level) -> Text {
   "{colors} The moon stays in the east, so it tells you which way you’re going."
 }
 
+// On a phone the instructions are out of sight, so this warns of a nap too.
+pub fn practice_caption(level: Level) -> Str {
+  if level.has_nap {
+    return "A practice drive. On the real one you’ll nod off, so keep a peek for afterward."
+  }
+
+  "A practice drive. See how the sky goes with the red car on the map."
+}
+
 // What she notices at this moment of the ride.
 pub fn narration(night: Night) -> Text {
   if night.is_on_gravel() { return "Gravel under the wheels. This is the driveway!" }
@@ -75,7 +84,7 @@ pub fn crayon_note(night: Night, guesses: Guesses, leg: Int) -> Text {
   var note = reading_of(town, guess.line(clues), leg)
   has_two_parts = guesses.first is not none and guesses.second is not none
   if has_two_parts and guesses.joining_street(town, clues) is none {
-    note += " The two parts don’t meet."
+    note += " The parts don’t meet."
   }
 
   if night.can_draw() { note } else { "{put_away} {note}" }

@@ -39,7 +39,7 @@ test "the note says when the two parts don't meet, whichever of them is chosen" 
 
   night.draw(0, Lane(0, 1, :south))
   for leg in [0, 4] {
-    expect crayon_note(night, night.guesses, leg).ends_with("The two parts don’t meet.") != do_meet
+    expect crayon_note(night, night.guesses, leg).ends_with("The parts don’t meet.") != do_meet
   }
 }
 

@@ -6,6 +6,7 @@ import ../rules/grid { Turn }
 import ../rules/night { Night, settling_time, still_time }
 import ./crayon { draw_line }
 import ./drawing { Pen, disc, fill_path, glow, height, placed, stroke_path, width }
+import ./dream { draw_dream }
 import ./drive { time_in_leg }
 import ./figures { Mood, draw_face, draw_teddy, skin }
 import ./point { Point, ease, points }
@@ -23,6 +24,7 @@ pub fn feeling_of(night: Night) -> Feeling {
 }
 
 fn mood_of(night: Night) -> Mood {
+  if night.is_asleep() { return :dreaming }
   still_for = night.now - (night.settled_at else return :listening)
   if still_for < settling_time { return :listening }
   if still_for < still_time - 2000 { :asleep } else { :bursting }
@@ -41,18 +43,21 @@ table pull_of(turn: Turn?) -> F64 {
 
 pub fn draw_back_seat(pen: Pen, feeling: Feeling) {
   sway = pull_of(feeling.turn) * (pi * ease(feeling.since_turn, 0, 2.4)).sin()
-  breath = (feeling.seconds * if feeling.mood == :asleep { 1.5 } else { 2.6 }).sin()
+  breath = (feeling.seconds * if feeling.mood is :asleep | :dreaming { 1.5 } else { 2.6 }).sin()
   shiver = if feeling.mood is :bursting | :giggling {
     0.02 * (feeling.seconds * 24.0).sin()
   } else {
     0.0
   }
 
+  // When she really sleeps, her head lolls toward Teddy.
+  tilt = if feeling.mood == :dreaming { 0.3 } else { -0.2 }
+
   draw_seat(pen)
   placed(
     pen,
     Point(345.0 + 22.0 * sway, 322),
-    -0.2 + 0.14 * sway + shiver,
+    tilt + 0.14 * sway + shiver,
     1.0,
     () => draw_face(pen, feeling.mood),
   )
@@ -66,6 +71,7 @@ pub fn draw_back_seat(pen: Pen, feeling: Feeling) {
   placed(pen, Point(10.0 * sway, 4.0 * breath), 0.0, 1.0, () => draw_blanket(pen))
   draw_passing_light(pen, feeling.seconds)
   if feeling.mood == :asleep { draw_snores(pen, feeling.seconds) }
+  if feeling.mood == :dreaming { draw_dream(pen, feeling.seconds) }
   if feeling.turn is some(turn) { draw_turn(pen, turn, feeling.since_turn) }
 }
 

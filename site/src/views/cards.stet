@@ -8,7 +8,8 @@ import ../rules/town { Glimpse }
 import ../wipes
 import ../words
 
-pub view TurnLabel(leg: Int, turn: Turn?) {
+// With no turn to show, she either slept through the street or woke on it.
+pub view TurnLabel(leg: Int, turn: Turn?, is_slept: Bool = false) {
   <span class="turn">
     <b>"{leg + 1}"</b>
     if turn is some(taken) and leg > 0 {
@@ -18,6 +19,9 @@ pub view TurnLabel(leg: Int, turn: Turn?) {
         :right => <Icon name={icons.corner_up_right}/>
       }
       <span>{taken.name}</span>
+    } else if is_slept {
+      <Icon name={icons.cloud_moon}/>
+      <span>"asleep"</span>
     } else {
       <Icon name={icons.sparkles}/>
       <span>"woke"</span>

@@ -6,15 +6,18 @@ import ./cards { Sketch, TurnLabel }
 pub view Diary() {
   <ol class="cards" aria-label="What you’ve noticed">
     for leg, clue in game.clues key leg {
+      // The street where she wakes gets its card when she does.
+      if not clue.is_slept and not game.night.can_place(leg) { continue }
       <li>
         <button
           class="street-card"
           class.peeked={clue.glimpse is not none}
-          disabled={not game.is_under_way}
+          class.slept={clue.is_slept}
+          disabled={not game.is_under_way or clue.is_slept}
           aria-pressed={game.is_under_way and leg == game.leg_to_place}
           on.click={choose(leg)}
         >
-          <TurnLabel leg={leg} turn={clue.turn}/>
+          <TurnLabel leg={leg} turn={clue.turn} is_slept={clue.is_slept}/>
           if clue.glimpse is some(glimpse) { <Sketch glimpse={glimpse}/> }
         </button>
       </li>

@@ -32,10 +32,12 @@ pub view Lessons() {
         <button
           class="street-card lesson"
           class.peeked={lesson.did_peek}
+          class.slept={lesson.doze != :awake}
           aria-pressed={leg == replay.leg}
           on.click={replay.show_leg(leg)}
         >
           <TurnLabel leg={leg} turn={lesson.turn}/>
+          if lesson.doze != :awake { <small class="missed">"turn slept through"</small> }
           if lesson.did_peek { <Sketch glimpse={lesson.glimpse}/> }
           <span class="tally">{words.tally(lesson)}</span>
         </button>

@@ -1,5 +1,6 @@
 import test_tabs { css, open_tab, wait }
-import ../playing { map_note, start_known_ride, tap_map }
+import ../playing { map_note, open_ride, start_known_ride, tap_map }
+import ../rules/planner { plan_ride }
 
 with test_tabs
 
@@ -43,6 +44,33 @@ test "choosing a night in the middle of a ride starts afresh" {
   tab.click("Shut your eyes")
   expect tab.is_visible("2 left") and tab.texts(css(".turn b")) == ["1"]
   expect map_note(tab).starts_with("Tap the street that you think is number 1.")
+}
+
+test "someone with stars on the first five nights keeps them, and is offered the sixth" {
+  tab = open_tab("/")
+  tab.store(
+    :local,
+    "nearly-home-stars",
+    `{"best":{"grandma":3,"swimming":1,"film":2,"wedding":1,"seaside":2}}`,
+  )
+  tab.reload()
+  expect tab.name_of(css(chosen)) == "Night 6, 0 stars"
+  expect tab.is_visible("Night 1, 3 stars") and tab.is_visible("Night 5, 2 stars")
+}
+
+test "being carried on the fifth night leads to the sixth, and on the last to another ride" {
+  set_time_limit(120s)
+  (level, way, next) = each(
+    (Level.seaside, "Next night", "Night 6, 0 stars"),
+    (Level.ferry, "Another ride", "Night 8, 2 stars"),
+  )
+  tab = open_ride(level, 413)
+  tab.click("Shut your eyes")
+  wait(7s * plan_ride(level, 413).route.size - 5s)
+  tab.press("s")
+  wait(7s)
+  tab.click(way)
+  expect tab.name_of(css(chosen)) == next
 }
 
 test "an address that makes no sense gives the first night" {

@@ -39,7 +39,7 @@ pub view Picture() {
       } else if game.is_under_way {
         <p>{words.narration(game.night)}</p>
       } else if game.practice is not none {
-        <p>"A practice drive. See how the sky goes with the red car on the map."</p>
+        <p>{words.practice_caption(game.level)}</p>
       }
     </figcaption>
   </figure>
