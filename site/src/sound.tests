@@ -44,6 +44,19 @@ test "until the driveway, the twin rides sound the same" {
   expect twins[0].filter(it => it.0 > 39_000).map(it => it.1.pitch) == [55.0, 82.0]
 }
 
+// twins.tests has these too. They take different turns while she sleeps.
+test "until a felt turn differs, the sleepy twins sound the same" {
+  set_time_limit(120s)
+  twins = [413, 772].map(seed => {
+    tab = open_ride(:ferry, seed)
+    heard = listen(tab, [(23_000, "space")], 34_500)
+    tab.close()
+    heard
+  })
+
+  expect twins[0] == twins[1] and twins[0].count(it => it.1.length < 0.1) == 12
+}
+
 test "the signal ticks six times for a left or a right turn, and at no other time" {
   set_time_limit(120s)
 

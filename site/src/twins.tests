@@ -1,12 +1,19 @@
 // Two rides that seem the same to her, and so have to look the same. The proofs of that stop at the
 // views, and this reads the page itself.
 import test_tabs { BrowserTab, TestColor, css, wait }
+import ./art/back_seat { feeling_of }
+import ./art/eyelids { are_eyes_open }
+import ./art/overlay { ride_marks }
 import ./art/point { Point }
 import ./art/sheet { Sheet }
 import ./playing { colors_at, open_ride, tap_sheet }
 import ./rules/grid { Lane }
 import ./rules/guess { Guess }
+import ./rules/night { Night }
 import ./rules/planner { plan_ride }
+import ./rules/route { turn_into }
+import ./rules/sample { parting_rides }
+import ./words { crayon_note, narration }
 
 // These are towns of the fourth night, which is cloudy. The first test says what they share.
 const short_seed = 1176
@@ -90,4 +97,74 @@ test "until the driveway, nothing on the page tells the twins apart" with test_t
   expect short[3].words.any(line => line.contains("You see pines on the left"))
   expect short[6].marks != short[7].marks and short[6].stillness != short[7].stillness
   expect short[8].words.any(line => line.contains("Paused"))
+}
+
+fn play_on(edit night: Night) {
+  night.advance(250)
+  if night.now is 250 | 12_500 { night.peek() }
+  if night.now == 15_000 { night.draw(0, Lane(2, 1, :south)) }
+  if night.now == 25_000 { night.draw(3, Lane(4, 2, :north)) }
+  if night.now == 43_000 { night.settle() }
+}
+
+test "two cars that part only while she sleeps give the page the same things to show" {
+  rides = parting_rides()
+  var one = Night(rides.0), other = Night(rides.1)
+  while one.now <= 47_000 {
+    expect one.clues() == other.clues() and narration(one) == narration(other)
+    expect feeling_of(one) == feeling_of(other) and are_eyes_open(one) == are_eyes_open(other)
+    expect ride_marks(one, one.guesses, true) == ride_marks(other, other.guesses, true)
+    leg = one.last_leg_awake()
+    expect crayon_note(one, one.guesses, leg) == crayon_note(other, other.guesses, leg)
+    play_on(edit one)
+    play_on(edit other)
+  }
+}
+
+// These are towns of the last night, which is cloudy. She nods off at 13 seconds, and wakes at 23.
+// The turns that she feels are the same until 35.
+const sleepy_seeds = [413, 772]
+
+test "the sleepy twins give the same clues, though both of the turns that she misses differ" {
+  [short, long] = sleepy_seeds.map(seed => plan_ride(:ferry, seed))[..] else panic("there are two")
+  expect (short.nap, long.nap) == (2, 2) and (short.route.size, long.route.size) == (6, 8)
+  peeks = [false, false, false, true, false]
+  expect short.clues(peeks) == long.clues(peeks)
+  for leg in [2, 3] {
+    expect turn_into(short.route, leg) != turn_into(long.route, leg)
+  }
+
+  // Clouds that had wheeled round during the nap would tell them apart.
+  expect short.route[0].heading == long.route[0].heading
+  expect short.route[3].heading != long.route[3].heading
+}
+
+// She peeks as soon as she wakes. The looks are in both missed corners, and then through that peek.
+fn watch_nap(seed: Int) -> List<Look> {
+  sheet = Sheet(plan_ride(:ferry, seed).town)
+  places =
+    sleepy_seeds.flat_map(it => plan_ride(:ferry, it).route).map(lane => sheet.along(lane, 0.5))
+  tab = open_ride(:ferry, seed)
+  tab.click("Shut your eyes")
+  var looks = List<Look>()
+  for now in 500..=34_500 by 500 {
+    wait(500ms)
+    if now == 23_000 { tab.press("space") }
+    if now is 15_000 | 22_000 | 23_500 | 26_000 | 28_500 | 34_500 {
+      looks.push(look_at(tab, places))
+    }
+  }
+
+  tab.close()
+  looks
+}
+
+test "until a felt turn differs, nothing on the page tells the sleepy twins apart" with test_tabs {
+  set_time_limit(5m)
+  (short, long) = (watch_nap(sleepy_seeds[0]), watch_nap(sleepy_seeds[1]))
+  for i, look in short { expect look == long[i] }
+
+  // There was something to compare: a dream and a glimpse.
+  expect short[1].words.any(line => line.contains("dreaming"))
+  expect short[3].words.any(line => line.contains("You see open sky on the left, pines"))
 }

@@ -1,6 +1,6 @@
 import ../rules/level { Level }
 import ../rules/planner { plan_ride }
-import ../rules/sample { small_ride }
+import ../rules/sample { parting_rides, small_ride }
 import ../rules/town { Lamps }
 
 fn legs(now: Int, peeked: [Bool]) -> List<Int> {
@@ -32,6 +32,14 @@ test "the clouds wheel round with the turns" {
   // The small ride is cloudy, and turns right into its third street.
   expect pose_under_sky(small_ride(), 17_000).forward
     == pose_under_sky(small_ride(), 13_000).forward.to_right()
+}
+
+test "the clouds say nothing of which way the car turned while she slept" {
+  (one, other) = parting_rides()
+  expect one.route[3].heading != other.route[3].heading
+  for now in 0..=47_000 by 250 {
+    expect pose_under_sky(one, now) == pose_under_sky(other, now)
+  }
 }
 
 test "a lamp lights the cabin in its own color" (lamps: Lamps) {

@@ -67,3 +67,14 @@ pub fn played_until(ride: Ride, now: u32, peeks: [u32]) -> Night {
   night.advance(now - u32(night.now))
   night
 }
+
+// Two cars in night 8, town 14, which set off together. While she sleeps through street 3, one goes
+// straight on and left, and the other right and straight on. They take the same turns from then on,
+// and the second reaches the driveway at 47 seconds.
+pub fn parting_rides() -> (Ride, Ride) {
+  ride = plan_ride(:ferry, 14)
+  detour = [
+    Lane(3, 2, :south), Lane(3, 3, :south), Lane(3, 4, :east), Lane(4, 4, :north), Lane(4, 3, :north),
+  ]
+  (ride, Ride.of(ride.town, ride.route[..2] + detour, 3, nap: 2) else panic("the detour is fair"))
+}
