@@ -1,5 +1,5 @@
 // Which marks go on the map. Those that show during a ride use only her clues.
-import ../rules/clues { Clue }
+import ../rules/clues { Clue, possible_lanes }
 import ../rules/grid { Lane, Turn }
 import ../rules/guess { Guess, Guesses }
 import ../rules/lesson { Lesson }
@@ -78,14 +78,15 @@ fn line_marks(town: Town, guesses: Guesses, clues: [Clue], time: Int) -> List<Ma
   marks + guess_marks(town, second, clues, time)
 }
 
-// An arrow for each lane that the car could be in, `time` into this leg. They keep to the right, so
-// that two which are going opposite ways can pass.
-fn arrow_marks(night: Night, leg: Int, lanes: [Lane], time: Int) -> List<Mark> {
-  turn = night.ride.felt_turn(leg)
+// An arrow for each lane that the car could be in, `time` into the last clue's leg. They keep to
+// the right, so that two which are going opposite ways can pass.
+fn arrow_marks(town: Town, clues: [Clue], lanes: [Lane], time: Int) -> List<Mark> {
+  leg = clues.size - 1
+  turn = clues[leg].turn
   poses = if leg == 0 or turn is not none {
     lanes.map(lane => cruising(lane, turn, time))
   } else if time < corner_time {
-    spreading(night.ride.possible_lanes(night.peeks_before(leg)), lanes, time)
+    spreading(possible_lanes(town, clues[..leg]), lanes, time)
   } else {
     lanes.map(lane => cruising(lane, :straight, time))
   }
@@ -109,7 +110,7 @@ fn her_marks(night: Night, guesses: Guesses) -> List<Mark> {
 
 fn teddys_marks(night: Night) -> List<Mark> {
   lanes = night.ride.possible_lanes(night.peeked)
-  arrow_marks(night, night.leg(), lanes, time_in_leg(night.ride, night.now))
+  arrow_marks(night.ride.town, night.clues(), lanes, time_in_leg(night.ride, night.now))
 }
 
 // All that's on the map during a ride.
@@ -166,7 +167,8 @@ fn parked_beside(ride: Ride, pose: Pose) -> Pose {
 pub fn replay_marks(night: Night, lesson: Lesson, now: Int) -> List<Mark> {
   (turn, time) = (turn_at(night.ride, now), braked_time(night.ride, now))
   lanes = if time < corner_time { lesson.before } else { lesson.kept() }
-  var marks = arrow_marks(night, leg_at(night.ride, now), lanes, time)
+  clues = night.ride.clues(night.peeks_before(leg_at(night.ride, now) + 1))
+  var marks = arrow_marks(night.ride.town, clues, lanes, time)
   if time >= corner_time {
     marks.append(lesson.crossed_out().map(lane => :cross(cruising(lane, :straight, 3000).at)))
   }

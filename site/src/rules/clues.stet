@@ -34,8 +34,15 @@ pub fn fits(town: Town, lane: Lane, clue: Clue) -> Bool {
   town.has(lane) and (clue.glimpse is none or clue.glimpse == town.glimpse(lane))
 }
 
+fn ways_on(from: Lane, felt: Turn?) -> List<Lane> {
+  claim every to: Lane { result.has(to) == leads_to(from, to, felt) }
+  claim result.all_distinct(it => it)
+
+  turns_like(felt).map(turn => from.after(turn))
+}
+
 // Where cars in these lanes could be on the next leg, which gave this clue.
-pub fn lanes_after(town: Town, lanes: [Lane], clue: Clue) -> List<Lane> {
+fn lanes_after(town: Town, lanes: [Lane], clue: Clue) -> List<Lane> {
   claim every lane: Lane {
     result.has(lane)
       == (fits(town, lane, clue) and any from in lanes { leads_to(from, lane, clue.turn) })
@@ -45,14 +52,80 @@ pub fn lanes_after(town: Town, lanes: [Lane], clue: Clue) -> List<Lane> {
   claim result.all_distinct(it => it)
 
   var reached = List<Lane>()
-  for from in lanes {
-    for turn in turns_like(clue.turn) {
-      lane = from.after(turn)
-      if fits(town, lane, clue) and not reached.has(lane) { reached.push(lane) }
+  for i, from in lanes {
+    invariant every lane: Lane {
+      reached.has(lane)
+        == (fits(town, lane, clue) and any j in 0..i { leads_to(lanes[j], lane, clue.turn) })
     }
+
+    invariant reached.all_distinct(it => it)
+
+    reached += ways_on(from, clue.turn)
+      .filter(lane => fits(town, lane, clue) and not reached.has(lane))
   }
 
   reached
+}
+
+// Where a car could be on the leg of the last clue, if it was in one of these lanes on the first.
+pub fn lanes_from(town: Town, starts: [Lane], clues: [Clue]) -> List<Lane> {
+  require clues.size > 0
+  claim every path: List<Lane> {
+    if explains(town, path, clues) and starts.has(path[0]) { result.has(path[clues.size - 1]) }
+  }
+
+  claim every lane in result { is_reached(lane, town, starts, clues) }
+  claim if starts.all_distinct(it => it) { result.all_distinct(it => it) }
+
+  var lanes = starts.filter(lane => fits(town, lane, clues[0]))
+  prove every lane in lanes { is_reached(lane, town, starts, clues[..1]) } by {
+    path_reaches([lane], town, starts, clues[..1])
+  }
+
+  for leg in 1..clues.size {
+    invariant every path: List<Lane> {
+      if explains(town, path, clues) and starts.has(path[0]) { lanes.has(path[leg - 1]) }
+    }
+
+    invariant every lane in lanes { is_reached(lane, town, starts, clues[..leg]) }
+    invariant if starts.all_distinct(it => it) { lanes.all_distinct(it => it) }
+
+    next = lanes_after(town, lanes, clues[leg])
+    prove every lane in next { is_reached(lane, town, starts, clues[..leg + 1]) } by {
+      if lanes.first_where(it => leads_to(it, lane, clues[leg].turn)) is some(from) {
+        path_goes_on(from, lane, town, starts, clues, leg)
+      }
+    }
+
+    lanes = next
+  }
+
+  lanes
+}
+
+pub spec fn is_reached(lane: Lane, town: Town, starts: [Lane], clues: [Clue]) -> Bool {
+  clues.size > 0 and any path: List<Lane> {
+    explains(town, path, clues) and starts.has(path[0]) and path[clues.size - 1] == lane
+  }
+}
+
+proof fn path_reaches(path: [Lane], town: Town, starts: [Lane], clues: [Clue]) {
+  require clues.size > 0 and explains(town, path, clues) and starts.has(path[0])
+  claim is_reached(path[clues.size - 1], town, starts, clues)
+}
+
+proof fn path_goes_on(from: Lane, lane: Lane, town: Town, starts: [Lane], clues: [Clue], leg: Int) {
+  require 0 < leg < clues.size and is_reached(from, town, starts, clues[..leg])
+  require leads_to(from, lane, clues[leg].turn) and fits(town, lane, clues[leg])
+  claim is_reached(lane, town, starts, clues[..leg + 1])
+
+  prove every path: List<Lane> {
+    if explains(town, path, clues[..leg]) and starts.has(path[0]) and path[leg - 1] == from {
+      is_reached(lane, town, starts, clues[..leg + 1])
+    }
+  } by {
+    path_reaches(path + [lane], town, starts, clues[..leg + 1])
+  }
 }
 
 // Every lane that the car could be in, on the leg of the last clue.
@@ -72,7 +145,5 @@ pub fn possible_lanes(town: Town, clues: [Clue]) -> List<Lane> {
   // No place is counted twice.
   claim result.all_distinct(it => it)
 
-  var lanes = town.streets.keys().filter(lane => fits(town, lane, clues[0]))
-  for leg in 1..clues.size { lanes = lanes_after(town, lanes, clues[leg]) }
-  lanes
+  lanes_from(town, town.streets.keys(), clues)
 }

@@ -74,6 +74,17 @@ pub proof fn right_guess_draws_route(ride: Ride, peeked: [Bool], clues: [Clue], 
     and guess.lane == ride.route[guess.leg]
     and ride.nap != guess.leg
   claim is_true_part(guess.line(clues), ride, clues.size, guess.leg)
+
+  line = guess.line(clues)
+  at = guess.leg - line.first
+  prove every i in 1..line.lanes.size { ride.felt_turn(line.first + i) is not none }
+  prove every leg in line.first + 1..line.end() { ride.nap != leg and ride.nap != leg - 1 } by {
+    prove clues[line.first + (leg - line.first)].turn is not none
+  }
+
+  prove every i in at..line.lanes.size { line.lanes[i] == ride.route[line.first + i] }
+  prove every back in 0..=at { line.lanes[at - back] == ride.route[guess.leg - back] }
+  prove line.lanes == ride.route[line.first..line.end()]
 }
 
 fn street_between(town: Town, from: Lane, to: Lane) -> Lane? {
@@ -113,6 +124,9 @@ pub proof fn right_parts_meet(
   require first.lane == ride.route[first.leg] and second.lane == ride.route[second.leg]
   claim ride.nap is some(slept)
     and Guesses { first, second }.joining_street(ride.town, clues) == ride.route[slept]
+
+  right_guess_draws_route(ride, peeked, clues, first)
+  right_guess_draws_route(ride, peeked, clues, second)
 }
 
 // Her guess after she taps this lane to place this leg. If her line already has the leg on that

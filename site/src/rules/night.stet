@@ -2,7 +2,7 @@
 // Times are in milliseconds since she woke up.
 import ./clues { Clue }
 import ./grid { Lane }
-import ./guess { Guess, Guesses }
+import ./guess { Guess, Guesses, right_guess_draws_route }
 import ./ride { Ride }
 
 pub const leg_time = 7000
@@ -210,7 +210,24 @@ pub fn Night.can_place(self, leg: Int) -> Bool {
 
 // Where her line has this leg.
 pub fn Night.drawn_lane(self, leg: Int) -> Lane? {
-  (try @guesses.for_leg(@ride, leg)).line(@clues()).lane_on(leg)
+  spec guess = @guesses.for_leg(@ride, leg)
+  claim if guess is some(placed) {
+    placed.leg != leg or result == placed.lane
+  } else {
+    result is none
+  }
+
+  // A right guess puts every leg of its part in its true place.
+  claim if guess is some(placed) and placed.lane == @ride.route[placed.leg] and @can_place(leg) {
+    result == @ride.route[leg]
+  }
+
+  (chosen, clues) = (try @guesses.for_leg(@ride, leg), @clues())
+  proof if chosen.lane == @ride.route[chosen.leg] {
+    right_guess_draws_route(@ride, @peeked, clues, chosen)
+  }
+
+  chosen.line(clues).lane_on(leg)
 }
 
 // Draws this leg's part of her line afresh, or with no lane, rubs that part out.

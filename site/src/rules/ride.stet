@@ -1,8 +1,11 @@
 // The way home. A Ride can only be made from a route that she has a fair chance of working out.
-import ./clues { Clue, leads_to, possible_lanes }
+import ./clues { Clue, explains, leads_to, possible_lanes }
 import ./grid { Lane, Turn }
-import ./nap { is_telling_after, is_well_placed, nap_matters }
-import ./route { felt_turn, is_telling, leads_home }
+import ./nap {
+  feels_alike, has_stray, is_stray, is_telling_after, is_telling_on, is_well_placed, nap_matters,
+  peeks_fooled,
+}
+import ./route { felt_turn, is_telling, leads_home, lookalikes, rival_on }
 import ./town { Town }
 
 // `nap` is the leg that she sleeps through, if there is one.
@@ -120,5 +123,108 @@ pub fn Ride.possible_lanes(self, peeked: [Bool]) -> List<Lane> {
     peeked[slept] or any lane in result { lane != actual }
   }
 
-  possible_lanes(@town, @clues(peeked))
+  clues = @clues(peeked)
+  prove every path: List<Lane> {
+    explains(@town, path, clues) == @is_mistakable_for(path, peeked)
+  }
+
+  proof true_route_fits(self, peeked)
+  prove every path: List<Lane> {
+    if @is_mistakable_for(path, peeked) and peeked.count(it => it) >= @peeks and are_well_spent {
+      path[peeked.size - 1] == actual
+    }
+  } by {
+    if @nap is some(slept) {
+      rival_is_caught_after_nap(self, peeked, path, slept, peeked.size - 1)
+    } else {
+      rival_is_caught(self, peeked, path)
+    }
+  }
+
+  prove if @nap is some(slept)
+      and slept < peeked.size - 1
+      and not has_peeked_since
+      and not peeked[slept] {
+    @is_in_doubt(peeked)
+  } by {
+    nap_leaves_doubt(self, peeked, @nap else 0)
+  }
+
+  possible_lanes(@town, clues)
+}
+
+proof fn true_route_fits(ride: Ride, peeked: [Bool]) {
+  require 1 <= peeked.size <= ride.route.size
+  claim any path: List<Lane> {
+    ride.is_mistakable_for(path, peeked) and path[peeked.size - 1] == ride.route[peeked.size - 1]
+  }
+
+  prove ride.is_mistakable_for(ride.route[..peeked.size], peeked)
+}
+
+// A car that explains the clues looks right on every leg where she peeked. That's more legs than a
+// rival is allowed.
+proof fn rival_is_caught(ride: Ride, peeked: [Bool], path: [Lane]) {
+  require ride.nap is none and ride.is_mistakable_for(path, peeked)
+  require peeked.count(it => it) >= ride.peeks
+  claim every leg in 0..path.size { path[leg] == ride.route[leg] }
+
+  start = path[0]
+  prove every leg in 0..path.size { path[leg] == rival_on(leg, start, ride.route) }
+  prove every legs in 0..=peeked.size {
+    peeked[..legs].count(it => it) <= lookalikes(legs, ride.town, start, ride.route)
+  }
+
+  prove every legs in peeked.size..=ride.route.size {
+    ride.peeks <= lookalikes(legs, ride.town, start, ride.route)
+  }
+
+  prove start == ride.route[0]
+}
+
+// It's caught at her last peek, and from then on takes the same turns as ours.
+proof fn rival_is_caught_after_nap(ride: Ride, peeked: [Bool], path: [Lane], slept: Int, leg: Int) {
+  require ride.nap == slept and ride.is_mistakable_for(path, peeked)
+  require slept < leg < peeked.size and not peeked[slept]
+  require peeked[..leg + 1].count(it => it) >= ride.peeks
+  require any later in slept + 1..=leg { peeked[later] }
+  claim path[leg] == ride.route[leg]
+  decreases leg
+
+  if peeked[leg] {
+    prove every legs in 0..=peeked.size {
+      peeked[..legs].count(it => it) <= peeks_fooled(legs, path, ride.town, ride.route, slept)
+    }
+
+    prove feels_alike(path, ride.town, ride.route, slept)
+    prove is_telling_on(leg, ride.town, ride.route, slept, ride.peeks)
+  } else {
+    rival_is_caught_after_nap(ride, peeked, path, slept, leg - 1)
+  }
+}
+
+spec fn Ride.is_in_doubt(self, peeked: [Bool]) -> Bool {
+  peeked.size > 0 and any path: List<Lane> {
+    @is_mistakable_for(path, peeked) and path[peeked.size - 1] != @route[peeked.size - 1]
+  }
+}
+
+// A car that strays during the nap looks right wherever she peeked before it.
+proof fn nap_leaves_doubt(ride: Ride, peeked: [Bool], slept: Int) {
+  require ride.nap == slept and slept + 1 < peeked.size <= ride.route.size
+  require every leg in slept..peeked.size { not peeked[leg] }
+  claim ride.is_in_doubt(peeked)
+
+  prove feels_alike(ride.route, ride.town, ride.route, slept)
+  prove has_stray(ride.town, ride.route, slept)
+  prove every path: List<Lane> {
+    if is_stray(path, ride.town, ride.route, slept) { ride.is_in_doubt(peeked) }
+  } by {
+    last = peeked.size - 1
+    prove every leg in last..path.size {
+      path[last] != ride.route[last] or path[leg] == ride.route[leg]
+    }
+
+    prove ride.is_mistakable_for(path[..peeked.size], peeked)
+  }
 }

@@ -74,7 +74,8 @@ pub fn played_until(ride: Ride, now: u32, peeks: [u32]) -> Night {
 pub fn parting_rides() -> (Ride, Ride) {
   ride = plan_ride(:ferry, 14)
   detour = [
-    Lane(3, 2, :south), Lane(3, 3, :south), Lane(3, 4, :east), Lane(4, 4, :north), Lane(4, 3, :north),
+    Lane(3, 2, :south), Lane(3, 3, :south), Lane(3, 4, :east), Lane(4, 4, :north),
+    Lane(4, 3, :north),
   ]
   (ride, Ride.of(ride.town, ride.route[..2] + detour, 3, nap: 2) else panic("the detour is fair"))
 }

@@ -16,6 +16,13 @@ fn is_line_right(night: Night) -> Bool {
     == (is_right(night.guesses.first, night)
       and (not night.has_woken() or is_right(night.guesses.second, night)))
 
+  prove night.can_place(0) and not night.ride.is_after_nap(0)
+  prove if night.guesses.first is some(guess) { night.can_place(guess.leg) }
+  prove if night.has_woken() {
+    night.can_place(night.leg()) and night.ride.is_after_nap(night.leg())
+  }
+
+  prove if night.has_woken() and night.guesses.second is some(guess) { night.can_place(guess.leg) }
   for leg, lane in night.ride.route {
     if night.can_place(leg) and night.drawn_lane(leg) != lane { return false }
   }
