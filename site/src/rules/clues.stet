@@ -52,14 +52,7 @@ fn lanes_after(town: Town, lanes: [Lane], clue: Clue) -> List<Lane> {
   claim result.all_distinct(it => it)
 
   var reached = List<Lane>()
-  for i, from in lanes {
-    invariant every lane: Lane {
-      reached.has(lane)
-        == (fits(town, lane, clue) and any j in 0..i { leads_to(lanes[j], lane, clue.turn) })
-    }
-
-    invariant reached.all_distinct(it => it)
-
+  for from in lanes {
     reached += ways_on(from, clue.turn)
       .filter(lane => fits(town, lane, clue) and not reached.has(lane))
   }
@@ -78,17 +71,12 @@ pub fn lanes_from(town: Town, starts: [Lane], clues: [Clue]) -> List<Lane> {
   claim if starts.all_distinct(it => it) { result.all_distinct(it => it) }
 
   var lanes = starts.filter(lane => fits(town, lane, clues[0]))
-  prove every lane in lanes { is_reached(lane, town, starts, clues[..1]) } by {
-    path_reaches([lane], town, starts, clues[..1])
-  }
-
   for leg in 1..clues.size {
     invariant every path: List<Lane> {
       if explains(town, path, clues) and starts.has(path[0]) { lanes.has(path[leg - 1]) }
     }
 
     invariant every lane in lanes { is_reached(lane, town, starts, clues[..leg]) }
-    invariant if starts.all_distinct(it => it) { lanes.all_distinct(it => it) }
 
     next = lanes_after(town, lanes, clues[leg])
     prove every lane in next { is_reached(lane, town, starts, clues[..leg + 1]) } by {

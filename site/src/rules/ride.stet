@@ -178,8 +178,6 @@ proof fn rival_is_caught(ride: Ride, peeked: [Bool], path: [Lane]) {
   prove every legs in peeked.size..=ride.route.size {
     ride.peeks <= lookalikes(legs, ride.town, start, ride.route)
   }
-
-  prove start == ride.route[0]
 }
 
 // It's caught at her last peek, and from then on takes the same turns as ours.
@@ -192,6 +190,7 @@ proof fn rival_is_caught_after_nap(ride: Ride, peeked: [Bool], path: [Lane], sle
   decreases leg
 
   if peeked[leg] {
+    // It has fooled every one of her peeks, which only our car can do.
     prove every legs in 0..=peeked.size {
       peeked[..legs].count(it => it) <= peeks_fooled(legs, path, ride.town, ride.route, slept)
     }
@@ -216,6 +215,8 @@ proof fn nap_leaves_doubt(ride: Ride, peeked: [Bool], slept: Int) {
   claim ride.is_in_doubt(peeked)
 
   prove feels_alike(ride.route, ride.town, ride.route, slept)
+
+  // There is such a car, since the nap matters.
   prove has_stray(ride.town, ride.route, slept)
   prove every path: List<Lane> {
     if is_stray(path, ride.town, ride.route, slept) { ride.is_in_doubt(peeked) }
