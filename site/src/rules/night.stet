@@ -113,6 +113,9 @@ pub fn Night.clues(self) -> List<Clue> {
   // She has felt every turn that she was awake for, and has a glimpse of just the streets where she
   // peeked.
   claim @ride.gives(@peeked, result)
+  claim every leg in 1..result.size {
+    (result[leg].turn is none) == is_asleep_at(@ride, leg * leg_time)
+  }
 
   @ride.clues(@peeked)
 }
