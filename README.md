@@ -15,7 +15,8 @@ It's a web page written in Stet, whose pages are experimental. It has only been 
 
 - **Peek** (Space) to see what stands on each side, the color of the lamps, and where the moon is. A
   peek lasts until the next corner, and counts for that whole street however late it's taken. You
-  feel every turn for free. A peek on your own street gets you caught by the porch light.
+  feel every turn for free, if you're awake. A peek on your own street gets you caught by the porch
+  light.
 - **Tap the street** that matches (or use the arrow keys), and tap again to turn round. Your crayon
   line follows the turns from there. A tap places the street whose card is outlined. That's your
   latest peek, unless you choose another card. The crayon is put away once you settle, peek on your
@@ -39,11 +40,12 @@ one for a correct crayon line. The browser keeps each night's best, and the link
   stopped, a right line's car is parked beside it.
 - On a phone, a ride has the whole map, the buttons, the chosen card's sketch and Mute in view, and
   the ending and the replay have their whole map clear. The title and the nights then go below.
+  Before the ride, the practice drive's map is next to its sky, and the instructions are below them.
 
 ### The sleepy nights
 
 On nights 6 to 8 she sleeps through one whole street, and so misses two turns. Keep a peek for
-afterward. No practice drive has a nap.
+afterward, as the practice drive's caption says. No practice drive has a nap.
 
 - She nods off 1 second before the corner into that street, and wakes 2 seconds after the corner out
   of it. 2 to 4 streets come before it. Between it and ours come 2 to 5, each about equally often.
@@ -61,10 +63,6 @@ afterward. No practice drive has a nap.
 - The replay shows the true turns, marked as slept through, and offers no peek on the slept street.
   On the next it says how many places the nap left, and if she woke with no peek, that she should
   have kept one. It doesn't say that if the night ended before she woke.
-- A ride is used only if its nap matters: even if she knew where she nodded off, the turns alone
-  would leave at least two places on our street.
-- However she spends her three peeks, if at least one comes after the nap, then from the last one on
-  only the car's real place fits.
 
 ## The rules that it keeps
 
@@ -83,22 +81,41 @@ A *street* runs from one junction to the next, and a *place* is a street and a d
   notice a misshapen one. It's also only tested that the cabin keeps the road out of sight.
 
 **A route is used only if its turns and landmarks reveal the final street in time.**
-- Proved: on any ride, once she has spent her peeks, *on whichever streets she likes*, the car's
-  actual place is the only one that fits, and it stays that way. Every ride is long enough to spend
-  them with a whole street to go before hers, and ends the first time that it's on hers. Settling in
-  the first five seconds of that street always gets her carried in, unless she peeked there. If
-  she's right about any one street, the crayon line that's worked out from it is the whole route so
-  far, and it stays right when she taps the true place of another.
+- Proved: on nights 1 to 5, once she has spent her peeks, *on whichever streets she likes*, the car's
+  actual place is the only one that fits, and it stays that way. On a sleepy night, that holds if at
+  least one of them came after the nap. Every ride is long enough to spend them with a whole street
+  to go before hers, and ends the first time that it's on hers. Settling in the first five seconds
+  of that street always gets her carried in, unless she peeked there. If she's right about any one
+  street, the crayon line that's worked out from it is the whole route so far on that side of any
+  nap, and it stays right when she taps the true place of another there.
 - Only tested: that the search for such a route finds one, and that these add up to a win for a
   player who uses nothing but the map and her clues.
+
+**A sleepy ride is used only if its nap matters.** Even if she knew where she nodded off, the turns
+alone would leave at least two places on our street.
+- Proved: from the street where she wakes until she next peeks, some place besides the real one fits,
+  whatever she saw before. The nap has 2 to 4 streets before it, and 2 to 5 between it and ours.
+  She's asleep for just the times that are given above, misses just the turns that come in them, and
+  can't peek, settle or have her eyes open then.
+- Only tested: which nights have a nap, that each count between comes up about equally often, and
+  that no fair nap is refused.
+
+**Her line has a part on each side of the nap.**
+- Proved: drawing or rubbing out one part leaves the other as it was. Two right parts are joined by
+  the street that she really slept through. The line counts as right exactly when both parts are, or
+  the first is and she hasn't woken.
+- Only tested: which card is chosen, the dashes, and the note about parts that don't meet.
 
 **The replay never rules out the car's actual position.**
 - Proved: on every street, whatever she did, the actual place is among those that the replay keeps,
   and among those that it says a peek would have left. The places that it keeps are exactly those
-  that fit the turns and the glimpses that she had by then, each counted once. What it says a peek
-  would have left adds only that street's glimpse. The streets that it lists for a cross are exactly
-  those that fit before her peek there and now fit in neither direction, so never the car's.
-- Only tested: the counts and sentences on the page, and where the arrows, crosses and rings go.
+  that fit the turns that she felt and the glimpses that she had by then, each counted once. What
+  it says a peek would have left adds only that street's glimpse, and it offers none on a slept
+  street. The streets that it lists for a cross are exactly those that fit before her peek there and
+  now fit in neither direction, so never the car's.
+- Only tested: that Teddy shows those same places, the counts and sentences on the page, and where
+  the arrows, crosses and rings go. In a missed corner there's an arrow for each way round it, and
+  those that share a place then merge.
 
 **She's carried exactly when she didn't peek on our street, and settled 2 to 8 seconds before the
 stop,** ends included.
@@ -113,24 +130,27 @@ guess.**
 
 **Until the driveway, nothing that she sees or hears tells her more than the map, the turns that she
 felt, her peeks and when she slept.** The driveway is the last two seconds. Even the clouds give no
-heading, since they wheel round only with the turns that she felt.
-- Proved: take any two nights that have been alike in those ways, wherever the cars are and however
-  far they have to go. They give the same captions, crayon notes, marks for the map, clues for the
-  cards, peeks left and chances to act, and she has the same look on her face. Her eyes open only
-  for a peek, and only streets that she peeked on are listed for the windows.
+heading, since they wheel round only with the turns that she felt, even in the replay.
+- Proved: take any two nights that have been alike in those ways, wherever the cars are, however far
+  they have to go, and whenever a nap is still to come. They give the same captions, crayon notes,
+  marks for the map, clues for the cards, peeks left and chances to act. She has the same look on her
+  face, and any clouds are seen from the same angle. Her eyes open only for a peek, and only streets
+  that she peeked on are listed for the windows.
 - Only tested: that the page shows those answers and nothing more, and that the view through the
-  windows and the sound are the same. One pair of rides is compared for that, by its text, a sample
-  of its pixels, and every note to the half second.
+  windows and the sound are the same. Two pairs of rides are compared for that, one with a nap, by
+  their text, a sample of their pixels, and every note to the half second.
 
-It's also proved that she never gets more peeks than the ride allows, and can have one on any street
-until they run out or she settles. Peeking and settling down leave the ride, the clock and her
-earlier peeks as they were. Recording a night loses no stars, and changes no other night's.
+It's also proved that she never gets more peeks than the ride allows, and while she's awake can have
+one on any street until they run out or she settles. Peeking and settling down leave the ride, the
+clock and her earlier peeks as they were. Recording a night loses no stars, and changes no other
+night's.
 
 The proofs stop at the page's state and its views, so it's only tested that those pass the rules the
 right values. They're about calls that return, and don't show that the page never panics. Awarding
 the stars, the controls, the layout, and drawing again after the browser wipes a canvas are only
-tested. So are the links, that the signal ticks for left and right turns alone, and that no note
-starts while Mute is on. The tests read the notes that go to the speaker, and nobody has heard them.
+tested. So are the links, that the signal ticks only for left and right turns that she feels, and
+that no note starts while Mute is on. The tests read the notes that go to the speaker, and nobody has
+heard them.
 
 ## Where things are
 
@@ -142,12 +162,14 @@ starts while Mute is on. The tests read the notes that go to the speaker, and no
 | speaker.stet | Plays a note, behind a port that sound.tests listens at |
 | app.stet, views/, words.stet | The markup, and what it says |
 | window.tests, paper.tests | Read the windows, the map and the sketches back from their pixels |
-| twins.tests | Plays two rides that should look the same |
+| twins.tests | Plays pairs of rides that should look the same |
+| naps.tests | Plays a sleepy ride |
 | endings.tests | Plays whole rides, for their endings and stars |
 | phones.tests | Plays a ride on small screens |
 
 A change to how towns are made would break every link, and the page tests, which play chosen towns.
-window.tests and twins.tests each begin with a test that says what theirs need.
+rules/planner.tests would notice, and window.tests and twins.tests have tests that say what their
+towns need.
 
 The page uses Stet's look, icons, shortcuts, toasts and tooltips. It leaves two parts that might
 have fit. The nights aren't widgets/tabs, whose arrow keys select a tab, because choosing a night
