@@ -98,12 +98,12 @@ pub spec fn is_reached(lane: Lane, town: Town, starts: [Lane], clues: [Clue]) ->
 }
 
 proof fn path_reaches(path: [Lane], town: Town, starts: [Lane], clues: [Clue]) {
-  require clues.size > 0 and explains(town, path, clues) and starts.has(path[0])
+  require 0 < clues.size <= Size.max_items() and explains(town, path, clues) and starts.has(path[0])
   claim is_reached(path[clues.size - 1], town, starts, clues)
 }
 
 proof fn path_goes_on(from: Lane, lane: Lane, town: Town, starts: [Lane], clues: [Clue], leg: Int) {
-  require 0 < leg < clues.size and is_reached(from, town, starts, clues[..leg])
+  require 0 < leg < clues.size <= Size.max_items() and is_reached(from, town, starts, clues[..leg])
   require leads_to(from, lane, clues[leg].turn) and fits(town, lane, clues[leg])
   claim is_reached(lane, town, starts, clues[..leg + 1])
 
