@@ -23,6 +23,8 @@ It's a web page written in Stet, whose pages are experimental. It has only been 
   street or reach the gravel, though the line still follows the turns.
 - **Settle down** (S) as the car turns into your street. You get one try, which has to be 2 to 8
   seconds before the car stops. **Pause** (P) costs nothing.
+- **Skip** (N) to the next corner, as often as you like until you settle. It's free too. Your own
+  street has no next corner, so a skip there lands on the driveway, too late to settle.
 - **Watch the replay** to see which places each glimpse ruled out. Where you didn't peek, rings mark
   the places that a peek would have left, except on your street, where it never recommends one.
 
@@ -41,6 +43,16 @@ one for a correct crayon line. The browser keeps each night's best, and the link
 - On a phone, a ride has the whole map, the buttons, the chosen card's sketch and Mute in view, and
   the ending and the replay have their whole map clear. The title and the nights then go below.
   Before the ride, the practice drive's map is next to its sky, and the instructions are below them.
+
+### Skipping
+
+- A skip is the same as waiting. It stops just as the next turn begins, or as she nods off if that
+  comes first. While she's asleep, it stops as she wakes. It ends a pause, and never ends the night.
+- On our street it stops at the first moment of the gravel. A gray button there, a press that did
+  nothing or any earlier stop would tell her that she's on our street, while she could still settle.
+- The button shows only during a ride, and is gray once she has settled or reached the gravel.
+  Holding N down skips once.
+- A skip into the nap or onto the gravel stops the signal's ticking, and shuts her eyes at once.
 
 ### The sleepy nights
 
