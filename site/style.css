@@ -405,6 +405,7 @@ canvas {
 
 .missed {
   width: min-content;
+  margin-left: 0.6rem;
   color: inherit;
   font-size: 0.75rem;
   font-style: italic;

@@ -89,3 +89,13 @@ test "the replay warns against a peek on our street, and rings nothing there" {
   expect not tab.has_text(css(".moral"), "peek")
   expect mark_at(tab, -0.15, 1.5) == "nothing"
 }
+
+test "a card has a clear gap between “straight” and “turn slept through”" {
+  set_time_limit(120s)
+  (width, height) = each((1366, 768), (320, 568))
+  tab = open_replay_of(:fireworks, 11)
+  tab.resize(width, height)
+  turn = tab.bounding_box(css("li:nth-child(4) .turn span", text: "straight"))
+  missed = tab.bounding_box(css("li:nth-child(4) .missed"))
+  expect missed.x - (turn.x + turn.width) >= 8.0
+}
