@@ -29,13 +29,15 @@ pub fn leg_at(ride: Ride, time: Int) -> Int {
   (time / leg_time).clamp(0, ride.route.size - 1)
 }
 
+fn nap_start(slept: Int) -> Int { slept * leg_time - nodding_time }
+
+fn nap_end(slept: Int) -> Int { (slept + 1) * leg_time + waking_time }
+
 fn has_nodded_off_by(ride: Ride, time: Int) -> Bool {
-  ride.nap is some(leg) and time >= leg * leg_time - nodding_time
+  ride.nap is some(leg) and time >= nap_start(leg)
 }
 
-fn has_woken_by(ride: Ride, time: Int) -> Bool {
-  ride.nap is some(leg) and time >= (leg + 1) * leg_time + waking_time
-}
+fn has_woken_by(ride: Ride, time: Int) -> Bool { ride.nap is some(leg) and time >= nap_end(leg) }
 
 fn is_asleep_at(ride: Ride, time: Int) -> Bool {
   claim result == (ride.nap is some(leg) and 7000 * leg - 1000 <= time < 7000 * (leg + 1) + 2000)
@@ -199,6 +201,27 @@ pub fn Night.settle(edit self) {
 
 // The driveway is the last two seconds, so the gravel comes too late to settle by.
 pub fn Night.is_on_gravel(self) -> Bool { arrival_time(@ride) - @now < settling_time }
+
+// She can skip on our street too, since being refused would tell her where she is.
+pub fn Night.can_skip(self) -> Bool { @settled_at is none and not @is_on_gravel() }
+
+// A skip is the same as waiting this long.
+pub fn Night.time_to_skip(self) -> u32 {
+  require @can_skip()
+
+  u32(@skip_end() - @now)
+}
+
+fn Night.skip_end(self) -> Int {
+  if @ride.nap is some(slept) {
+    if @is_asleep() { return nap_end(slept) }
+    if @leg() + 1 == slept { return nap_start(slept) }
+  }
+
+  // Our street has no next corner, and any stop before the gravel would give that away in time.
+  if @leg() == @ride.route.size - 1 { return arrival_time(@ride) - settling_time + 1 }
+  (@leg() + 1) * leg_time
+}
 
 pub fn Night.can_draw(self) -> Bool {
   claim result == not @is_guess_fixed()
