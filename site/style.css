@@ -228,6 +228,7 @@ canvas {
 
 .controls {
   grid-area: controls;
+  container-type: inline-size;
   position: relative;
   display: flex;
   align-items: center;
@@ -249,6 +250,10 @@ canvas {
 
 .controls button.ghost {
   flex: 0 0 7.5rem;
+}
+
+.controls button.skip {
+  flex: 0 0 auto;
 }
 
 .controls input {
@@ -501,7 +506,6 @@ canvas {
   main:has(.slept) .note button:disabled { display: none; }
 
   .controls {
-    container-type: inline-size;
     position: sticky;
     bottom: 0;
     z-index: 1;
@@ -560,6 +564,24 @@ canvas {
   }
 
   .controls { position: relative; align-self: start; margin: 0; padding: 0; background: none; }
+}
+
+/* A ride's four buttons squeeze up before they wrap. Pause is as wide as Drive on, so that a skip
+   which ends a pause doesn't move Settle down under her finger. */
+.under-way .controls {
+  flex-wrap: wrap;
+}
+
+@container (max-width: 33rem) {
+  .under-way .controls button { gap: 0.3rem; padding-inline: 0.5rem; font-size: 0.95rem; }
+  .under-way .controls button.ghost { flex: 0 0 6.25rem; }
+}
+
+@container (max-width: 27rem) {
+  .under-way .controls button { padding-inline: 0.3rem; font-size: 0.9rem; }
+  .under-way .controls button.skip { min-width: 3rem; }
+  .under-way .controls button.ghost { flex-basis: 4.25rem; }
+  .under-way .controls button svg { display: none; }
 }
 
 @container (max-width: 22rem) {

@@ -18,11 +18,12 @@ with Speaker = WebAudio {}
 // The built page works from any folder.
 const config = site.Config { base: "./" }
 
-type Order = peek | settle | pause | nudge(Heading)
+type Order = peek | settle | skip | pause | nudge(Heading)
 
 const ride_commands: List<Command<Order>> = [
   Command { id: :peek, label: "Peek", keys: "space" },
   Command { id: :settle, label: "Settle down", keys: "s" },
+  Command { id: :skip, label: "Skip", keys: "n" },
   Command { id: :pause, label: "Pause", keys: "p" },
   Command { id: :nudge(:north), label: "Move the crayon north", keys: "up" },
   Command { id: :nudge(:east), label: "Move the crayon east", keys: "right" },
@@ -36,11 +37,12 @@ fn hear_key(event: KeyEvent) {
   if not game.is_under_way { return }
   order = @listener.press(event, ride_commands) else return
 
-  // A key that's held down mustn't spend a peek on every street.
+  // A key that's held down mustn't spend a peek on every street, or skip them all.
   if event.repeat { return }
   match order {
     :peek => game.peek()
     :settle => game.settle()
+    :skip => game.skip()
     :pause => game.toggle_pause()
     :nudge(heading) => game.nudge_guess(heading)
   }

@@ -70,7 +70,7 @@ pub fn toggle_pause() {
   }
 }
 
-// A peek or settling down also ends a pause, since both take time.
+// A peek, settling down or a skip also ends a pause, since they all take time.
 pub fn peek() {
   if not @is_under_way or not @night.can_peek() { return }
   @night.peek()
@@ -82,6 +82,12 @@ pub fn settle() {
   if not @is_under_way or not @night.can_settle() { return }
   @night.settle()
   @phase = :riding
+}
+
+pub fn skip() {
+  if not @is_under_way or not @night.can_skip() { return }
+  @phase = :riding
+  pass_time(@night.time_to_skip())
 }
 
 pub fn begin_replay() {

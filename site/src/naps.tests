@@ -11,7 +11,9 @@
 import test_tabs { BrowserTab, css, wait }
 import ./art/point { Point }
 import ./art/sheet { Sheet, direction_of }
-import ./playing { caption, colors_at, distance_from, map_note, open_ride, seek, tap_sheet }
+import ./playing {
+  caption, cards, chosen, colors_at, distance_from, map_note, open_ride, seek, tap_sheet,
+}
 import ./rules/grid { Lane }
 import ./rules/planner { plan_ride }
 
@@ -30,10 +32,6 @@ fn start_ride() -> BrowserTab {
 }
 
 fn place(tab: BrowserTab, lane: Lane) { tap_sheet(tab, paper.along(lane, 0.8)) }
-
-fn cards(tab: BrowserTab) -> List<Text> { tab.texts(css(".turn span")) }
-
-fn chosen(tab: BrowserTab) -> List<Text> { tab.texts(css(".street-card[aria-pressed=true] b")) }
 
 fn stars_of(tab: BrowserTab) -> List<Text> { tab.texts(css(".verdict li.earned")) }
 

@@ -36,7 +36,35 @@ test "the buttons fit the narrowest phone" {
   phone = open_phone(320, 568)
   phone.tab.click("Shut your eyes")
   phone.tab.press("p")
-  expect phone.shows_all_of("Drive on")
+  phone.expect_four_buttons()
+}
+
+// The ride is paused. Each button is whole, and clear of the map and of the one before it.
+fn Phone.expect_four_buttons(self) {
+  labels = ["Peek", "Settle down", "Skip", "Drive on"]
+  for i, label in labels {
+    box = @tab.bounding_box(label)
+    expect @shows_all_of(label) and not @tab.overflows_horizontally(label)
+    expect not box.overlaps(@tab.bounding_box(css(".paper")))
+    expect i == 0 or not box.overlaps(@tab.bounding_box(labels[i - 1]))
+  }
+
+  expect not @tab.overflows_horizontally(css(".controls"))
+}
+
+test "the buttons fit other screens too, and stay put when a skip ends a pause" {
+  set_time_limit(120s)
+  phone = open_phone(1366, 768)
+  tab = phone.tab
+  tab.press("enter")
+  (width, height) =
+    each((375, 667), (568, 320), (740, 900), (768, 1024), (920, 700), (1110, 768), (1366, 768))
+  tab.resize(width, height)
+  tab.press("p")
+  Phone { tab, width: F64(width), height: F64(height) }.expect_four_buttons()
+  paused = tab.bounding_box("Skip")
+  tab.click("Skip")
+  expect tab.is_visible("Pause") and tab.bounding_box("Skip") == paused
 }
 
 test "two streets on, she can still see what number 2 had, and the replay's map is clear" {
@@ -80,6 +108,8 @@ test "on any phone, a ride has the picture, the map and every button in view" {
     expect phone.shows_all_of(target)
   }
 
+  phone.expect_four_buttons()
+  expect tab.bounding_box("Peek").y == tab.bounding_box("Drive on").y
   expect not tab.bounding_box(css(".paper")).overlaps(tab.bounding_box(css(".controls")))
   expect not tab.overflows_horizontally(css("html"))
   expect not tab.overflows_horizontally(css(".controls"))

@@ -40,6 +40,10 @@ pub fn seek(tab: BrowserTab, time: Int) {
 
 pub fn caption(tab: BrowserTab) -> Text { tab.texts(css("figcaption > *")).join(" | ") }
 
+pub fn cards(tab: BrowserTab) -> List<Text> { tab.texts(css(".turn span")) }
+
+pub fn chosen(tab: BrowserTab) -> List<Text> { tab.texts(css(".street-card[aria-pressed=true] b")) }
+
 // Where a place on this town's grid is on the map's canvas. A street is 188 of its 800 units long.
 pub fn on_map(tab: BrowserTab, x: F64, y: F64) -> (F64, F64) {
   scale = tab.bounding_box(css(".paper")).width / 800.0

@@ -54,6 +54,9 @@ view RideControls() {
       <Icon name={icons.moon_star}/>"Settle down"
     </button>
   }
+  <button class="skip" disabled={not @night.can_skip()} on.click={game.skip()}>
+    <Icon name={icons.skip_forward}/>"Skip"
+  </button>
   <button class="ghost" on.click={game.toggle_pause()}>
     if game.phase == :paused {
       <Icon name={icons.play}/>"Drive on"

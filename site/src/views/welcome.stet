@@ -33,7 +33,9 @@ pub view Welcome() {
     <li>
       <h2><Icon name={icons.moon_star}/>"Settle down" <KeyCaps keys="s"/></h2>
       <p>
-        "Do it as the car turns into our street, by the house in the red ring. It takes {settling_time / 1000} seconds to look asleep, and after {still_time / 1000} you’ll giggle."
+        "Do it as the car turns into our street, by the house in the red ring. It takes {settling_time / 1000} seconds to look asleep, and after {still_time / 1000} you’ll giggle. "
+        <b>"Skip"</b>" "<KeyCaps keys="n"/>
+        " jumps to the next corner, but on our street to the driveway, too late to settle."
       </p>
     </li>
   </ol>
