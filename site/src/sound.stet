@@ -21,7 +21,9 @@ task hum {
 
 live corners_passed = game.clues.size
 
+// A skip can bring the nap or the driveway while the signal is still ticking.
 task signal_turn {
+  run while not game.night.is_asleep() and not game.night.is_on_gravel()
   restart on @corners_passed
 
   if game.clues.last()?.turn is :left | :right {

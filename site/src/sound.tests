@@ -95,3 +95,23 @@ test "the signal doesn't tick at the two corners that she sleeps through" {
     == [6, 6, 0, 0, 6]
   expect times.size == 18
 }
+
+fn ticks_with_skips(level: Level, seed: Int, skips: [Int]) -> Int {
+  tab = open_ride(level, seed)
+  heard = listen(tab, skips.map(time => (time, "n")), 5000)
+  tab.close()
+  heard.count(it => it.1.length < 0.1)
+}
+
+// Half a second has time for two ticks.
+test "the signal ticks for a turn that she skips to, and stops for the nap and the gravel" {
+  set_time_limit(120s)
+  expect ticks_with_skips(:grandma, 2, [1000]) == 6
+
+  // This goes straight on and right, and then she nods off and wakes.
+  expect ticks_with_skips(:fireworks, 11, [500, 1000, 3500, 4000]) == 6
+  expect ticks_with_skips(:fireworks, 11, [500, 1000, 1500]) == 2
+
+  // This goes left, straight on, left, and left into our street.
+  expect ticks_with_skips(:grandma, 4, [500, 1000, 1500, 2000, 2500]) == 6
+}

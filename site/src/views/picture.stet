@@ -49,8 +49,12 @@ fn animate(pen: Pen) {
   var openness = 0.0, ticker = Ticker()
   loop {
     paint(pen, openness)
+    painted_at = game.night.now
     gap = F64(await ticker.tick())
-    change = if are_eyes_open(game.night) { gap / opening_time } else { -gap / closing_time }
+
+    // Her eyes go on closing through a skip, or they'd see where the car had got to in her sleep.
+    passed = max(gap, F64(game.night.now - painted_at))
+    change = if are_eyes_open(game.night) { gap / opening_time } else { -passed / closing_time }
     openness = if game.is_under_way { (openness + change).clamp(0.0, 1.0) } else { 0.0 }
   }
 }

@@ -140,3 +140,28 @@ test "with her eyes shut, she pictures the turn that the car has just taken" {
     expect arrows_over_her(tab) == [turn]
   }
 }
+
+test "after a skip, an open peek closes at the corner as usual" {
+  tab = start_known_ride()
+  tab.press("space")
+  wait(1s)
+  tab.press("n")
+  wait(500ms)
+  expect not shows_her_face(tab)
+  wait(1s)
+  expect shows_her_face(tab)
+}
+
+// Eyes that were still closing would see the moon, and so which way the car turned in her sleep.
+test "two quick skips through the nap don't bring an open peek with them" {
+  tab = open_ride(:fireworks, 11)
+  tab.click("Shut your eyes")
+  for key in ["n", "n", "space"] { tab.press(key) }
+  tab.set_frame_rate(10)
+  wait(1s)
+  expect not shows_her_face(tab)
+  for key in ["n", "n"] { tab.press(key) }
+  wait(100ms)
+  expect tab.is_visible("Street 5. You wake up, and you’ve missed two turns.")
+  expect shows_her_face(tab)
+}
