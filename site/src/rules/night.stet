@@ -203,11 +203,35 @@ pub fn Night.settle(edit self) {
 pub fn Night.is_on_gravel(self) -> Bool { arrival_time(@ride) - @now < settling_time }
 
 // She can skip on our street too, since being refused would tell her where she is.
-pub fn Night.can_skip(self) -> Bool { @settled_at is none and not @is_on_gravel() }
+pub fn Night.can_skip(self) -> Bool {
+  claim result == (@settled_at is none and @now <= arrival_time(@ride) - 2000)
+
+  @settled_at is none and not @is_on_gravel()
+}
+
+// Whether this is the moment when she feels a turn begin, nods off, wakes or reaches the gravel.
+spec fn is_noticed(ride: Ride, time: Int) -> Bool {
+  (time % 7000 == 0 and not is_asleep_at(ride, time))
+    or is_asleep_at(ride, time) != is_asleep_at(ride, time - 1)
+    or time == arrival_time(ride) - 1999
+}
 
 // A skip is the same as waiting this long.
 pub fn Night.time_to_skip(self) -> u32 {
   require @can_skip()
+  spec end = @now + result
+
+  // It stops at the next thing that she would notice.
+  claim is_noticed(@ride, end) and every time in @now + 1..end { not is_noticed(@ride, time) }
+
+  // It always gets somewhere, never ends the night, and never passes a turn that she'd have felt.
+  claim @now < end < arrival_time(@ride)
+  claim every leg in 1..@ride.route.size {
+    if @now < leg * leg_time < end { @ride.felt_turn(leg) is none }
+  }
+
+  // From any other street, it leaves her all of the time that there is to settle on ours.
+  claim if @leg() < @ride.route.size - 1 { end <= arrival_time(@ride) - leg_time }
 
   u32(@skip_end() - @now)
 }
@@ -221,6 +245,18 @@ fn Night.skip_end(self) -> Int {
   // Our street has no next corner, and any stop before the gravel would give that away in time.
   if @leg() == @ride.route.size - 1 { return arrival_time(@ride) - settling_time + 1 }
   (@leg() + 1) * leg_time
+}
+
+spec fn Night.after(self, time: u32) -> Night {
+  var night = self
+  night.advance(time)
+  night
+}
+
+// However the time is cut into frames, it leaves the same night. So a skip is the same as waiting.
+pub proof fn one_wait_is_like_two(night: Night, first: u32, second: u32, whole: u32) {
+  require whole == first + second
+  claim identical(night.after(first).after(second), night.after(whole))
 }
 
 pub fn Night.can_draw(self) -> Bool {
@@ -356,8 +392,21 @@ pub proof fn night_gives_nothing_away(a: Night, b: Night) {
   claim a.peeks_left() == b.peeks_left()
     and a.can_peek() == b.can_peek()
     and a.can_settle() == b.can_settle()
-  claim a.can_draw() == b.can_draw()
+  claim a.can_draw() == b.can_draw() and a.can_skip() == b.can_skip()
   claim a.is_asleep() == b.is_asleep() and a.has_woken() == b.has_woken()
   claim a.last_leg_awake() == b.last_leg_awake()
   claim every leg: Int { a.can_place(leg) == b.can_place(leg) }
+}
+
+// Where a skip stops tells her nothing that waiting wouldn't. It's only shorter on one night if she
+// nods off there, or reaches the gravel, when it's too late to draw or to be carried in.
+pub proof fn skip_gives_nothing_away(a: Night, b: Night) {
+  require a.seems_like(b) and a.can_skip() and b.can_skip()
+
+  spec skipped = a.after(a.time_to_skip())
+  claim skipped.now == a.now + a.time_to_skip() and not skipped.is_over()
+  claim if a.time_to_skip() < b.time_to_skip() {
+    (skipped.is_asleep() and not a.is_asleep())
+      or (arrival_time(a.ride) - skipped.now < 2000 and not skipped.can_draw())
+  }
 }
