@@ -140,6 +140,15 @@ guess.**
 - Proved: that rule, for everything that can be done to a night. Until then she can draw or rub out.
 - Only tested: that the page says the crayon is put away, and gives the star for that guess.
 
+**A skip leaves the night as waiting would have, and never passes a turn that she would have felt.**
+- Proved: she can skip exactly until she settles or reaches the gravel. A skip stops at the first
+  moment when she feels a turn, nods off, wakes or reaches the gravel, so never ends the night or
+  passes a felt turn. From another street it never goes beyond the turn into ours. One long wait
+  leaves the same night as two shorter ones, and her cards, line, ending, stars and replay are worked
+  out from that night.
+- Only tested: that the button and N wait for that long, the pause, the chosen card, a held key, and
+  that her eyes and the signal keep up with a skip.
+
 **Until the driveway, nothing that she sees or hears tells her more than the map, the turns that she
 felt, her peeks and when she slept.** The driveway is the last two seconds. Even the clouds give no
 heading, since they wheel round only with the turns that she felt, even in the replay.
@@ -147,7 +156,8 @@ heading, since they wheel round only with the turns that she felt, even in the r
   they have to go, and whenever a nap is still to come. They give the same captions, crayon notes,
   marks for the map, clues for the cards, peeks left and chances to act. She has the same look on her
   face, and any clouds are seen from the same angle. Her eyes open only for a peek, and only streets
-  that she peeked on are listed for the windows.
+  that she peeked on are listed for the windows. Skip is gray on both or neither, and stops sooner on
+  one only if she nods off or reaches the gravel there.
 - Only tested: that the page shows those answers and nothing more, and that the view through the
   windows and the sound are the same. Two pairs of rides are compared for that, one with a nap, by
   their text, a sample of their pixels, and every note to the half second.
@@ -176,6 +186,7 @@ heard them.
 | window.tests, paper.tests | Read the windows, the map and the sketches back from their pixels |
 | twins.tests | Plays pairs of rides that should look the same |
 | naps.tests | Plays a sleepy ride |
+| skips.tests | Plays rides with the Skip button |
 | endings.tests | Plays whole rides, for their endings and stars |
 | phones.tests | Plays a ride on small screens |
 
