@@ -52,7 +52,8 @@ one for a correct crayon line. The browser keeps each night's best, and the link
   nothing or any earlier stop would tell her that she's on our street, while she could still settle.
 - The button shows only during a ride, and is gray once she has settled or reached the gravel.
   Holding N down skips once.
-- A skip into the nap or onto the gravel stops the signal's ticking, and shuts her eyes at once.
+- A skip into the nap or onto the gravel stops the signal's ticking. Her eyes close as they would
+  have while she waited, so a peek on our street is still open on the gravel.
 
 ### The sleepy nights
 
@@ -78,7 +79,12 @@ afterward, as the practice drive's caption says. No practice drive has a nap.
 
 ## The rules that it keeps
 
-A *street* runs from one junction to the next, and a *place* is a street and a direction.
+A *street* runs from one junction to the next, and a *place* is a street and a direction. A place
+*fits* if a car could have got there with the turns that she felt and the glimpses that she had, even
+by driving past her house.
+
+The proofs cover the rules, and stop short of the page. It's only tested that the page gives the
+rules the right values and shows their answers, and nothing proves that it never panics.
 
 **Everything overhead belongs to a real place on the map, passed in the true order.**
 - Proved: every tree, pole, lamp and landmark that's listed for a stretch of the ride stands beside
@@ -93,22 +99,25 @@ A *street* runs from one junction to the next, and a *place* is a street and a d
   notice a misshapen one. It's also only tested that the cabin keeps the road out of sight.
 
 **A route is used only if its turns and landmarks reveal the final street in time.**
-- Proved: on nights 1 to 5, once she has spent her peeks, *on whichever streets she likes*, the car's
-  actual place is the only one that fits, and it stays that way. On a sleepy night, that holds if at
-  least one of them came after the nap. Every ride is long enough to spend them with a whole street
-  to go before hers, and ends the first time that it's on hers. Settling in the first five seconds
-  of that street always gets her carried in, unless she peeked there. If she's right about any one
-  street, the crayon line that's worked out from it is the whole route so far on that side of any
-  nap, and it stays right when she taps the true place of another there.
+- Proved: once she has spent *all* her peeks, on whichever streets she likes, the car's actual place
+  is the only one that fits, and it stays that way. On a sleepy night, at least one of them has to
+  come after the nap. If she starts early, there's time to spend them with a whole street to go
+  before ours. If she saves them, a short ride may get there while she's still in doubt.
+- Proved: a ride ends the first time that it's on our street. Settling in that street's first five
+  seconds always gets her carried in, unless she peeked there.
+- Proved: if she places any one street correctly, her crayon line is the true route so far, on that
+  side of any nap. Tapping the true place of another street on that side keeps it right.
 - Only tested: that the search for such a route finds one, and that these add up to a win for a
   player who uses nothing but the map and her clues.
 
 **A sleepy ride is used only if its nap matters.** Even if she knew where she nodded off, the turns
 alone would leave at least two places on our street.
 - Proved: from the street where she wakes until she next peeks, some place besides the real one fits,
-  whatever she saw before. The nap has 2 to 4 streets before it, and 2 to 5 between it and ours.
-  She's asleep for just the times that are given above, misses just the turns that come in them, and
-  can't peek, settle or have her eyes open then.
+  whatever she saw before. Sometimes she can still rule it out, since that car would have stopped at
+  her house.
+- Proved: the nap has 2 to 4 streets before it, and 2 to 5 between it and ours. She sleeps from 1
+  second before the corner into it until 2 seconds after the corner out of it. She misses just those
+  two turns, and can't peek or settle in her sleep.
 - Only tested: which nights have a nap, that each count between comes up about equally often, and
   that no fair nap is refused.
 
@@ -119,12 +128,10 @@ alone would leave at least two places on our street.
 - Only tested: which card is chosen, the dashes, and the note about parts that don't meet.
 
 **The replay never rules out the car's actual position.**
-- Proved: on every street, whatever she did, the actual place is among those that the replay keeps,
-  and among those that it says a peek would have left. The places that it keeps are exactly those
-  that fit the turns that she felt and the glimpses that she had by then, each counted once. What
-  it says a peek would have left adds only that street's glimpse, and it offers none on a slept
-  street. The streets that it lists for a cross are exactly those that fit before her peek there and
-  now fit in neither direction, so never the car's.
+- Proved: on every street, whatever she did, the replay keeps exactly the places that fit by then,
+  each counted once. What it says a peek would have left is exactly those that also match that
+  street's glimpse. The actual place is always among both, and no peek is offered on a slept street.
+  A street gets a cross just if it fit before her peek and now fits neither way, so never the car's.
 - Only tested: that Teddy shows those same places, the counts and sentences on the page, and where
   the arrows, crosses and rings go. In a missed corner there's an arrow for each way round it, and
   those that share a place then merge.
@@ -141,13 +148,13 @@ guess.**
 - Only tested: that the page says the crayon is put away, and gives the star for that guess.
 
 **A skip leaves the night as waiting would have, and never passes a turn that she would have felt.**
-- Proved: she can skip exactly until she settles or reaches the gravel. A skip stops at the first
-  moment when she feels a turn, nods off, wakes or reaches the gravel, so never ends the night or
-  passes a felt turn. From another street it never goes beyond the turn into ours. One long wait
-  leaves the same night as two shorter ones, and her cards, line, ending, stars and replay are worked
-  out from that night.
-- Only tested: that the button and N wait for that long, the pause, the chosen card, a held key, and
-  that her eyes and the signal keep up with a skip.
+- Proved: she can skip until she settles or reaches the gravel, and not afterward. A skip stops at
+  the first moment when she feels a turn, nods off, wakes or reaches the gravel, so it never ends the
+  night or passes a felt turn. From another street it never goes beyond the turn into ours. Moving
+  the clock in one jump leaves her peeks and her guess just as moving it in steps would.
+- Only tested: that the button and N make that jump, and that the cards, ending, stars and replay
+  then show what they would after waiting. So are the pause, the chosen card, a held key, her
+  eyelids and the signal.
 
 **Until the driveway, nothing that she sees or hears tells her more than the map, the turns that she
 felt, her peeks and when she slept.** The driveway is the last two seconds. Even the clouds give no
@@ -155,9 +162,10 @@ heading, since they wheel round only with the turns that she felt, even in the r
 - Proved: take any two nights that have been alike in those ways, wherever the cars are, however far
   they have to go, and whenever a nap is still to come. They give the same captions, crayon notes,
   marks for the map, clues for the cards, peeks left and chances to act. She has the same look on her
-  face, and any clouds are seen from the same angle. Her eyes open only for a peek, and only streets
-  that she peeked on are listed for the windows. Skip is gray on both or neither, and stops sooner on
-  one only if she nods off or reaches the gravel there.
+  face, and any clouds are seen from the same angle. Skip is gray on both or neither, and stops
+  sooner on one only if she nods off or reaches the gravel there.
+- Proved: her eyes are open only on a street where she peeked, or the next, and only streets that she
+  peeked on are listed for the windows. That they shut just after the corner is only tested.
 - Only tested: that the page shows those answers and nothing more, and that the view through the
   windows and the sound are the same. Two pairs of rides are compared for that, one with a nap, by
   their text, a sample of their pixels, and every note to the half second.
@@ -167,12 +175,10 @@ one on any street until they run out or she settles. Peeking and settling down l
 clock and her earlier peeks as they were. Recording a night loses no stars, and changes no other
 night's.
 
-The proofs stop at the page's state and its views, so it's only tested that those pass the rules the
-right values. They're about calls that return, and don't show that the page never panics. Awarding
-the stars, the controls, the layout, and drawing again after the browser wipes a canvas are only
-tested. So are the links, that the signal ticks only for left and right turns that she feels, and
-that no note starts while Mute is on. The tests read the notes that go to the speaker, and nobody has
-heard them.
+Awarding and saving the stars, the controls, the layout, and drawing again after the browser wipes a
+canvas are only tested. So are the links, that the signal ticks only for left and right turns that
+she feels, and that no note starts while Mute is on. The tests read the notes that go to the speaker,
+and nobody has heard them.
 
 ## Where things are
 
