@@ -54,3 +54,51 @@ All of it was on the built page in Chromium, with phones emulated. Nobody listen
 - The replay says "Z is where you settled down" even if she never settled, and there's no Z.
 - README.md said that a skip onto the gravel shuts her eyes. A peek on our street stays open, as it
   does if she waits. That's what the ticket asks, so README.md was corrected.
+
+## 2027-01-09, of be2faf2
+
+A second look at the same code, where the review above didn't go. No new bug was found, and the one
+above is still open.
+
+### What was tried
+
+The page was the built one, in Chromium, with phones, contrast themes and keyboard layouts emulated.
+
+- The replay's controls: 3,050 random presses and seeks over 122 rides, and dragging its slider by
+  mouse and by touch. The slider, the chosen card and the caption kept in step.
+- 1,908 clicks on every street and beside it, in 16 towns. Each chose the right street and
+  direction. So did a tap on a zoomed phone, and one after turning the phone.
+- A ride on the real clock, another tab in mid-ride, and leaving the page and coming Back. The sound
+  was measured at the output: it doesn't clip, and dies away after Mute or leaving the tab. Still
+  nobody has listened to it.
+- 1,200 deals in one tab, none over 35 ms, and half an hour of the practice drive on a faked clock.
+  The heap leveled off at about 4 MB.
+- Large fonts, reduced motion, Caps Lock, and 36 frames of one replay's windows, by eye.
+- Towns 0 to 499 of every night, searched by a separate model for other routes that fit her clues.
+  The first two cases below came from that, and were then played on the page. Every town had a
+  practice drive, and 16 of the 4,000 were the real route.
+
+### For the owner to decide
+
+1. **On a sleepy night, the crayon star can be a coin toss.** Spending every peek shows where the car
+   is, but not always where it was before the nap, and the star needs both.
+   - On night 6, town 25, peek on streets 1, 4 and 5. Place number 1 going east from (0,0), and
+     number 4 going east from (3,0). The line fits every turn and glimpse, its parts meet, and it
+     ends at her house. She's carried in, but gets no crayon star. Going east from (1,1) fits just as
+     well, and earns it.
+   - With a peek on street 1 and on the two after the nap, this is 45 of 1,500 sleepy rides. With
+     peeks on streets 1 and 2 and the one where she wakes, it's 1 (night 8, town 4). With none before
+     the nap, it's 1,142. The instructions say only to keep a peek for afterward.
+2. **Spacing out her peeks can leave her guessing on the first night.** README.md names this gap. On
+   night 1, town 215, peek on streets 1 and 3. On street 5 Teddy shows two arrows, one on our street,
+   and spending the last peek to choose gets her caught. That's 1 of 2,500 rides on nights 1 to 5,
+   or 7 if she first peeks on street 4. The instructions don't say to peek early.
+3. **A high-contrast theme hides some things.** With dark forced colors, the map's paper turns black,
+   and on night 5, town 3, the two radio masts all but vanish. With light ones, the current night's
+   name is cream on white.
+4. **On a phone, the "Copied" toast covers the start button.** At 375x667, copy the link and tap the
+   middle of "Shut your eyes". The tap lands on the toast, until that's closed or goes after five
+   seconds.
+5. **At 320x568, the buttons hide two of the ending's three stars** until she scrolls. That's one of
+   the nine tested screens, so look at it along with the bug above.
+6. **S, N and P do nothing on a Russian keyboard layout.** The buttons still work.
