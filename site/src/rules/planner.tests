@@ -24,11 +24,12 @@ test "there's a practice drive for every town" (level: Level, seed: u16) {
   expect plan_practice(town, seed) is some(drive) and drive.town == town and drive.nap is none
 }
 
-// Sums up the rides and the practice drives of a night's first twenty towns.
+// Sums up the rides, the naps and the practice drives of a night's first twenty towns.
 fn fingerprint(level: Level) -> u32 {
   var sum: u32 = 0
   for seed in 0..20 {
     ride = plan_ride(level, seed)
+    if ride.nap is some(slept) { sum = sum *% 31 +% u32(slept) }
     for lane in ride.route + (plan_practice(ride.town, seed)?.route else []) {
       left = ride.town.streets.get(lane)?.left.name else ""
       for byte in "{lane.from.x}{lane.from.y}{lane.heading.name}{left}".bytes {
@@ -42,11 +43,14 @@ fn fingerprint(level: Level) -> u32 {
 
 // If one of these changes, so have the links that people have shared.
 test fingerprint {
-  :grandma  => 4_272_798_032
-  :swimming => 3_544_811_564
-  :film     => 95_531_458
-  :wedding  => 1_435_976_336
-  :seaside  => 2_197_392_104
+  :grandma   => 4_272_798_032
+  :swimming  => 3_544_811_564
+  :film      => 95_531_458
+  :wedding   => 1_435_976_336
+  :seaside   => 2_197_392_104
+  :fireworks => 9_954_113
+  :auntie    => 2_851_233_799
+  :ferry     => 682_312_627
 }
 
 test "night 1, town 2 has five streets, and its practice drive goes from (3,1) to our house" {
