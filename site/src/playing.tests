@@ -7,7 +7,10 @@
 //   5. Straight on, to our house on the right.
 import test_tabs { BrowserTab, TestColor, css, open_tab, wait }
 import ./art/point { Point }
+import ./art/sheet { Sheet }
+import ./rules/grid { Lane }
 import ./rules/level { Level }
+import ./rules/planner { plan_ride }
 
 pub fn open_known_ride() -> BrowserTab { open_ride(:grandma, 2) }
 
@@ -86,6 +89,26 @@ pub fn tap_sheet(tab: BrowserTab, point: Point) {
   tab.point_at(css(".paper"), point.x * scale, point.y * scale)
   tab.pointer_down()
   tab.pointer_up()
+}
+
+// Plays night 6, town 25 until our street, where she settles at 50 seconds and is carried in at 56.
+// She sleeps through number 3. The car goes east from (1,1) on number 1, and from (3,0) on number 4.
+pub fn play_town_25(tab: BrowserTab, peeks: [Int], placings: [(Int, Lane)]) {
+  paper = Sheet(plan_ride(:fireworks, 25).town)
+  tab.click("Shut your eyes")
+  for number in 1..=7 {
+    if peeks.has(number) { tab.press("space") }
+    for (placed, lane) in placings {
+      if placed != number { continue }
+      tab.click(css("li:nth-child({number}) .street-card"))
+      tap_sheet(tab, paper.along(lane, 0.8))
+    }
+
+    tab.press("n")
+  }
+
+  wait(1s)
+  tab.press("s")
 }
 
 // How far a pixel is from a color such as "#ffab45", with `share` of another mixed in.
