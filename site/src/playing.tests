@@ -92,7 +92,8 @@ pub fn tap_sheet(tab: BrowserTab, point: Point) {
 }
 
 // Plays night 6, town 25 until our street, where she settles at 50 seconds and is carried in at 56.
-// She sleeps through number 3. The car goes east from (1,1) on number 1, and from (3,0) on number 4.
+// She sleeps through number 3. The car goes east from (1,1) on number 1, and from (3,0) on
+// number 4.
 pub fn play_town_25(tab: BrowserTab, peeks: [Int], placings: [(Int, Lane)]) {
   paper = Sheet(plan_ride(:fireworks, 25).town)
   tab.click("Shut your eyes")

@@ -1,5 +1,7 @@
 // The gold stars that a night can earn, and the best that each night has.
 import json { Json }
+import ./clues { explains }
+import ./grid { Lane }
 import ./guess { Guess }
 import ./level { Level }
 import ./night { Night }
@@ -34,13 +36,47 @@ spec fn is_right(guess: Guess?, night: Night) -> Bool {
   guess is some(placed) and night.ride.route.get(placed.leg) == placed.lane
 }
 
+// Whether some car could have driven along both parts of her line, and felt and looked to her just
+// as ours did.
+spec fn fits_every_clue(night: Night) -> Bool {
+  night.guesses.first is some(first)
+    and night.guesses.second is some(second)
+    and any path: List<Lane> {
+      explains(night.ride.town, path, night.clues())
+        and path[first.leg] == first.lane
+        and path[second.leg] == second.lane
+    }
+}
+
 pub fn is_earned(star: Star, night: Night) -> Bool {
+  // Once she has woken, the crayon star is for a line that fits every clue, and is the real route
+  // after the nap. Until then, or with no nap, it's for the real route.
+  claim if star == :found {
+    result
+      == (night.is_over()
+        and if night.has_woken() {
+          fits_every_clue(night) and is_right(night.guesses.second, night)
+        } else {
+          is_right(night.guesses.first, night)
+        })
+  }
+
   is_carried = night.outcome() == :carried
   match star {
     :carried => is_carried
     :found => night.is_over() and is_line_right(night)
     :thrifty => is_carried and night.peeks_left() > 0
   }
+}
+
+// Once she has woken, two lines that both fit all her clues, and have the real route after the nap,
+// get the same stars.
+pub proof fn no_star_is_luck(a: Night, b: Night) {
+  require identical(a.ride, b.ride) and a.has_woken()
+  require (a.now, a.peeked, a.settled_at) == (b.now, b.peeked, b.settled_at)
+  require fits_every_clue(a) and is_right(a.guesses.second, a)
+  require fits_every_clue(b) and is_right(b.guesses.second, b)
+  claim every star: Star { is_earned(star, a) == is_earned(star, b) }
 }
 
 pub type StarCount = Int where 0 <= it <= 3
