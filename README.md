@@ -70,7 +70,11 @@ afterward, as the practice drive's caption says. No practice drive has a nap.
   chosen card's part. If one street joins the two without a U-turn, it's dashed, and otherwise the
   note says that they don't meet. A part that runs off the streets before it gets to the nap meets
   nothing.
-- The crayon star needs both parts right, or just the first if the night ends before she wakes.
+- The clues can't always tell where she was before the nap. So once she has woken, the crayon star
+  needs the part after the nap to be the real route, and the part before it to stay on the streets,
+  match every glimpse and meet the other. It may pass her house. If that isn't the way that the car
+  came, the star reads "Your crayon line fit every clue". If the night ends before she wakes, the
+  first part has to be the real route.
 - At a missed turn, Teddy and the replay spread each place to every street that leads left, right or
   straight on. A place that's reached in two ways counts once.
 - The replay shows the true turns, marked as slept through, and offers no peek on the slept street.
@@ -123,9 +127,16 @@ alone would leave at least two places on our street.
 
 **Her line has a part on each side of the nap.**
 - Proved: drawing or rubbing out one part leaves the other as it was. Two right parts are joined by
-  the street that she really slept through. The line counts as right exactly when both parts are, or
-  the first is and she hasn't woken.
+  the street that she really slept through.
 - Only tested: which card is chosen, the dashes, and the note about parts that don't meet.
+
+**Once she has woken, two lines that both fit all her clues, and have the real route after the nap,
+get the same stars.**
+- Proved: that rule. She gets the crayon star exactly when the part after the nap is real, and some
+  car could have driven along both parts with the turns that she felt and the glimpses that she had.
+  With no nap, or before she wakes, she gets it exactly when her line is the real route. The real
+  route always earns it.
+- Only tested: the star's words, and that the map shows both lines.
 
 **The replay never rules out the car's actual position.**
 - Proved: on every street, whatever she did, the replay keeps exactly the places that fit by then,
@@ -175,7 +186,7 @@ one on any street until they run out or she settles. Peeking and settling down l
 clock and her earlier peeks as they were. Recording a night loses no stars, and changes no other
 night's.
 
-Awarding and saving the stars, the controls, the layout, and drawing again after the browser wipes a
+The two stars for being carried, saving the stars, the controls, the layout, and drawing again after the browser wipes a
 canvas are only tested. So are the links, that the signal ticks only for left and right turns that
 she feels, and that no note starts while Mute is on. The tests read the notes that go to the speaker,
 and nobody has heard them.
@@ -192,6 +203,7 @@ and nobody has heard them.
 | window.tests, paper.tests | Read the windows, the map and the sketches back from their pixels |
 | twins.tests | Plays pairs of rides that should look the same |
 | naps.tests | Plays a sleepy ride |
+| crayon_star.tests | Plays a sleepy ride that more than one line fits |
 | skips.tests | Plays rides with the Skip button |
 | endings.tests | Plays whole rides, for their endings and stars |
 | phones.tests | Plays a ride on small screens |

@@ -4,6 +4,7 @@ import ./rules/guess { Guesses, Line }
 import ./rules/lesson { Lesson }
 import ./rules/level { Level }
 import ./rules/night { Night, Outcome, arrival_time, leg_at, night_gives_nothing_away }
+import ./rules/stars { Star, is_earned, is_line_right }
 import ./rules/town { Bearing, Glimpse, Town }
 
 table car_does(turn: Turn) -> Str {
@@ -125,6 +126,17 @@ pub fn explanation(night: Night, outcome: Outcome) -> Text {
     :giggled => "You settled down {streets.with_noun("street", "streets")} before ours, and couldn’t keep it up."
     :too_late => "You settled down in the driveway, too late to look asleep."
     else => "You settled down {early} seconds before the car stopped."
+  }
+}
+
+pub fn star_label(star: Star, night: Night) -> Str {
+  match star {
+    :carried => "Carried inside"
+    // The map shows two lines then.
+    :found if is_earned(star, night) and not is_line_right(night) =>
+      "Your crayon line fit every clue"
+    :found => "Your crayon line was right"
+    :thrifty => "Carried, with a peek to spare"
   }
 }
 

@@ -1,5 +1,6 @@
 import ./rules/grid { Lane }
 import ./rules/lesson { lessons_of }
+import ./rules/planner { plan_ride }
 import ./rules/sample { sleepy_night, small_ride, street }
 import ./rules/town { Sight }
 
@@ -86,4 +87,49 @@ test "the replay says nothing of a peek on the slept street" {
   lesson = lessons_of(sleepy_night(63_000, peeks: [0, 7000]))[3]
   expect moral(lesson, 3) == "You slept through this street. With its corner missed, 3 places fit."
   expect recollection(lesson).starts_with("You slept past") and not legend(lesson).contains("peek")
+}
+
+// A plain version, which drives from `start` by the route's turns until the nap, and then tries
+// each way of getting to the street where she wakes.
+fn could_have_come_from(start: Lane, night: Night, slept: Int) -> Bool {
+  (town, route) = (night.ride.town, night.ride.route)
+  var car = start
+  for leg in 0..slept {
+    for turn in Turn.all {
+      if leg > 0 and route[leg - 1].after(turn) == route[leg] { car = car.after(turn) }
+    }
+
+    if not town.has(car) { return false }
+    if night.peeked[leg] and town.glimpse(car) != town.glimpse(route[leg]) { return false }
+  }
+
+  Turn.all.any(into => {
+    town.has(car.after(into))
+      and Turn.all.any(out => car.after(into).after(out) == route[slept + 1])
+  })
+}
+
+test "on a sleepy night, the crayon star and its words go by where she could have come from" (
+  seed: u16,
+  wishes: [Bool; 4],
+) {
+  set_time_limit(120s)
+  ride = plan_ride(each(Level.fireworks, Level.ferry), seed)
+  slept = ride.nap else panic("it's a sleepy night")
+  var woken = Night(ride)
+  for leg in 0..slept + 2 {
+    if wishes.get(leg) == true { woken.peek() }
+    woken.advance(7000)
+  }
+
+  woken.draw(slept + 1, ride.route[slept + 1])
+  for start, _ in ride.town.streets {
+    var night = copy woken
+    night.draw(0, start)
+    night.advance(100_000)
+    does_fit = could_have_come_from(start, night, slept)
+    expect is_earned(:found, night) == does_fit
+    expect star_label(:found, night)
+      .ends_with(if does_fit and start != ride.route[0] { "fit every clue" } else { "was right" })
+  }
 }

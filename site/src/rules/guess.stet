@@ -1,5 +1,5 @@
 // Her crayon line. She says where one leg was, and the turns that she felt draw the rest.
-import ./clues { Clue, leads_to }
+import ./clues { Clue, explains, fits, leads_to }
 import ./grid { Heading, Lane, Turn }
 import ./ride { Ride }
 import ./town { Town }
@@ -53,6 +53,18 @@ pub fn Guess.line(self, clues: [Clue]) -> Line {
   }
 
   Line { first, lanes }
+}
+
+// Whether it stays on the streets, and matches every glimpse that she had along it.
+pub fn Line.fits(self, town: Town, clues: [Clue]) -> Bool {
+  require 0 <= @first <= clues.size - @lanes.size
+  claim result == every leg in @first..@end() { fits(town, @lanes[leg - @first], clues[leg]) }
+
+  for i, lane in @lanes {
+    if not fits(town, lane, clues[@first + i]) { return false }
+  }
+
+  true
 }
 
 // The route's first `legs` legs, or if there's a nap, those that are on this leg's side of it.
@@ -127,6 +139,75 @@ pub proof fn right_parts_meet(
 
   right_guess_draws_route(ride, peeked, clues, first)
   right_guess_draws_route(ride, peeked, clues, second)
+}
+
+// Whether some car could have been where both guesses say, and felt and looked the same to her.
+pub spec fn could_be_driven(first: Guess, second: Guess, town: Town, clues: [Clue]) -> Bool {
+  any path: List<Lane> {
+    explains(town, path, clues)
+      and path.get(first.leg) == first.lane
+      and path.get(second.leg) == second.lane
+  }
+}
+
+// That's so just if the first part fits and meets the second, given that the second is right.
+pub proof fn fitting_parts_could_be_driven(
+  ride: Ride,
+  peeked: [Bool],
+  clues: [Clue],
+  first: Guess,
+  second: Guess,
+) {
+  require ride.gives(peeked, clues) and clues.size <= Size.max_items()
+  require ride.nap is some(slept)
+    and 0 <= first.leg < slept < second.leg < clues.size
+    and not peeked[slept]
+  require second.lane == ride.route[second.leg]
+
+  spec town = ride.town
+  spec joining = Guesses { first, second }.joining_street(town, clues)
+  claim could_be_driven(first, second, town, clues)
+    == (first.line(clues).fits(town, clues) and joining is not none)
+  claim if first.lane == ride.route[first.leg] { could_be_driven(first, second, town, clues) }
+
+  prove explains(town, ride.route[..clues.size], clues)
+  (before, after, nap) = (first.line(clues), second.line(clues), ride.nap else 0)
+  right_guess_draws_route(ride, peeked, clues, second)
+  prove clues[nap].turn is none
+  prove if nap < before.end() { clues[before.first + (nap - before.first)].turn is not none }
+  prove before.first == 0 and before.end() == nap
+  if before.fits(town, clues) and joining is some(lane) {
+    path = before.lanes + [lane] + after.lanes
+    prove every leg in 0..nap { path[leg] == before.lanes[leg] }
+    prove every leg in nap + 1..clues.size { path[leg] == ride.route[leg] }
+    prove every leg in 0..clues.size { fits(town, path[leg], clues[leg]) }
+    prove every leg in 1..clues.size { leads_to(path[leg - 1], path[leg], clues[leg].turn) }
+    prove explains(town, path, clues)
+      and path.get(first.leg) == first.lane
+      and path.get(second.leg) == second.lane
+  }
+
+  prove every path: List<Lane> {
+    if explains(town, path, clues)
+        and path.get(first.leg) == first.lane
+        and path.get(second.leg) == second.lane {
+      before.fits(town, clues) and joining == path[nap]
+    }
+  } by {
+    line_follows_path(path, town, clues, first)
+    line_follows_path(path, town, clues, second)
+  }
+}
+
+proof fn line_follows_path(path: [Lane], town: Town, clues: [Clue], guess: Guess) {
+  require explains(town, path, clues) and path.get(guess.leg) == guess.lane
+
+  spec line = guess.line(clues)
+  claim every i in 0..line.lanes.size { line.lanes[i] == path[line.first + i] }
+
+  at = guess.leg - line.first
+  prove every i in at..line.lanes.size { line.lanes[i] == path[line.first + i] }
+  prove every back in 0..=at { line.lanes[at - back] == path[guess.leg - back] }
 }
 
 // Her guess after she taps this lane to place this leg. If her line already has the leg on that

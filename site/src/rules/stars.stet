@@ -1,18 +1,12 @@
 // The gold stars that a night can earn, and the best that each night has.
 import json { Json }
-import ./clues { explains }
-import ./grid { Lane }
-import ./guess { Guess }
+import ./guess { Guess, could_be_driven, fitting_parts_could_be_driven }
 import ./level { Level }
 import ./night { Night }
 
-pub table Star | label: Str {
-  carried      | "Carried inside"
-  found        | "Your crayon line was right"
-  thrifty      | "Carried, with a peek to spare"
-}
+pub type Star = carried | found | thrifty
 
-fn is_line_right(night: Night) -> Bool {
+pub fn is_line_right(night: Night) -> Bool {
   // It takes both parts, or just the first until she has woken from a nap.
   claim result
     == (is_right(night.guesses.first, night)
@@ -36,16 +30,34 @@ spec fn is_right(guess: Guess?, night: Night) -> Bool {
   guess is some(placed) and night.ride.route.get(placed.leg) == placed.lane
 }
 
-// Whether some car could have driven along both parts of her line, and felt and looked to her just
-// as ours did.
 spec fn fits_every_clue(night: Night) -> Bool {
   night.guesses.first is some(first)
     and night.guesses.second is some(second)
-    and any path: List<Lane> {
-      explains(night.ride.town, path, night.clues())
-        and path[first.leg] == first.lane
-        and path[second.leg] == second.lane
-    }
+    and could_be_driven(first, second, night.ride.town, night.clues())
+}
+
+// The clues can't always tell where she was before the nap, so that part only has to fit them.
+fn does_sleepy_line_count(night: Night) -> Bool {
+  first = night.guesses.first else return false
+  second = night.guesses.second else return false
+  (town, clues) = (night.ride.town, night.clues())
+  second.lane == night.ride.route[second.leg]
+    and first.line(clues).fits(town, clues)
+    and night.guesses.joining_street(town, clues) is not none
+}
+
+proof fn sleepy_line_counts_if_it_fits(night: Night) {
+  claim does_sleepy_line_count(night)
+    == (fits_every_clue(night) and is_right(night.guesses.second, night))
+  claim if is_right(night.guesses.first, night) and is_right(night.guesses.second, night) {
+    fits_every_clue(night)
+  }
+
+  if night.guesses.first is some(first)
+      and night.guesses.second is some(second)
+      and is_right(second, night) {
+    fitting_parts_could_be_driven(night.ride, night.peeked, night.clues(), first, second)
+  }
 }
 
 pub fn is_earned(star: Star, night: Night) -> Bool {
@@ -61,9 +73,14 @@ pub fn is_earned(star: Star, night: Night) -> Bool {
         })
   }
 
+  // The real route never goes without it.
+  claim if star == :found and night.is_over() and is_line_right(night) { result }
+
+  proof sleepy_line_counts_if_it_fits(night)
   is_carried = night.outcome() == :carried
   match star {
     :carried => is_carried
+    :found if night.has_woken() => night.is_over() and does_sleepy_line_count(night)
     :found => night.is_over() and is_line_right(night)
     :thrifty => is_carried and night.peeks_left() > 0
   }

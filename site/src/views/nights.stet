@@ -3,6 +3,7 @@ import icons { Icon }
 import ../game
 import ../rules/level { Level }
 import ../rules/stars { Star }
+import ../words
 
 pub view Nights() {
   <nav class="nights" aria-label="Nights">
@@ -30,7 +31,7 @@ pub view EarnedStars() {
       <li class.earned={is_earned}>
         <Icon name={icons.star} class.earned={is_earned}/>
         if not is_earned { <span class="sr-only">"Not earned: "</span> }
-        {star.label}
+        {words.star_label(star, game.night)}
       </li>
     }
   </ul>
