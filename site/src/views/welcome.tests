@@ -1,0 +1,44 @@
+import test_tabs { BrowserTab, css, wait }
+import ../art/sheet { Sheet, direction_of }
+import ../playing { colors_at, distance_from, open_ride }
+import ../rules/planner { plan_ride }
+
+with test_tabs
+
+const wakeful_advice =
+  "Peek on every street from the first until you’re sure where you are, since home may come soon."
+
+const sleepy_advice =
+  "Peek on the first street, and then on every street from waking until you’re sure where you are."
+
+fn play_peeking_on(tab: BrowserTab, numbers: [Int]) {
+  tab.click("Shut your eyes")
+  for number in 1..=numbers[numbers.size - 1] {
+    if number > 1 { tab.press("n") }
+    if numbers.has(number) { tab.press("space") }
+  }
+}
+
+test "on night 1, town 215, peeking as she's told leaves Teddy one arrow" {
+  tab = open_ride(:grandma, 215)
+  expect tab.has_text(css(".welcome"), wakeful_advice)
+  play_peeking_on(tab, [1, 2])
+  wait(3s)
+
+  ride = plan_ride(:grandma, 215)
+  (lanes, paper) = (ride.town.streets.keys(), Sheet(ride.town))
+  spots = lanes.map(lane => paper.along(lane, 0.3) + direction_of(lane.heading).to_right() * 4.0)
+  has_arrow = colors_at(tab, ".marks", spots).map(pixel => distance_from(pixel, "#0a7a3c") < 30.0)
+  expect has_arrow == lanes.map(lane => lane == ride.route[1])
+}
+
+test "on night 8, town 19, peeking as she's told leaves one place on number 5" {
+  set_time_limit(120s)
+  tab = open_ride(:ferry, 19)
+  expect tab.has_text(css(".welcome"), sleepy_advice)
+  play_peeking_on(tab, [1, 4, 5])
+  tab.press("s")
+  wait(10s)
+  tab.click("Watch the replay")
+  expect tab.texts(css(".tally"))[4].cut_text("→ ").1 == "1 place"
+}
