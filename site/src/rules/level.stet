@@ -13,6 +13,9 @@ pub table Level | title: Str | columns: i8 | rows: i8 | landmarks: Int | peeks: 
   ferry     | "The last ferry"             | 6 | 5 | 10 | 3 | 6 | 11 | true  | true
 }
 
+// The instructions count on one peek before the nap, and two in the streets that are never ours.
+claim every level: Level { not level.has_nap or level.peeks == 3 }
+
 pub fn Level.number(self) -> Int { Int(self) + 1 }
 
 pub fn Level.numbered(number: Int) -> Level? { Level.all.first_where(it => it.number() == number) }

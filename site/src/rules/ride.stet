@@ -229,3 +229,45 @@ proof fn nap_leaves_doubt(ride: Ride, peeked: [Bool], slept: Int) {
     prove ride.is_mistakable_for(path[..peeked.size], peeked)
   }
 }
+
+// The instructions tell her to peek on every street from the first until she's sure. On a sleepy
+// night, that's the first street and then every one from waking. If she does, she's sure before the
+// turn into our street, and stays sure.
+pub proof fn instructions_leave_no_doubt(ride: Ride, peeked: [Bool]) {
+  spec from = if ride.nap is some(slept) { slept + 1 } else { 0 }
+  spec to = from + if ride.nap is none { ride.peeks } else { 2 }
+
+  require ride.route.size - 1 <= peeked.size <= ride.route.size
+  require if ride.nap is some(slept) { ride.peeks == 3 and peeked[0] and not peeked[slept] }
+  require every leg in from..to { peeked[leg] or not ride.is_in_doubt(peeked[..leg + 1]) }
+
+  claim to < ride.route.size
+  claim every lane in ride.possible_lanes(peeked) { lane == ride.route[peeked.size - 1] }
+
+  prove every leg in from..to { peeked[leg] or not ride.is_in_doubt(peeked) } by {
+    if not peeked[leg] { sure_stays_sure(ride, peeked, leg) }
+  }
+
+  if every leg in from..to { peeked[leg] } {
+    prove every end in from..=to {
+      peeked[..end].count(it => it) >= end - from + peeked[..from].count(it => it)
+    }
+
+    prove peeked.count(it => it) >= ride.peeks
+  }
+}
+
+// With no nap to come, she feels every turn.
+proof fn sure_stays_sure(ride: Ride, peeked: [Bool], sure: Int) {
+  require 0 <= sure < peeked.size <= ride.route.size
+    and (ride.nap is none or ride.is_after_nap(sure))
+  require not ride.is_in_doubt(peeked[..sure + 1])
+  claim not ride.is_in_doubt(peeked)
+
+  prove every path: List<Lane> {
+    if ride.is_mistakable_for(path, peeked) { path[peeked.size - 1] == ride.route[peeked.size - 1] }
+  } by {
+    prove ride.is_mistakable_for(path[..sure + 1], peeked[..sure + 1])
+    prove every leg in sure..peeked.size { path[leg] == ride.route[leg] }
+  }
+}

@@ -1,6 +1,7 @@
 import test_tabs { BrowserTab, css, wait }
 import ../art/sheet { Sheet, direction_of }
 import ../playing { colors_at, distance_from, open_ride }
+import ../rules/level { Level }
 import ../rules/planner { plan_ride }
 
 with test_tabs
@@ -10,6 +11,19 @@ const wakeful_advice =
 
 const sleepy_advice =
   "Peek on the first street, and then on every street from waking until you’re sure where you are."
+
+// ride.stet proves that these leave her sure before our street.
+test "each night gives the advice that works on it, and no other" {
+  tab = open_ride(:grandma, 2)
+  for level in Level.all {
+    tab.click("Night {level.number()}, 0 stars")
+    expect tab.has_text(css(".welcome"), sleepy_advice) == level.has_nap
+    expect tab.has_text(css(".welcome"), wakeful_advice) != level.has_nap
+
+    // Keeping them all for afterward may leave a doubt.
+    expect tab.has_text(css("figcaption"), "peek on the first street") == level.has_nap
+  }
+}
 
 fn play_peeking_on(tab: BrowserTab, numbers: [Int]) {
   tab.click("Shut your eyes")
