@@ -16,7 +16,8 @@ It's a web page written in Stet, whose pages are experimental. It has only been 
 - **Peek** (Space) to see what stands on each side, the color of the lamps, and where the moon is. A
   peek lasts until the next corner, and counts for that whole street however late it's taken. You
   feel every turn for free, if you're awake. A peek on your own street gets you caught by the porch
-  light.
+  light. Peek on every street from the first until you're sure where you are, since home may come
+  soon. Other ways of spending peeks may leave a doubt.
 - **Tap the street** that matches (or use the arrow keys), and tap again to turn round. Your crayon
   line follows the turns from there. A tap places the street whose card is outlined. That's your
   latest peek, unless you choose another card. The crayon is put away once you settle, peek on your
@@ -57,8 +58,9 @@ one for a correct crayon line. The browser keeps each night's best, and the link
 
 ### The sleepy nights
 
-On nights 6 to 8 she sleeps through one whole street, and so misses two turns. Keep a peek for
-afterward, as the practice drive's caption says. No practice drive has a nap.
+On nights 6 to 8 she sleeps through one whole street, and so misses two turns. Peek on the first
+street, and then on every street from waking until you're sure. Here too, other ways may leave a
+doubt. No practice drive has a nap, but its caption warns of one.
 
 - She nods off 1 second before the corner into that street, and wakes 2 seconds after the corner out
   of it. 2 to 4 streets come before it. Between it and ours come 2 to 5, each about equally often.
@@ -105,14 +107,16 @@ rules the right values and shows their answers, and nothing proves that it never
 **A route is used only if its turns and landmarks reveal the final street in time.**
 - Proved: once she has spent *all* her peeks, on whichever streets she likes, the car's actual place
   is the only one that fits, and it stays that way. On a sleepy night, at least one of them has to
-  come after the nap. If she starts early, there's time to spend them with a whole street to go
-  before ours. If she saves them, a short ride may get there while she's still in doubt.
+  come after the nap.
+- Proved: if she peeks as the instructions say, only the car's place fits before the turn into our
+  street, and on it. If she saves her peeks or spaces them out, she may get there still in doubt.
 - Proved: a ride ends the first time that it's on our street. Settling in that street's first five
   seconds always gets her carried in, unless she peeked there.
 - Proved: if she places any one street correctly, her crayon line is the true route so far, on that
   side of any nap. Tapping the true place of another street on that side keeps it right.
-- Only tested: that the search for such a route finds one, and that these add up to a win for a
-  player who uses nothing but the map and her clues.
+- Only tested: that the search for such a route finds one with the night's number of peeks, the words
+  of the instructions, and that these add up to a win for a player who uses nothing but the map and
+  her clues.
 
 **A sleepy ride is used only if its nap matters.** Even if she knew where she nodded off, the turns
 alone would leave at least two places on our street.

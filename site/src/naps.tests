@@ -53,7 +53,7 @@ test "the instructions warn of the nap, on the sleepy nights alone" {
   tab = open_ride(:fireworks, 57)
   for words in [
     "sleep through one street",
-    "Keep a peek for afterward",
+    "every street from waking",
     "first two streets after",
   ] {
     expect tab.has_text(css(".welcome"), words)

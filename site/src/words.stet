@@ -48,7 +48,7 @@ pub fn forecast(level: Level) -> Text {
 // On a phone the instructions are out of sight, so this warns of a nap too.
 pub fn practice_caption(level: Level) -> Str {
   if level.has_nap {
-    return "A practice drive. On the real one you’ll nod off, so keep a peek for afterward."
+    return "A practice drive. On the real one you’ll nod off, so peek on the first street, and keep a peek for afterward."
   }
 
   "A practice drive. See how the sky goes with the red car on the map."

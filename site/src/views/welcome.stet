@@ -11,14 +11,18 @@ pub view Welcome() {
     <li>
       <h2><Icon name={icons.eye}/>"Peek" <KeyCaps keys="space"/></h2>
       <p>
-        "You’ll wake up somewhere in town. You feel {@turns}, but you get only {game.level.peeks} peeks, and each lasts until the next corner. Don’t peek on our own street, or the porch light will give you away."
+        "You’ll wake up somewhere in town. You feel {@turns}, but you get only {game.level.peeks} peeks, and each lasts until the next corner. "
+        if not game.level.has_nap {
+          "Peek on every street from the first until you’re sure where you are, since home may come soon. "
+        }
+        "Don’t peek on our own street, or the porch light will give you away."
       </p>
     </li>
     if game.level.has_nap {
       <li>
         <h2><Icon name={icons.cloud_moon}/>"Nod off"</h2>
         <p>
-          "Tonight you’ll really sleep through one street, and miss two turns. Keep a peek for afterward, and draw your line in two parts. The first two streets after the nap are never ours."
+          "Tonight you’ll really sleep through one street, and miss two turns. Peek on the first street, and then on every street from waking until you’re sure where you are. The first two streets after the nap are never ours. Draw your line in two parts."
         </p>
       </li>
     }
