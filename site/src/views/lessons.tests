@@ -56,6 +56,36 @@ test "on a street that she missed, the map shows which places a peek would have 
   expect tab.has_text(css(".moral small"), "rings are what a peek would have left")
 }
 
+// She never peeks. These are the words under the map on the first street, and on ours.
+fn legends(does_settle: Bool) -> List<Text> {
+  tab = start_known_ride()
+  for _ in 0..4 { tab.press("n") }
+  wait(1s)
+  if does_settle { tab.press("s") }
+  wait(7500ms)
+  tab.click("Watch the replay")
+  [3500, 31_500].flat_map(time => {
+    seek(tab, time)
+    tab.texts(css(".moral small"))
+  })
+}
+
+test "the replay doesn't name a Z if she never settled" {
+  set_time_limit(120s)
+  expect legends(false) == [
+    "Green arrows still fit, and rings are what a peek would have left.",
+    "Green arrows still fit.",
+  ]
+}
+
+test "the replay names the Z if she settled at 29 seconds" {
+  set_time_limit(120s)
+  expect legends(true) == [
+    "Green arrows still fit, rings are what a peek would have left, and Z is where you settled down.",
+    "Green arrows still fit, and Z is where you settled down.",
+  ]
+}
+
 test "the replay stops at the end, and Play starts it again" {
   tab = open_replay()
   tab.type("Time in the replay", "33000")
