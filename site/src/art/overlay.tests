@@ -277,6 +277,22 @@ test "the replay puts a Z where she settled down, once the car has got there" {
   expect replay_marks(night, lessons[3], 25_000).has(z)
 }
 
+test "however she played, the replay's words name a Z just if its map gets one" (
+  level: Level,
+  seed: u8,
+  wishes: [Bool; 11],
+  legs: u8,
+  does_settle: Bool,
+) {
+  var night = played(level, seed, wishes[..legs % 12])
+  if does_settle { night.settle() }
+  night.advance(100_000)
+  lessons = lessons_of(night)
+  last_marks = replay_marks(night, lessons[lessons.size - 1], arrival_time(night.ride))
+  has_z = last_marks.any(mark => mark is :badge("Z", _))
+  for lesson in lessons { expect legend(lesson).contains("Z") == has_z }
+}
+
 test "however the night ends, her crayon car is level with the real one just if her line is right" (
   level: Level,
   seed: u8,
