@@ -28,6 +28,7 @@ It's a web page written in Stet, whose pages are experimental. It has only been 
   street has no next corner, so a skip there lands on the driveway, too late to settle.
 - **Watch the replay** to see which places each glimpse ruled out. Where you didn't peek, rings mark
   the places that a peek would have left, except on your street, where it never recommends one.
+  If you settled down, a Z marks where.
 
 There are eight nights, and every ride has a new town. Teddy helps on nights 1 and 6, and nights 4, 5
 and 8 have no moon. A ride earns a star for being carried, another if that left a peek to spare, and

@@ -152,16 +152,14 @@ pub fn tally(lesson: Lesson) -> Text {
   if lesson.did_peek { "{lesson.before.size} → {after}" } else { after }
 }
 
-pub fn legend(lesson: Lesson) -> Text {
-  marks = if lesson.did_peek {
-    "crosses are ruled out, "
-  } else if lesson.offers_peek() {
-    "rings are what a peek would have left, "
-  } else {
-    ""
-  }
-
-  "Green arrows still fit, {marks}and Z is where you settled down."
+pub fn legend(lesson: Lesson, night: Night) -> Text {
+  var parts: List<Text> = ["Green arrows still fit"]
+  if lesson.did_peek { parts.push("crosses are ruled out") }
+  if lesson.offers_peek() { parts.push("rings are what a peek would have left") }
+  if night.settled_at is not none { parts.push("Z is where you settled down") }
+  last = parts.size - 1
+  if last > 0 { parts[last] = "and {parts[last]}" }
+  "{parts.join(", ")}."
 }
 
 // What this leg's glimpse told her, or could have.

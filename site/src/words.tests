@@ -84,9 +84,20 @@ test "the replay says how many places the nap left, and whether she should have 
 }
 
 test "the replay says nothing of a peek on the slept street" {
-  lesson = lessons_of(sleepy_night(63_000, peeks: [0, 7000]))[3]
+  night = sleepy_night(63_000, peeks: [0, 7000])
+  lesson = lessons_of(night)[3]
   expect moral(lesson, 3) == "You slept through this street. With its corner missed, 3 places fit."
-  expect recollection(lesson).starts_with("You slept past") and not legend(lesson).contains("peek")
+  expect recollection(lesson).starts_with("You slept past")
+    and not legend(lesson, night).contains("peek")
+}
+
+test "where she peeked, the replay names the crosses, and a Z if she settled" {
+  var night = sleepy_night(1000, peeks: [0])
+  lesson = lessons_of(night)[0]
+  expect legend(lesson, night) == "Green arrows still fit, and crosses are ruled out."
+  night.settle()
+  expect legend(lesson, night)
+    == "Green arrows still fit, crosses are ruled out, and Z is where you settled down."
 }
 
 // A plain version, which drives from `start` by the route's turns until the nap, and then tries

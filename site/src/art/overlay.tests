@@ -175,7 +175,7 @@ test "however she played, the replay holds out nothing for a peek on our street"
 ) {
   night = played(level, seed, wishes)
   lesson = lessons_of(night)[night.leg()]
-  advice = "{moral(lesson, night.leg())} {legend(lesson)}"
+  advice = "{moral(lesson, night.leg())} {legend(lesson, night)}"
   expect not advice.contains("would have") and not advice.contains("peek ruled out")
   expect advice.contains("gave you away") == lesson.did_peek
   expect not replay_marks(night, lesson, night.now).any(mark => mark is :ring(_))
@@ -290,7 +290,7 @@ test "however she played, the replay's words name a Z just if its map gets one" 
   lessons = lessons_of(night)
   last_marks = replay_marks(night, lessons[lessons.size - 1], arrival_time(night.ride))
   has_z = last_marks.any(mark => mark is :badge("Z", _))
-  for lesson in lessons { expect legend(lesson).contains("Z") == has_z }
+  for lesson in lessons { expect legend(lesson, night).contains("Z") == has_z }
 }
 
 test "however the night ends, her crayon car is level with the real one just if her line is right" (

@@ -88,7 +88,7 @@ pub view MapNote() {
       :replaying => {
         <div class="moral">
           <p>{words.moral(replay.lessons[replay.leg], replay.leg)}</p>
-          <small>{words.legend(replay.lessons[replay.leg])}</small>
+          <small>{words.legend(replay.lessons[replay.leg], game.night)}</small>
         </div>
       }
     }
