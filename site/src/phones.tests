@@ -209,3 +209,16 @@ test "on any phone, a sleepy ride fits with its longest note, and so does its re
   expect phone.shows_clear(css(".paper"))
   phone.expect_eight_nights()
 }
+
+const share = "Copy a link to this ride"
+
+test "she can read that the link was copied, and start at once, which clears the message" {
+  (width, height) = each((375, 667), (320, 454))
+  phone = open_phone(width, height)
+  tab = phone.tab
+  tab.click(share)
+  wait(500ms)
+  expect tab.has_text(css(".toast"), "Copied.") and phone.shows_clear(css(".toast"))
+  tab.tap("Shut your eyes")
+  expect tab.is_visible("Peek") and tab.count(css(".toast")) == 0
+}
