@@ -1,6 +1,7 @@
 import site
 import widgets/shortcuts { Command }
 import widgets/toasts
+import ./copier { BrowserCopier, Copier }
 import ./game
 import ./rules/grid { Heading }
 import ./speaker { Speaker, WebAudio }
@@ -13,7 +14,7 @@ import ./views/tools { Tools }
 import ./views/town_map { MapNote, TownMap }
 import ./views/welcome { Welcome }
 
-with Speaker = WebAudio {}
+with Speaker = WebAudio {}, Copier = BrowserCopier {}
 
 // The built page works from any folder.
 const config = site.Config { base: "./" }

@@ -3,7 +3,7 @@ import test_tabs { BrowserTab, css, open_blank_tab, wait }
 
 with test_tabs
 
-data Phone { tab: BrowserTab, width: F64, height: F64 }
+pub data Phone { tab: BrowserTab, width: F64, height: F64 }
 
 fn open_phone(width: Int, height: Int, town: Int = 5188, night: Int = 5) -> Phone {
   tab = open_blank_tab()
@@ -19,7 +19,7 @@ fn Phone.shows_all_of(self, target: Str) -> Bool {
 }
 
 // Whether it's all in view, with none of it under the buttons.
-fn Phone.shows_clear(self, target: Str) -> Bool {
+pub fn Phone.shows_clear(self, target: Str) -> Bool {
   @shows_all_of(target)
     and not @tab.bounding_box(target).overlaps(@tab.bounding_box(css(".controls")))
 }
@@ -88,10 +88,13 @@ test "two streets on, she can still see what number 2 had, and the replay's map 
 }
 
 // What's left for the page on some common phones, each way up, with the browser's bars and without.
-const sizes = [
+pub const sizes: List<(Int, Int)> = [
   (320, 568), (360, 640), (375, 553), (375, 667), (390, 750), (667, 331), (740, 360), (844, 340),
   (932, 430),
 ]
+
+// The smallest two, with the browser's bars.
+pub const short_sizes: List<(Int, Int)> = [(320, 454), (360, 512)]
 
 test "on any phone, a ride has the picture, the map and every button in view" {
   set_time_limit(120s)

@@ -3,6 +3,7 @@ import browser
 import icons { Icon }
 import widgets/toasts
 import widgets/tooltips
+import ../copier { Copier }
 import ../game
 import ../sound
 
@@ -32,7 +33,7 @@ pub view Tools() {
 fn copy_link() {
   page = window.location.origin + window.location.pathname
   link = "{page}?night={game.level.number()}&town={game.seed}"
-  if await Clipboard.write(link) {
+  if (await Copier.put(link)) is :copied {
     toasts.show("Copied. Whoever opens the link gets this town and this route.", kind: :success)
   } else {
     toasts.show("This browser wouldn’t copy it. The link is {link}", kind: :error, duration: 0s)

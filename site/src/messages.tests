@@ -1,0 +1,71 @@
+// The messages about copying a link keep out of her way.
+import test_tabs { BrowserTab, css, wait }
+import ./copier { Copier }
+import ./phones { Phone, short_sizes, sizes }
+import ./playing { open_known_ride }
+
+type FakeCopier {}
+
+FakeCopier is Copier {
+  fn put(self, _text: Str) -> Copier.put { :copied }
+}
+
+with test_tabs, Copier = FakeCopier {}
+
+fn copy_link(tab: BrowserTab, does_work: Bool) {
+  if not does_work { Copier.put.answer_next(:refused) }
+  tab.press_in("Copy a link to this ride", "enter")
+  wait(500ms)
+  expect tab.has_text(css(".toast"), if does_work { "Copied." } else { "?night=1&town=2" })
+}
+
+// She copies the link several times, and then scrolls to each end of the page.
+fn expect_buttons_clear(tab: BrowserTab, does_work: Bool) {
+  for (width, height) in sizes + short_sizes + [(740, 900), (1366, 768)] {
+    tab.resize(width, height)
+    phone = Phone { tab, width: F64(width), height: F64(height) }
+    for _ in 0..2 { copy_link(tab, does_work) }
+    for distance in [2000.0, -2000.0] {
+      tab.scroll_by(css(".toasts"), 0, distance)
+      expect phone.shows_clear(css(".toasts")) and not tab.overflows_horizontally(css(".toast"))
+    }
+  }
+}
+
+test "on any screen, the message is whole, and clear of the start, ending and replay buttons" {
+  set_time_limit(120s)
+  (does_work, phase) = (each(true, false), each("start", "ending", "replay"))
+  tab = open_known_ride()
+  if phase != "start" {
+    for key in ["enter", "s"] { tab.press(key) }
+    wait(10s)
+  }
+
+  if phase == "replay" {
+    for label in ["Watch the replay", "Pause"] { tab.click(label) }
+  }
+
+  expect_buttons_clear(tab, does_work)
+}
+
+test "every message goes when a ride starts, and doesn't come back" {
+  tab = open_known_ride()
+  for does_work in each([true, true], [false, false], [false, true]) { copy_link(tab, does_work) }
+  tab.press_in("Shut your eyes", "enter")
+  expect tab.is_visible("Peek") and tab.count(css(".toast")) == 0
+  tab.click("Night 2, 0 stars")
+  expect tab.count(css(".toast")) == 0
+}
+
+test "otherwise “Copied” stays for five seconds and a failure until it's closed, even in a ride" {
+  does_work = each(true, false)
+  tab = open_known_ride()
+  tab.click("Shut your eyes")
+  copy_link(tab, does_work)
+  wait(4s)
+  expect tab.count(css(".toast")) == 1
+  wait(if does_work { 1500ms } else { 12s })
+  if not does_work { tab.click("Dismiss") }
+  wait(500ms)
+  expect tab.count(css(".toast")) == 0
+}
