@@ -35,7 +35,8 @@ and 8 have no moon. A ride earns a star for being carried, another if that left 
 one for a correct crayon line. The browser keeps each night's best, and the link button shares a ride.
 
 - A link always gives the same town, route and nap. It stays in the address until another ride is
-  dealt.
+  dealt. The message about copying it shows one at a time, keeps clear of the buttons, and goes when
+  a ride starts.
 - Teddy and the replay use only the turns and the glimpses, so they keep a place even if the car
   would have passed her house to get there.
 - The practice drive is chosen without looking at the real route. It's the same in about 1 ride in
@@ -192,7 +193,7 @@ clock and her earlier peeks as they were. Recording a night loses no stars, and 
 night's.
 
 The two stars for being carried, saving the stars, the controls, the layout, and drawing again after the browser wipes a
-canvas are only tested. So are the links, that the signal ticks only for left and right turns that
+canvas are only tested. So are the links and their messages, that the signal ticks only for left and right turns that
 she feels, and that no note starts while Mute is on. The tests read the notes that go to the speaker,
 and nobody has heard them.
 
@@ -204,6 +205,7 @@ and nobody has heard them.
 | art/ | The drawing, which has no state. The map and the sky share shapes.stet |
 | game.stet, replay.stet, sound.stet, wipes.stet | The page's state |
 | speaker.stet | Plays a note, behind a port that sound.tests listens at |
+| copier.stet | Copies a link, behind a port that messages.tests can refuse at |
 | app.stet, views/, words.stet | The markup, and what it says |
 | window.tests, paper.tests | Read the windows, the map and the sketches back from their pixels |
 | twins.tests | Plays pairs of rides that should look the same |

@@ -446,6 +446,12 @@ canvas {
   aspect-ratio: 8 / 5;
 }
 
+/* A message keeps to the map's half of the screen, since the buttons are under the picture. */
+.toasts {
+  max-width: calc(50vw - 1.5rem);
+  overflow-wrap: anywhere;
+}
+
 @keyframes deal {
   from { opacity: 0; translate: 0 0.6rem; }
 }
@@ -515,6 +521,8 @@ canvas {
     background: var(--night);
   }
 
+  .toasts { --toasts-inset: auto 0.5rem 4.25rem auto; max-width: calc(100vw - 1rem); }
+
   .controls button { padding-inline: 0.5rem; font-size: 0.95rem; white-space: nowrap; }
   .controls button.ghost { flex: 0 0 auto; }
 
@@ -564,6 +572,7 @@ canvas {
   }
 
   .controls { position: relative; align-self: start; margin: 0; padding: 0; background: none; }
+  .toasts { max-width: calc(50vw - 1rem); }
 }
 
 /* A ride's four buttons squeeze up before they wrap. Pause is as wide as Drive on, so that a skip

@@ -19,12 +19,12 @@ fn copy_link(tab: BrowserTab, does_work: Bool) {
   expect tab.has_text(css(".toast"), if does_work { "Copied." } else { "?night=1&town=2" })
 }
 
-// She copies the link several times, and then scrolls to each end of the page.
+// She copies the link again on each screen, and scrolls to each end of the page.
 fn expect_buttons_clear(tab: BrowserTab, does_work: Bool) {
   for (width, height) in sizes + short_sizes + [(740, 900), (1366, 768)] {
     tab.resize(width, height)
     phone = Phone { tab, width: F64(width), height: F64(height) }
-    for _ in 0..2 { copy_link(tab, does_work) }
+    copy_link(tab, does_work)
     for distance in [2000.0, -2000.0] {
       tab.scroll_by(css(".toasts"), 0, distance)
       expect phone.shows_clear(css(".toasts")) and not tab.overflows_horizontally(css(".toast"))

@@ -4,6 +4,7 @@ import ../game
 import ../replay
 import ../rules/night { still_time }
 import ./lessons { ReplayControls }
+import ./tools
 
 pub view Controls() {
   <div class="controls">
@@ -22,6 +23,7 @@ pub view Controls() {
 // On a phone, she may have scrolled down to read the instructions.
 fn start() {
   game.start()
+  tools.clear_message()
   Window.scroll("html", 0, 0)
 }
 

@@ -13,7 +13,7 @@ pub view Tools() {
       class="ghost icon share"
       aria-label="Copy a link to this ride"
       data-tip="Copy a link to this ride"
-      on.click={await copy_link()}
+      on.click={copy_link()}
     >
       <Icon name={icons.link}/>
     </button>
@@ -30,12 +30,28 @@ pub view Tools() {
   </div>
 }
 
-fn copy_link() {
+// Only a toast with a button goes when its action stops. So these never pile up, and a ride can
+// begin without one.
+action copy_link() {
+  restart if running
+
   page = window.location.origin + window.location.pathname
   link = "{page}?night={game.level.number()}&town={game.seed}"
-  if (await Copier.put(link)) is :copied {
-    toasts.show("Copied. Whoever opens the link gets this town and this route.", kind: :success)
+  _ = if (await Copier.put(link)) is :copied {
+    await toasts.show_with_button(
+      "Copied. Whoever opens the link gets this town and this route.",
+      "OK",
+      kind: :success,
+      duration: 5s,
+    )
   } else {
-    toasts.show("This browser wouldn’t copy it. The link is {link}", kind: :error, duration: 0s)
+    await toasts.show_with_button(
+      "This browser wouldn’t copy it. The link is {link}",
+      "OK",
+      kind: :error,
+      duration: 0s,
+    )
   }
 }
+
+pub fn clear_message() { copy_link.stop() }
