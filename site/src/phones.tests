@@ -1,5 +1,7 @@
 // On a phone, all that she needs has to be in view without scrolling.
-import test_tabs { BrowserTab, css, open_blank_tab, wait }
+import test_tabs { BoundingBox, BrowserTab, css, open_blank_tab, wait }
+import ./playing { play_town_25, tap_map }
+import ./rules/grid { Lane }
 
 with test_tabs
 
@@ -122,22 +124,33 @@ test "on any phone, a ride has the picture, the map and every button in view" {
   expect phone.shows_all_of(css("figcaption h2")) and phone.shows_all_of("Watch the replay")
 }
 
-fn Phone.expect_whole_ride(self) {
-  parts = [
-    css(".picture"),
-    css(".paper"),
-    css(".note"),
-    css(".controls"),
-    css(chosen_sketch),
-    "Mute",
-  ]
-  for i, part in parts {
-    expect @shows_all_of(part)
-    for other in parts[..i] {
-      expect not @tab.bounding_box(part).overlaps(@tab.bounding_box(other))
-    }
-  }
+fn is_inside(inner: BoundingBox, outer: BoundingBox) -> Bool {
+  outer.x <= inner.x
+    and inner.x + inner.width <= outer.x + outer.width
+    and outer.y <= inner.y
+    and inner.y + inner.height <= outer.y + outer.height
 }
+
+// These, the picture, the map and the buttons are all in view, and none is over another. The
+// picture has room for its words, and the map is large enough to tap.
+fn Phone.expect_whole(self, others: [Str]) {
+  (picture, map) = (@tab.bounding_box(css(".picture")), @tab.bounding_box(css(".paper")))
+  boxes = [picture, map, @tab.bounding_box(css(".controls"))]
+    + others.flat_map(it => @tab.bounding_boxes(it))
+  screen = BoundingBox { x: 0, y: 0, width: @width, height: @height }
+  for i, box in boxes {
+    expect is_inside(box, screen) and not boxes[..i].any(other => box.overlaps(other))
+  }
+
+  expect @tab.bounding_boxes(css("figcaption > *")).all(words => is_inside(words, picture))
+  expect map.width >= 240.0 and not @tab.overflows_horizontally(css("html, .controls, .note"))
+}
+
+fn Phone.expect_whole_ride(self) { @expect_whole([css(".note"), css(chosen_sketch), "Mute"]) }
+
+fn Phone.expect_whole_ending(self) { @expect_whole([css(".verdict li")]) }
+
+fn Phone.expect_whole_replay(self) { @expect_whole([]) }
 
 test "on any phone, nothing hides the chosen glimpse, Mute or the map, up to the replay" {
   set_time_limit(120s)
@@ -211,6 +224,42 @@ test "on any phone, a sleepy ride fits with its longest note, and so does its re
   wait(500ms)
   expect phone.shows_clear(css(".paper"))
   phone.expect_eight_nights()
+}
+
+// She has just settled, 6 seconds before the car stops.
+fn Phone.expect_whole_to_the_replay(self, crayon_star: Str) {
+  @expect_whole_ride()
+  wait(7500ms)
+  expect @tab.texts(css(".verdict li.earned")).has(crayon_star)
+  @expect_whole_ending()
+  @tab.click("Watch the replay")
+  @expect_whole_replay()
+}
+
+const short_phones = short_sizes + [(320, 568), (375, 553)]
+
+test "on a short phone, the buttons hide nothing of night 1, town 2" {
+  set_time_limit(120s)
+  (width, height) = each(short_phones)
+  phone = open_phone(width, height, town: 2, night: 1)
+  tab = phone.tab
+  tab.click("Shut your eyes")
+  wait(1s)
+  tab.press("space")
+  tap_map(tab, 0.7, 1)
+  phone.expect_whole_ride()
+  for _ in 0..4 { tab.press("n") }
+  wait(1s)
+  tab.press("s")
+  phone.expect_whole_to_the_replay("Your crayon line was right")
+}
+
+test "nor of night 6, town 25, with its longer words" {
+  set_time_limit(120s)
+  (width, height) = each(short_phones)
+  phone = open_phone(width, height, town: 25, night: 6)
+  play_town_25(phone.tab, [1, 4, 5], [(1, Lane(0, 0, :east)), (4, Lane(3, 0, :east))])
+  phone.expect_whole_to_the_replay("Your crayon line fit every clue")
 }
 
 const share = "Copy a link to this ride"
