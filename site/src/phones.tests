@@ -1,7 +1,9 @@
 // On a phone, all that she needs has to be in view without scrolling.
 import test_tabs { BoundingBox, BrowserTab, css, open_blank_tab, wait }
-import ./playing { play_town_25, tap_map }
+import ./art/sheet { Sheet }
+import ./playing { map_note, open_ride, play_town_25, start_known_ride, tap_map, tap_sheet }
 import ./rules/grid { Lane }
+import ./rules/planner { plan_ride }
 
 with test_tabs
 
@@ -260,6 +262,63 @@ test "nor of night 6, town 25, with its longer words" {
   phone = open_phone(width, height, town: 25, night: 6)
   play_town_25(phone.tab, [1, 4, 5], [(1, Lane(0, 0, :east)), (4, Lane(3, 0, :east))])
   phone.expect_whole_to_the_replay("Your crayon line fit every clue")
+}
+
+// Upright phones from the smallest up, with the heights on each side of where the layout changes.
+const upright_sizes: List<(Int, Int)> = [320, 360, 393, 430].flat_map(width => {
+  [454, 480, 512, 544, 545, 600, 640, 700, 783, 784, 932].map(height => (width, height))
+})
+
+fn on_each(screens: [(Int, Int)], tab: BrowserTab, check: fn(Phone)) {
+  for (width, height) in screens {
+    tab.resize(width, height)
+    check(Phone { tab, width: F64(width), height: F64(height) })
+  }
+}
+
+test "on every phone, a ride is whole with the longest note that there is" {
+  set_time_limit(120s)
+  (tab, paper) = (open_ride(:fireworks, 130), Sheet(plan_ride(:fireworks, 130).town))
+  for key in ["enter", "space", "n", "n", "n"] { tab.press(key) }
+  tap_sheet(tab, paper.along(Lane(2, 0, :east), 0.8))
+  tab.click(css("li:first-child .street-card"))
+  tap_sheet(tab, paper.along(Lane(3, 2, :north), 0.8))
+  tab.press(each("p", "s"))
+  expect map_note(tab).ends_with(
+    "Number 1, going north, would have a water tower on the left, open sky on the right, orange lamps, moon to the right. The turns don’t fit. The parts don’t meet."
+  )
+  on_each(sizes + upright_sizes, tab, phone => phone.expect_whole_ride())
+}
+
+test "on every phone, the ending is whole with the longest stars, and so is the replay" {
+  set_time_limit(120s)
+  tab = open_ride(:fireworks, 25)
+  play_town_25(tab, [4, 5], [(1, Lane(3, 3, :north)), (4, Lane(3, 0, :east))])
+  wait(7500ms)
+  expect tab.has_text(css(".verdict"), "fit every clue")
+  if each(true, false) {
+    on_each(sizes + upright_sizes, tab, phone => phone.expect_whole_ending())
+  } else {
+    tab.click("Watch the replay")
+    on_each(sizes + upright_sizes, tab, phone => phone.expect_whole_replay())
+  }
+}
+
+test "each other ending is whole too, even if she had scrolled down to her cards" {
+  set_time_limit(120s)
+  (keys, headline) = each(
+    ("s", "giggles"),
+    ("n n n n space n", "porch light"),
+    ("n n n n n s", "eyes move"),
+    ("n n n n n", "Shoes on"),
+  )
+  tab = start_known_ride()
+  tab.resize(320, 454)
+  for key in keys.words() { tab.press(key) }
+  tab.scroll_by(css(".picture"), 0, 400)
+  wait(8s)
+  expect tab.has_text(css("figcaption h2"), headline)
+  on_each(short_sizes + sizes, tab, phone => phone.expect_whole_ending())
 }
 
 const share = "Copy a link to this ride"
