@@ -43,9 +43,13 @@ one for a correct crayon line. The browser keeps each night's best, and the link
   150, and is no hint.
 - The giggles end a ride in the back seat, and the other endings are at her house. When the car has
   stopped, a right line's car is parked beside it.
-- On a phone, a ride has the whole map, the buttons, the chosen card's sketch and Mute in view, and
-  the ending and the replay have their whole map clear. The title and the nights then go below.
-  Before the ride, the practice drive's map is next to its sky, and the instructions are below them.
+- The smallest screen is an upright phone of 320x454. On a phone, a ride has the picture, the map,
+  the note, the chosen card's sketch, Mute and the buttons in view without scrolling. The ending has
+  its words, the map, the three stars and the buttons, and the replay its picture, map and controls.
+  The picture and the map shrink to fit, but the map stays at least 240 pixels wide. The title and
+  the nights go below, and the page scrolls back to the top as the night ends.
+- Before the ride, the practice drive's map is next to its sky on a phone, and the instructions are
+  below them.
 
 ### Skipping
 
@@ -213,7 +217,7 @@ and nobody has heard them.
 | crayon_star.tests | Plays a sleepy ride that more than one line fits |
 | skips.tests | Plays rides with the Skip button |
 | endings.tests | Plays whole rides, for their endings and stars |
-| phones.tests | Plays a ride on small screens |
+| phones.tests, messages.tests | Play rides and copy links on small screens |
 
 A change to how towns are made would break every link, and the page tests, which play chosen towns.
 rules/planner.tests would notice, and window.tests and twins.tests have tests that say what their

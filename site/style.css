@@ -506,6 +506,7 @@ canvas {
   .paused { inset: 0.4rem 0.4rem auto auto; padding-inline: 0.5rem; font-size: 0.8rem; }
   .note { min-height: 2.4rem; font-size: 0.85rem; }
   .under-way .note { font-size: 0.8rem; }
+  .note > p { margin: 0; }
   .note button { flex-direction: column; gap: 0; padding: 0.2rem; font-size: 0.75rem; }
 
   /* After a nap the note can be a sentence longer, and needs the room once the crayon is put away. */
@@ -545,7 +546,45 @@ canvas {
   main:has(.welcome) figcaption { padding: 1rem 0.4rem 0.3rem; font-size: 0.8rem; }
 }
 
-/* A tall phone has room for them under the map, so the picture keeps its whole width. */
+/* After that, the picture and the map share the height that's left by the buttons and the longest
+   note, so the map holds still as the note changes. Both are 4 by 3, and --widths is the two widths
+   added up. They shrink together, except that the map keeps 240px, and the picture 13rem if it can. */
+@media (max-width: 46rem) and (orientation: portrait) {
+  main {
+    --reserved: 9.6rem;
+    --beside-picture: 0rem;
+    --widths: calc((100dvh - var(--reserved)) * 4 / 3);
+    --map: max(240px, min((var(--widths) + var(--beside-picture)) / 2, var(--widths) - 13rem));
+  }
+
+  main.under-way { --beside-picture: 5.9rem; }
+  main:not(:has(.welcome)) .paper { justify-self: center; width: min(100%, var(--map)); }
+
+  main:not(:has(.welcome)) .picture {
+    container-type: inline-size;
+    justify-self: center;
+    width: clamp(10rem, var(--widths) - var(--map), 100%);
+  }
+}
+
+/* The shortest phones give up some spacing too. */
+@media (max-width: 46rem) and (max-height: 34rem) and (orientation: portrait) {
+  main { --reserved: 7.85rem; row-gap: 0.25rem; padding-top: 0.25rem; }
+  .under-way .note { font-size: 0.75rem; line-height: 1.25; }
+  .verdict { row-gap: 0.1rem; font-size: 0.8rem; }
+  .verdict svg { width: 1.1rem; height: 1.1rem; }
+  .controls { padding-block: 0.25rem; }
+  .controls button { min-height: 2.75rem; }
+}
+
+/* A small picture has smaller words. */
+@container (max-width: 17rem) {
+  .picture figcaption { padding: 1rem 0.4rem 0.3rem; font-size: 0.8rem; }
+  .picture figcaption.outdoors { padding: 0.4rem 0.6rem 1rem; }
+  .picture h2 { font-size: 1rem; }
+}
+
+/* A tall phone has room for Mute and the glimpse under the map, so the picture keeps its whole width. */
 @media (max-width: 46rem) and (min-height: 49rem) {
   main.under-way {
     grid-template:

@@ -72,6 +72,9 @@ view EndControls() {
   // A press that was meant for "Settle down" mustn't skip the ending.
   live is_ready = game.idle_time >= 1000
 
+  // She may have scrolled down to her cards.
+  task show_ending { Window.scroll("html", 0, 0) }
+
   <button class="primary" disabled={not @is_ready} autofocus={@is_ready} on.click={open_replay()}>
     <Icon name={icons.history}/>
     "Watch the replay"
