@@ -206,7 +206,6 @@ proof fn line_follows_path(path: [Lane], town: Town, clues: [Clue], guess: Guess
   claim every i in 0..line.lanes.size { line.lanes[i] == path[line.first + i] }
 
   at = guess.leg - line.first
-  prove every i in at..line.lanes.size { line.lanes[i] == path[line.first + i] }
   prove every back in 0..=at { line.lanes[at - back] == path[guess.leg - back] }
 }
 
