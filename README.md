@@ -32,7 +32,8 @@ It's a web page written in Stet, whose pages are experimental. It has only been 
 
 There are eight nights, and every ride has a new town. Teddy helps on nights 1 and 6, and nights 4, 5
 and 8 have no moon. A ride earns a star for being carried, another if that left a peek to spare, and
-one for a correct crayon line. The browser keeps each night's best, and the link button shares a ride.
+one for her crayon line, which has to be the real route unless she woke from a nap (see below). The
+browser keeps each night's best, and the link button shares a ride.
 
 - A link always gives the same town, route and nap. It stays in the address until another ride is
   dealt. The message about copying it shows one at a time, keeps clear of the buttons, and goes when
@@ -115,14 +116,14 @@ rules the right values and shows their answers, and nothing proves that it never
   is the only one that fits, and it stays that way. On a sleepy night, at least one of them has to
   come after the nap.
 - Proved: if she peeks as the instructions say, only the car's place fits before the turn into our
-  street, and on it. If she saves her peeks or spaces them out, she may get there still in doubt.
+  street, and on it. That doesn't hold if she saves her peeks or spaces them out.
 - Proved: a ride ends the first time that it's on our street. Settling in that street's first five
   seconds always gets her carried in, unless she peeked there.
 - Proved: if she places any one street correctly, her crayon line is the true route so far, on that
   side of any nap. Tapping the true place of another street on that side keeps it right.
-- Only tested: that the search for such a route finds one with the night's number of peeks, the words
-  of the instructions, and that these add up to a win for a player who uses nothing but the map and
-  her clues.
+- Only tested: that the search for such a route finds one with the night's number of peeks, the
+  words of the instructions, and that these add up to a win for a player who uses nothing but the
+  map and her clues.
 
 **A sleepy ride is used only if its nap matters.** Even if she knew where she nodded off, the turns
 alone would leave at least two places on our street.
@@ -196,10 +197,10 @@ one on any street until they run out or she settles. Peeking and settling down l
 clock and her earlier peeks as they were. Recording a night loses no stars, and changes no other
 night's.
 
-The two stars for being carried, saving the stars, the controls, the layout, and drawing again after the browser wipes a
-canvas are only tested. So are the links and their messages, that the signal ticks only for left and right turns that
-she feels, and that no note starts while Mute is on. The tests read the notes that go to the speaker,
-and nobody has heard them.
+The two stars for being carried, saving the stars, the controls, the layout, and drawing again after
+the browser wipes a canvas are only tested. So are the links and their messages, that the signal
+ticks only for left and right turns that she feels, and that no note starts while Mute is on. The
+tests read the notes that go to the speaker, and nobody has heard them.
 
 ## Where things are
 

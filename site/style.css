@@ -546,9 +546,9 @@ canvas {
   main:has(.welcome) figcaption { padding: 1rem 0.4rem 0.3rem; font-size: 0.8rem; }
 }
 
-/* After that, the picture and the map share the height that's left by the buttons and the longest
-   note, so the map holds still as the note changes. Both are 4 by 3, and --widths is the two widths
-   added up. They shrink together, except that the map keeps 240px, and the picture 13rem if it can. */
+/* Once the ride begins, the picture and the map share the height that's left by the buttons and the
+   longest note, so the map holds still as the note changes. Both are 4 by 3, and --widths is their
+   widths added up. They shrink together, but the map keeps 240px, and the picture 13rem if it can. */
 @media (max-width: 46rem) and (orientation: portrait) {
   main {
     --reserved: 9.6rem;
@@ -584,7 +584,7 @@ canvas {
   .picture h2 { font-size: 1rem; }
 }
 
-/* A tall phone has room for Mute and the glimpse under the map, so the picture keeps its whole width. */
+/* A tall phone has room for Mute and the glimpse under the map, so the picture keeps its width. */
 @media (max-width: 46rem) and (min-height: 49rem) {
   main.under-way {
     grid-template:

@@ -7,5 +7,7 @@ pub port Copier {
 pub data BrowserCopier {}
 
 pub BrowserCopier is Copier {
-  fn put(self, text: Str) -> Copier.put { if await Clipboard.write(text) { :copied } else { :refused } }
+  fn put(self, text: Str) -> Copier.put {
+    if await Clipboard.write(text) { :copied } else { :refused }
+  }
 }

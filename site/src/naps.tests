@@ -51,11 +51,7 @@ const dashed: List<Bool> = [false, true, false, true, false]
 
 test "the instructions warn of the nap, on the sleepy nights alone" {
   tab = open_ride(:fireworks, 57)
-  for words in [
-    "sleep through one street",
-    "every street from waking",
-    "first two streets after",
-  ] {
+  for words in ["sleep through one street", "every street from waking", "first two streets after"] {
     expect tab.has_text(css(".welcome"), words)
   }
 
