@@ -90,6 +90,15 @@ doubt. No practice drive has a nap, but its caption warns of one.
   On the next it says how many places the nap left, and if she woke with no peek, that she should
   have kept one. It doesn't say that if the night ended before she woke.
 
+### Limits
+
+- S, N and P need a Latin keyboard layout. The buttons work with any.
+- High-contrast themes hide some things. A dark one turns the map's paper black, so the radio masts
+  all but vanish, and a light one leaves the current night's name cream on white.
+- During a ride, Space peeks whatever has the focus, so it won't press a focused button.
+- A caption can run ahead of the windows in a corner. A peek there names the new street, while the
+  windows take up to two seconds to leave the old one.
+
 ## The rules that it keeps
 
 A *street* runs from one junction to the next, and a *place* is a street and a direction. A place
