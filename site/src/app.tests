@@ -90,6 +90,22 @@ test "the car stops while the game is paused or hidden" {
   expect caption(tab) == "Street 2. The car turns left."
 }
 
+test "settling down ends a pause, and her eight seconds of keeping still begin then" {
+  set_time_limit(120s)
+  tab = start_known_ride()
+  wait(22s)
+  tab.press("p")
+  wait(5s)
+  expect tab.is_visible("Paused")
+  tab.press("s")
+  expect not tab.is_visible("Paused")
+  wait(7500ms)
+  expect tab.is_visible("Keeping still")
+  wait(500ms)
+  expect caption(tab)
+    == "You got the giggles | You settled down 1 street before ours, and couldn’t keep it up."
+}
+
 test "the page fits a phone, with the map and the buttons on one screen" {
   tab = open_known_ride()
   tab.resize(375, 667)

@@ -69,3 +69,11 @@ test "otherwise “Copied” stays for five seconds and a failure until it's clo
   wait(500ms)
   expect tab.count(css(".toast")) == 0
 }
+
+test "OK closes the message, and doesn't start the ride" {
+  tab = open_known_ride()
+  copy_link(tab, true)
+  tab.click("OK")
+  wait(500ms)
+  expect tab.count(css(".toast")) == 0 and tab.is_visible("Shut your eyes")
+}

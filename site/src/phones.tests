@@ -333,3 +333,32 @@ test "she can read that the link was copied, and start at once, which clears the
   tab.tap("Shut your eyes")
   expect tab.is_visible("Peek") and tab.count(css(".toast")) == 0
 }
+
+// The widths of the picture and the map: before the ride, during it, and after it.
+const widths_by_screen = [
+  ((320, 454), (213, 304), (198, 240), (198, 240)),
+  ((375, 553), (217, 310), (216, 310), (266, 266)),
+  ((375, 667), (274, 359), (265, 359), (342, 342)),
+  ((390, 844), (368, 368), (368, 368), (368, 368)),
+  ((844, 390), (411, 411), (316, 411), (411, 411)),
+  ((1366, 768), (631, 631), (631, 631), (631, 631)),
+]
+
+fn expect_widths(tab: BrowserTab, widths: (Int, Int)) {
+  expect (tab.bounding_box(css(".picture")).width - F64(widths.0)).abs() <= 1.0
+  expect (tab.bounding_box(css(".paper")).width - F64(widths.1)).abs() <= 1.0
+}
+
+test "on six screens, the picture and the map have their widths, from the start to the replay" {
+  set_time_limit(120s)
+  ((width, height), before, during, after) = each(widths_by_screen)
+  tab = open_phone(width, height, town: 2, night: 1).tab
+  expect_widths(tab, before)
+  tab.click("Shut your eyes")
+  expect_widths(tab, during)
+  tab.press("s")
+  wait(9500ms)
+  expect_widths(tab, after)
+  tab.click("Watch the replay")
+  expect_widths(tab, after)
+}

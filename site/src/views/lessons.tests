@@ -1,7 +1,8 @@
 import test_tabs { BrowserTab, css, wait }
 import ../art/sheet { Sheet, direction_of }
 import ../playing {
-  caption, colors_at, distance_from, map_note, mark_at, open_replay_of, seek, start_known_ride,
+  caption, chosen, colors_at, distance_from, map_note, mark_at, open_replay_of, seek,
+  start_known_ride,
 }
 import ../rules/planner { plan_ride }
 
@@ -84,6 +85,25 @@ test "the replay names the Z if she settled at 29 seconds" {
     "Green arrows still fit, rings are what a peek would have left, and Z is where you settled down.",
     "Green arrows still fit, and Z is where you settled down.",
   ]
+}
+
+test "the replay plays by itself, half as fast again as the ride" {
+  tab = open_replay_of(:grandma, 2)
+  wait(11s)
+  expect tab.value("Time in the replay") == "16500" and chosen(tab) == ["3"]
+}
+
+test "if the browser asks for reduced motion, the replay waits for Play" {
+  tab = start_known_ride()
+  tab.set_reduced_motion(true)
+  tab.press("s")
+  wait(12s)
+  tab.click("Watch the replay")
+  wait(11s)
+  expect tab.value("Time in the replay") == "0" and chosen(tab) == ["1"]
+  tab.click("Play")
+  wait(3s)
+  expect tab.value("Time in the replay") == "4500"
 }
 
 test "the replay stops at the end, and Play starts it again" {

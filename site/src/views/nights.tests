@@ -1,5 +1,5 @@
 import test_tabs { css, open_tab, wait }
-import ../playing { map_note, open_ride, start_known_ride, tap_map }
+import ../playing { caption, map_note, open_known_ride, open_ride, start_known_ride, tap_map }
 import ../rules/planner { plan_ride }
 
 with test_tabs
@@ -56,6 +56,29 @@ test "someone with stars on the first five nights keeps them, and is offered the
   tab.reload()
   expect tab.name_of(css(chosen)) == "Night 6, 0 stars"
   expect tab.is_visible("Night 1, 3 stars") and tab.is_visible("Night 5, 2 stars")
+}
+
+test "a ride that earns no stars leaves the night's three, even after a reload" {
+  tab = open_known_ride()
+  tab.store(:local, "nearly-home-stars", `{"best":{"grandma":3}}`)
+  tab.reload()
+  tab.set_frame_rate(2)
+  tab.click("Shut your eyes")
+  tab.press("s")
+  wait(9s)
+  expect tab.is_visible("You got the giggles") and tab.count(css(".verdict li.earned")) == 0
+  tab.reload()
+  expect tab.name_of(css(chosen)) == "Night 1, 3 stars"
+}
+
+test "a link that names no night gives its town on the first night that has no stars" {
+  tab = open_known_ride()
+  tab.store(:local, "nearly-home-stars", `{"best":{"grandma":1,"swimming":2}}`)
+  tab.visit(each("/?town=77", "/?night=3&town=77"))
+  expect tab.name_of(css(chosen)) == "Night 3, 0 stars"
+  tab.click("Shut your eyes")
+  tab.press("space")
+  expect caption(tab) == "You see poplars on both sides, blue lamps, moon to the left."
 }
 
 test "being carried on the fifth night leads to the sixth, and on the last to another ride" {

@@ -22,6 +22,27 @@ test "the map has each street in its lamps' color, and each sight on its own sid
   expect crayon_at(tab, 2.5, 1).a == 0
 }
 
+const teddy_helps = "Tonight Teddy helps, with a green arrow wherever the car could be."
+const moon_helps = "The moon stays in the east, so it tells you which way you’re going."
+const nothing_helps = "It’s cloudy, so there’s no moon to steer by."
+
+test "before the ride, the note gives the night's title, and what there is to steer by" {
+  tab = open_known_ride()
+  for (number, title, help) in [
+    (1, "Home from Grandma’s", teddy_helps),
+    (2, "After swimming", moon_helps),
+    (3, "The late film", moon_helps),
+    (4, "The wedding", nothing_helps),
+    (5, "Back from the seaside", nothing_helps),
+    (6, "After the fireworks", teddy_helps),
+    (7, "The long way from Auntie’s", moon_helps),
+    (8, "The last ferry", nothing_helps),
+  ] {
+    if number > 1 { tab.click("Night {number}, 0 stars") }
+    expect map_note(tab) == "{title}. A street’s color is the color of its lamps. {help}"
+  }
+}
+
 test "a tap places the latest glimpse, and her line follows the turns from there" {
   tab = start_known_ride()
   tab.press("space")
@@ -103,6 +124,18 @@ test "the arrow keys move the crayon" {
   tab.press("up")
   tab.press("left")
   expect map_note(tab).starts_with("Number 1, going west, would have a clock tower on the left")
+}
+
+test "an arrow key starts a line, turns it round, and does nothing where no street goes" {
+  tab = start_known_ride()
+  tab.press("up")
+  expect map_note(tab)
+    .starts_with("Number 1, going south, would have open sky on the left, our house on the right")
+  tab.press("up")
+  turned = map_note(tab)
+  expect turned.starts_with("Number 1, going north, would have our house on the left")
+  tab.press("left")
+  expect map_note(tab) == turned
 }
 
 test "a tap before the ride draws nothing" {
