@@ -1,3 +1,4 @@
+/* First comes the look of each part, and then the layout of each kind of screen. */
 @import "stet/look";
 
 @palette { color: #8d7be0 }
@@ -18,19 +19,11 @@ body {
   color: var(--cream);
 }
 
-/* The picture and the map are as large as they can be with everything still on the screen. */
 main {
+  --button-height: 3rem;
+
   display: grid;
-  grid-template:
-    "header header" auto
-    "picture map" auto
-    "controls note" minmax(3rem, auto)
-    "diary diary" auto
-    / minmax(0, 1fr) minmax(0, 1fr);
-  gap: 0.75rem 1.25rem;
-  width: min(100%, max(60rem, (100dvh - 17rem) * 8 / 3));
   margin: 0 auto;
-  padding: 0.75rem 1.25rem;
   background: none;
   outline: none;
 }
@@ -228,7 +221,7 @@ canvas {
 
 .controls {
   grid-area: controls;
-  container-type: inline-size;
+  container: buttons / inline-size;
   position: relative;
   display: flex;
   align-items: center;
@@ -237,7 +230,7 @@ canvas {
 
 .controls button {
   flex: 1 1 auto;
-  min-height: 3rem;
+  min-height: var(--button-height);
   font-size: 1.05rem;
   touch-action: manipulation;
 }
@@ -265,6 +258,28 @@ canvas {
 .controls small {
   color: inherit;
   font-weight: 400;
+}
+
+/* A ride's four buttons squeeze up before they wrap. Pause is as wide as Drive on, so that a skip
+   which ends a pause doesn't move Settle down under her finger. */
+.during-ride .controls {
+  flex-wrap: wrap;
+}
+
+@container buttons (width <= 33rem) {
+  .during-ride .controls button { gap: 0.3rem; padding-inline: 0.5rem; font-size: 0.95rem; }
+  .during-ride .controls button.ghost { flex: 0 0 6.25rem; }
+}
+
+@container buttons (width <= 27rem) {
+  .during-ride .controls button { padding-inline: 0.3rem; font-size: 0.9rem; }
+  .during-ride .controls button.skip { min-width: 3rem; }
+  .during-ride .controls button.ghost { flex-basis: 4.25rem; }
+  .during-ride .controls button svg { display: none; }
+}
+
+@container buttons (width <= 22rem) {
+  .controls button svg { display: none; }
 }
 
 .stillness {
@@ -425,7 +440,7 @@ canvas {
 .chosen {
   grid-area: chosen;
   z-index: 1;
-  display: none;
+  display: grid;
   align-self: start;
   padding-top: 0.15rem;
   border-radius: 8px;
@@ -446,9 +461,7 @@ canvas {
   aspect-ratio: 8 / 5;
 }
 
-/* A message keeps to the map's half of the screen, since the buttons are under the picture. */
 .toasts {
-  max-width: calc(50vw - 1.5rem);
   overflow-wrap: anywhere;
 }
 
@@ -464,35 +477,57 @@ canvas {
   .welcome kbd { display: none; }
 }
 
-/* On a narrow screen the map goes under the picture, and the buttons stay within a thumb's reach. */
-@media (max-width: 46rem), (max-height: 32rem) {
+/* ---- The layout ----
+
+   A screen is wide, stacked or sideways, and never two of those. Each has one block below, with its
+   grids and all of its widths. <main> has the class before-ride, during-ride or after-ride.
+
+   Widths are all worked out in one way. The picture and the map are 4 by 3, and should be as large
+   as they can be with everything in view. So a screen sets --reserved to the height that other
+   things need, and --room is the width that goes with the rest of the height. Side by side, each
+   can be that wide. Stacked, they share it. */
+main,
+.picture,
+.paper {
+  --room: calc((100dvh - var(--reserved)) * 4 / 3);
+}
+
+/* Wide: the picture and the map are side by side, with the title above and the cards below. */
+@media (width > 46rem) and (height > 32rem) {
   main {
-    /* The widest that leaves room for the buttons, and for the note and the cards as well. */
-    --with-buttons: calc((100dvh - 5.5rem) * 2 / 3 + 1rem);
-    --with-cards: calc((100dvh - 17rem) * 2 / 3);
+    --reserved: 17rem; /* The title, the buttons and a row of cards. */
 
-    grid-template: "picture" "map" "note" "diary" 1fr "header" "controls" / minmax(0, 1fr);
-    gap: 0.4rem;
-    width: min(100%, max(clamp(20rem, var(--with-buttons), 24rem), var(--with-cards)));
-    min-height: 100dvh;
-    padding: 0.4rem 0.5rem 0;
-  }
-
-  main:has(.welcome) {
-    grid-template: "header" "picture" "map" "note" "diary" 1fr "controls" / minmax(0, 1fr);
-  }
-
-  /* During a ride, the header is just Mute. That and the chosen glimpse go beside the picture. */
-  main.under-way {
     grid-template:
-      "picture header" 2.75rem "picture chosen" "map map" "note note" "diary diary" 1fr
-      "controls controls" / minmax(0, 1fr) 5.5rem;
+      "header header" auto
+      "picture map" auto
+      "controls note" minmax(var(--button-height), auto)
+      "diary diary" auto
+      / minmax(0, 1fr) minmax(0, 1fr);
+    gap: 0.75rem 1.25rem;
+    width: min(100%, max(60rem, 2 * var(--room)));
+    padding: 0.75rem 1.25rem;
   }
 
-  .under-way :is(hgroup, .nights, .share) { display: none; }
-  .under-way > header { justify-content: center; }
-  .under-way .picture figcaption { padding: 1rem 0.4rem 0.3rem; font-size: 0.8rem; }
-  .chosen { display: grid; }
+  /* The cards are in view, so the chosen one needs no copy. */
+  .chosen { display: none; }
+
+  /* A message keeps to the map's half of the screen, since the buttons are under the picture. */
+  .toasts { max-width: calc(50vw - 1.5rem); }
+}
+
+/* Stacked and sideways screens share these smaller parts. Nothing here sets a grid, or the width of
+   the picture or the map. */
+@media (width <= 46rem), (height <= 32rem) {
+  main {
+    --row-gap: 0.4rem;
+    --column-gap: 0.4rem;
+    --margin: 0.5rem;
+    --glimpse-column: 5.5rem; /* During a ride, this has Mute and the chosen glimpse. */
+
+    gap: var(--row-gap) var(--column-gap);
+    min-height: 100dvh;
+    padding: var(--row-gap) var(--margin) 0;
+  }
 
   h1 { font-size: 1.5rem; }
   main > header { column-gap: 0; }
@@ -501,29 +536,34 @@ canvas {
   .nights { order: 1; flex-basis: 100%; max-width: none; }
   .nights .stars { gap: 0; }
 
-  .picture figcaption { font-size: 0.95rem; }
+  /* During a ride, the header is just Mute. */
+  .during-ride :is(hgroup, .nights, .share) { display: none; }
+  .during-ride > header { justify-content: center; }
+
+  /* Setting --small-caption to 1 takes this much off the caption's padding and its type. */
+  .picture figcaption {
+    --small-caption: 0;
+
+    padding:
+      calc(1.6rem - 0.6rem * var(--small-caption))
+      calc(1rem - 0.6rem * var(--small-caption))
+      calc(0.6rem - 0.3rem * var(--small-caption));
+    font-size: calc(0.95rem - 0.15rem * var(--small-caption));
+  }
+
+  .during-ride .picture figcaption { --small-caption: 1; }
   .picture h2 { font-size: 1.3rem; }
   .paused { inset: 0.4rem 0.4rem auto auto; padding-inline: 0.5rem; font-size: 0.8rem; }
+
   .note { min-height: 2.4rem; font-size: 0.85rem; }
-  .under-way .note { font-size: 0.8rem; }
+  .during-ride .note { font-size: 0.8rem; }
   .note > p { margin: 0; }
   .note button { flex-direction: column; gap: 0; padding: 0.2rem; font-size: 0.75rem; }
 
   /* After a nap the note can be a sentence longer, and needs the room once the crayon is put away. */
   main:has(.slept) .note button:disabled { display: none; }
 
-  .controls {
-    position: sticky;
-    bottom: 0;
-    z-index: 1;
-    gap: 0.4rem;
-    margin-inline: -0.5rem;
-    padding: 0.4rem 0.5rem;
-    background: var(--night);
-  }
-
-  .toasts { --toasts-inset: auto 0.5rem 4.25rem auto; max-width: calc(100vw - 1rem); }
-
+  .controls { z-index: 1; gap: 0.4rem; }
   .controls button { padding-inline: 0.5rem; font-size: 0.95rem; white-space: nowrap; }
   .controls button.ghost { flex: 0 0 auto; }
 
@@ -534,104 +574,134 @@ canvas {
   .turn svg { width: 1.3rem; height: 1.3rem; }
   .sketch { width: 6.4rem; }
   .tally { font-size: 0.7rem; }
+
+  /* A message stays above a row of buttons at the bottom of the screen. */
+  .toasts { --toasts-inset: auto var(--margin) 4.25rem auto; }
 }
 
-/* The practice drive's sky gives up some width, to be in view with its map and the title. */
-@media (max-width: 46rem) and (orientation: portrait) {
-  main:has(.welcome) .picture {
-    justify-self: center;
-    width: clamp(70%, (100dvh - 12rem) * 4 / 3 - 100%, 100%);
-  }
-
-  main:has(.welcome) figcaption { padding: 1rem 0.4rem 0.3rem; font-size: 0.8rem; }
-}
-
-/* Once the ride begins, the picture and the map share the height that's left by the buttons and the
-   longest note, so the map holds still as the note changes. Both are 4 by 3, and --widths is their
-   widths added up. They shrink together, but the map keeps 240px, and the picture 13rem if it can. */
-@media (max-width: 46rem) and (orientation: portrait) {
+/* Stacked: on an upright phone, or in a narrow window that's too tall to count as sideways, the map
+   goes under the picture, and the buttons stay within a thumb's reach. */
+@media (width <= 46rem) and (orientation: portrait), (width <= 46rem) and (height > 32rem) {
   main {
-    --reserved: 9.6rem;
-    --beside-picture: 0rem;
-    --widths: calc((100dvh - var(--reserved)) * 4 / 3);
-    --map: max(240px, min((var(--widths) + var(--beside-picture)) / 2, var(--widths) - 13rem));
+    --reserved: 5.5rem; /* The buttons and the gaps. */
+
+    width: min(100%, clamp(20rem, var(--room) / 2 + 2 * var(--margin), 24rem));
   }
 
-  main.under-way { --beside-picture: 5.9rem; }
-  main:not(:has(.welcome)) .paper { justify-self: center; width: min(100%, var(--map)); }
-
-  main:not(:has(.welcome)) .picture {
-    container-type: inline-size;
-    justify-self: center;
-    width: clamp(10rem, var(--widths) - var(--map), 100%);
+  .before-ride {
+    grid-template: "header" "picture" "map" "note" "diary" 1fr "controls" / minmax(0, 1fr);
   }
-}
 
-/* The shortest phones give up some spacing too. */
-@media (max-width: 46rem) and (max-height: 34rem) and (orientation: portrait) {
-  main { --reserved: 7.85rem; row-gap: 0.25rem; padding-top: 0.25rem; }
-  .under-way .note { font-size: 0.75rem; line-height: 1.25; }
-  .verdict { row-gap: 0.1rem; font-size: 0.8rem; }
-  .verdict svg { width: 1.1rem; height: 1.1rem; }
-  .controls { padding-block: 0.25rem; }
-  .controls button { min-height: 2.75rem; }
-}
-
-/* A small picture has smaller words. */
-@container (max-width: 17rem) {
-  .picture figcaption { padding: 1rem 0.4rem 0.3rem; font-size: 0.8rem; }
-  .picture figcaption.outdoors { padding: 0.4rem 0.6rem 1rem; }
-  .picture h2 { font-size: 1rem; }
-}
-
-/* A tall phone has room for Mute and the glimpse under the map, so the picture keeps its width. */
-@media (max-width: 46rem) and (min-height: 49rem) {
-  main.under-way {
+  .during-ride {
     grid-template:
-      "picture picture" "map map" "note chosen" "note header" "diary diary" 1fr
-      "controls controls" / minmax(0, 1fr) 5.5rem;
+      "picture header" 2.75rem "picture chosen" "map map" "note note" "diary diary" 1fr
+      "controls controls" / minmax(0, 1fr) var(--glimpse-column);
+  }
+
+  .after-ride {
+    grid-template: "picture" "map" "note" "diary" 1fr "header" "controls" / minmax(0, 1fr);
+  }
+
+  .controls {
+    position: sticky;
+    bottom: 0;
+    margin-inline: calc(-1 * var(--margin));
+    padding: var(--row-gap) var(--margin);
+    background: var(--night);
+  }
+
+  .toasts { max-width: calc(100vw - 2 * var(--margin)); }
+
+  /* In a narrow window, the picture and the map fill their places. On an upright phone, the map
+     takes its share of the room, and the picture gets the rest. */
+  @media (orientation: portrait) {
+    .picture,
+    .paper { justify-self: center; }
+
+    .paper { width: min(100%, var(--map-width)); }
+    .picture { width: clamp(var(--least-picture), var(--room) - var(--map-width), 100%); }
+
+    /* The practice drive's sky gives way, to be in view with all of its map and the title. */
+    .before-ride :is(.picture, .paper) {
+      --reserved: 12rem; /* The title, the nights and the button. */
+      --map-width: 100%;
+      --least-picture: 70%;
+    }
+
+    .before-ride .picture figcaption { --small-caption: 1; }
+
+    /* Once the ride begins, they shrink together. The map keeps 240px, and the picture 13rem if it
+       can. The longest note always has room, so the map holds still as the note changes. */
+    :is(.during-ride, .after-ride) :is(.picture, .paper) {
+      /* There's a gap above the picture, the map and the note, and one on each side of the buttons. */
+      --reserved: calc(var(--longest-note) + var(--button-height) + 5 * var(--row-gap));
+      --even-share: calc((var(--room) + var(--beside-picture)) / 2);
+      --map-width: max(240px, min(var(--even-share), var(--room) - 13rem));
+      --least-picture: 10rem;
+    }
+
+    main { --longest-note: 4.6rem; } /* Four lines, and a little to spare. */
+    .during-ride { --beside-picture: calc(var(--glimpse-column) + var(--column-gap)); }
+    .after-ride { --beside-picture: 0rem; }
+
+    /* A small picture has smaller words at the ending and in the replay too. */
+    .after-ride .picture { container: picture / inline-size; }
+
+    @container picture (width <= 17rem) {
+      .picture figcaption { --small-caption: 1; }
+      .picture figcaption.outdoors { padding: 0.4rem 0.6rem 1rem; }
+      .picture h2 { font-size: 1rem; }
+    }
+
+    /* A short phone has tighter spacing, and smaller words under the map. */
+    @media (height <= 34rem) {
+      main { --row-gap: 0.25rem; --button-height: 2.75rem; --longest-note: 3.85rem; }
+      .during-ride .note { font-size: 0.75rem; line-height: 1.25; }
+      .verdict { row-gap: 0.1rem; font-size: 0.8rem; }
+      .verdict svg { width: 1.1rem; height: 1.1rem; }
+    }
+
+    /* A tall phone has room for Mute and the glimpse under the map, so the picture is as wide as
+       the map. The page grows past 24rem only once the cards are in view as well. */
+    @media (height >= 49rem) {
+      main {
+        --reserved: 17rem; /* The note, the cards and the buttons. */
+
+        width: min(100%, max(24rem, var(--room) / 2));
+      }
+
+      .during-ride {
+        grid-template:
+          "picture picture" "map map" "note chosen" "note header" "diary diary" 1fr
+          "controls controls" / minmax(0, 1fr) var(--glimpse-column);
+      }
+    }
   }
 }
 
-/* Held sideways, a phone has room for just the picture, the map and the buttons, so they go first. */
-@media (max-height: 32rem) and (orientation: landscape) {
-  main,
-  main:has(.welcome) {
+/* Sideways: a phone has room for just the picture, the map and the buttons, so they go first. */
+@media (height <= 32rem) and (orientation: landscape) {
+  main {
+    --reserved: 4.5rem; /* The buttons and the gaps. */
+
+    width: min(100%, max(38rem, 2 * var(--room) + var(--column-gap) + 2 * var(--margin)));
+  }
+
+  .before-ride,
+  .after-ride {
     grid-template:
       "picture map" "controls note" "diary diary" 1fr "header header"
       / minmax(0, 1fr) minmax(0, 1fr);
-    width: min(100%, max(38rem, (100dvh - 4.5rem) * 8 / 3 + 1.4rem));
   }
 
   /* The map keeps its half of the screen. */
-  main.under-way {
+  .during-ride {
     grid-template:
       "picture header map" 2.75rem "picture chosen map" "controls controls map" "note note map"
-      "diary diary diary" 1fr / minmax(0, 1fr) 5.5rem calc(50% - 0.2rem);
+      "diary diary diary" 1fr
+      / minmax(0, 1fr) var(--glimpse-column) calc((100% - var(--column-gap)) / 2);
   }
 
-  .controls { position: relative; align-self: start; margin: 0; padding: 0; background: none; }
-  .toasts { max-width: calc(50vw - 1rem); }
-}
-
-/* A ride's four buttons squeeze up before they wrap. Pause is as wide as Drive on, so that a skip
-   which ends a pause doesn't move Settle down under her finger. */
-.under-way .controls {
-  flex-wrap: wrap;
-}
-
-@container (max-width: 33rem) {
-  .under-way .controls button { gap: 0.3rem; padding-inline: 0.5rem; font-size: 0.95rem; }
-  .under-way .controls button.ghost { flex: 0 0 6.25rem; }
-}
-
-@container (max-width: 27rem) {
-  .under-way .controls button { padding-inline: 0.3rem; font-size: 0.9rem; }
-  .under-way .controls button.skip { min-width: 3rem; }
-  .under-way .controls button.ghost { flex-basis: 4.25rem; }
-  .under-way .controls button svg { display: none; }
-}
-
-@container (max-width: 22rem) {
-  .controls button svg { display: none; }
+  .controls { align-self: start; }
+  .toasts { max-width: calc(50vw - 2 * var(--margin)); }
 }

@@ -2,7 +2,7 @@ import site
 import widgets/shortcuts { Command }
 import widgets/toasts
 import ./copier { BrowserCopier, Copier }
-import ./game
+import ./game { Phase }
 import ./rules/grid { Heading }
 import ./speaker { Speaker, WebAudio }
 import ./views/controls { Controls }
@@ -49,8 +49,15 @@ fn hear_key(event: KeyEvent) {
   }
 }
 
+// style.css lays the page out by these.
+table stage_of(phase: Phase) -> Literal {
+  :waiting            => "before-ride"
+  :riding or :paused  => "during-ride"
+  :home or :replaying => "after-ride"
+}
+
 view Page() {
-  <main class="dark" class.under-way={game.is_under_way} on.keydown={hear_key(event)}>
+  <main class="dark {stage_of(game.phase)}" on.keydown={hear_key(event)}>
     <header>
       <hgroup>
         <h1>"Nearly Home, Eyes Shut"</h1>
