@@ -1,10 +1,10 @@
 import test_tabs { css, wait }
-import ./playing { caption, open_known_ride, start_known_ride }
+import ./playing { caption, open_ride, start_ride }
 
 with test_tabs
 
 test "the car waits until she shuts her eyes" {
-  tab = open_known_ride()
+  tab = open_ride(:grandma, 2)
   wait(8s)
   tab.click("Shut your eyes")
   expect caption(tab) == "You wake up somewhere in town, and keep your eyes shut."
@@ -12,7 +12,7 @@ test "the car waits until she shuts her eyes" {
 
 test "she feels each turn, and is carried in if she settles on our street" {
   set_time_limit(120s)
-  tab = start_known_ride()
+  tab = start_ride(:grandma, 2)
   wait(8s)
   expect caption(tab) == "Street 2. The car turns left."
   wait(21s)
@@ -25,7 +25,7 @@ test "she feels each turn, and is carried in if she settles on our street" {
 }
 
 test "settling too soon ends in giggles, eight seconds later" {
-  tab = start_known_ride()
+  tab = start_ride(:grandma, 2)
   wait(8s)
   tab.press("s")
   wait(7s)
@@ -37,7 +37,7 @@ test "settling too soon ends in giggles, eight seconds later" {
 
 test "the gravel is too late a warning, and a late click doesn't skip the ending" {
   set_time_limit(120s)
-  tab = start_known_ride()
+  tab = start_ride(:grandma, 2)
   wait(34s)
   expect caption(tab) == "Gravel under the wheels. This is the driveway!"
   tab.click("Settle down")
@@ -50,7 +50,7 @@ test "the gravel is too late a warning, and a late click doesn't skip the ending
 }
 
 test "each street takes one peek, however often she asks, until there are none" {
-  tab = start_known_ride()
+  tab = start_ride(:grandma, 2)
   tab.click("Peek")
   tab.press("space")
   expect caption(tab) == "You see open sky on the left, pines on the right, blue lamps, moon ahead."
@@ -65,7 +65,7 @@ test "each street takes one peek, however often she asks, until there are none" 
 }
 
 test "holding Space, or double-clicking to start, spends no extra peeks" {
-  tab = open_known_ride()
+  tab = open_ride(:grandma, 2)
   tab.double_click("Shut your eyes")
   expect tab.is_visible("3 left") and tab.is_visible("Settle down")
   tab.key_down("space")
@@ -76,7 +76,7 @@ test "holding Space, or double-clicking to start, spends no extra peeks" {
 }
 
 test "the car stops while the game is paused or hidden" {
-  tab = start_known_ride()
+  tab = start_ride(:grandma, 2)
   tab.press("p")
   wait(8s)
   tab.click("Drive on")
@@ -92,7 +92,7 @@ test "the car stops while the game is paused or hidden" {
 
 test "settling down ends a pause, and her eight seconds of keeping still begin then" {
   set_time_limit(120s)
-  tab = start_known_ride()
+  tab = start_ride(:grandma, 2)
   wait(22s)
   tab.press("p")
   wait(5s)
@@ -107,7 +107,7 @@ test "settling down ends a pause, and her eight seconds of keeping still begin t
 }
 
 test "the page fits a phone, with the map and the buttons on one screen" {
-  tab = open_known_ride()
+  tab = open_ride(:grandma, 2)
   tab.resize(375, 667)
   expect not tab.overflows_horizontally(css("html"))
   tab.click("Shut your eyes")
@@ -117,7 +117,7 @@ test "the page fits a phone, with the map and the buttons on one screen" {
 }
 
 test "on a phone, the map doesn't cover the starting button" {
-  tab = open_known_ride()
+  tab = open_ride(:grandma, 2)
   tab.resize(390, 800)
   tab.point_at("Shut your eyes", 100, 20)
   tab.pointer_down()
@@ -126,7 +126,7 @@ test "on a phone, the map doesn't cover the starting button" {
 }
 
 test "Space peeks, and doesn't also press the button that was last clicked" {
-  tab = start_known_ride()
+  tab = start_ride(:grandma, 2)
   tab.click("Pause")
   expect tab.is_visible("Paused")
   tab.press("space")
@@ -135,12 +135,12 @@ test "Space peeks, and doesn't also press the button that was last clicked" {
 
 test "a ride that she never settles in ends with her awake" {
   set_time_limit(120s)
-  tab = start_known_ride()
+  tab = start_ride(:grandma, 2)
   wait(36s)
   expect caption(tab) == "“We’re home. Shoes on!” | The car stopped before you had settled down."
 }
 
 test "pressing things at random breaks nothing" {
   set_time_limit(120s)
-  start_known_ride().run_random_steps(60)
+  start_ride(:grandma, 2).run_random_steps(60)
 }

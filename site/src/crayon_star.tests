@@ -1,7 +1,10 @@
 // The crayon star on a sleepy night, when the clues don't tell where she was before the nap.
+//
+// These play night 6, town 25. She sleeps through number 3, ours is number 8, and the car stops at
+// 56 seconds.
 import test_tabs { BrowserTab, css, wait }
 import ./art/sheet { Sheet }
-import ./playing { colors_at, map_note, open_ride, play_town_25 }
+import ./playing { colors_at, map_note, play_to_street, stars_of, start_ride }
 import ./rules/grid { Lane }
 import ./rules/planner { plan_ride }
 
@@ -16,25 +19,23 @@ const right = "Your crayon line was right"
 const fitting = "Your crayon line fit every clue"
 const thrifty = "Carried, with a peek to spare"
 
-fn settled(peeks: [Int], placings: [(Int, Lane)]) -> BrowserTab {
-  tab = open_ride(:fireworks, 25)
-  play_town_25(tab, peeks, placings)
-  tab
-}
+const no_crayon_star = css(".verdict li:nth-child(2)", text: "Not earned: {right}")
 
-fn expect_stars(tab: BrowserTab, earned: List<Text>) {
-  wait(6s)
-  expect tab.texts(css(".verdict li.earned")) == earned
-  if not earned.has(right) and not earned.has(fitting) {
-    expect tab.texts(css(".verdict li:nth-child(2)")) == ["Not earned: {right}"]
-  }
+// She settles at 50 seconds, on our street.
+fn settled(peeks: [Int], placings: [(Int, Lane)]) -> BrowserTab {
+  tab = start_ride(:fireworks, 25)
+  play_to_street(tab, 8, peeks, placings: placings)
+  wait(1s)
+  tab.press("s")
+  tab
 }
 
 test "two lines that no clue tells apart both earn the star, and it's kept" {
   set_time_limit(120s)
   (first, words) = each((other_first, fitting), (true_first, right))
   tab = settled([1, 4, 5], [first, true_fourth])
-  expect_stars(tab, [carried, words])
+  wait(6s)
+  expect stars_of(tab) == [carried, words]
 
   // The map shows her line beside the car's.
   paper = Sheet(plan_ride(:fireworks, 25).town)
@@ -49,12 +50,15 @@ test "a line with a windmill where she saw poplars earns nothing, though its par
   set_time_limit(120s)
   tab = settled([1, 2, 4], [other_first, true_fourth])
   expect not map_note(tab).contains("don’t")
-  expect_stars(tab, [carried])
+  wait(6s)
+  expect stars_of(tab) == [carried] and tab.is_visible(no_crayon_star)
 }
 
 test "with no peek before the nap, a line that keeps to the streets and meets is enough" {
   set_time_limit(120s)
-  expect_stars(settled([4, 5], [(1, Lane(3, 3, :north)), true_fourth]), [carried, fitting, thrifty])
+  tab = settled([4, 5], [(1, Lane(3, 3, :north)), true_fourth])
+  wait(6s)
+  expect stars_of(tab) == [carried, fitting, thrifty]
 }
 
 test "but not if its parts don't meet, it begins off the streets, or it has no first part" {
@@ -66,10 +70,13 @@ test "but not if its parts don't meet, it begins off the streets, or it has no f
   )
   tab = settled([4, 5], placings)
   expect map_note(tab).contains("don’t meet") == do_miss
-  expect_stars(tab, [carried, thrifty])
+  wait(6s)
+  expect stars_of(tab) == [carried, thrifty] and tab.is_visible(no_crayon_star)
 }
 
 test "the part after the nap has to be the real route" {
   set_time_limit(120s)
-  expect_stars(settled([1, 4, 5], [true_first, (4, Lane(1, 0, :east))]), [carried])
+  tab = settled([1, 4, 5], [true_first, (4, Lane(1, 0, :east))])
+  wait(6s)
+  expect stars_of(tab) == [carried] and tab.is_visible(no_crayon_star)
 }

@@ -1,21 +1,16 @@
-// Plays whole rides, to see what each way of playing earns. On the known ride, our street begins at
-// 28 seconds, the gravel comes after 33, and the car stops at 35.
+// Plays whole rides, to see what each way of playing earns. On night 1, town 2, our street begins
+// at 28 seconds, the gravel comes after 33, and the car stops at 35.
 import test_tabs { BrowserTab, css, wait }
-import ./playing { caption, map_note, mark_at, open_ride, start_known_ride, tap_map }
+import ./playing { caption, map_note, mark_at, stars_of, start_ride, tap_map }
 
 with test_tabs
-
-fn stars_of(tab: BrowserTab) -> List<Text> {
-  expect tab.count(css(".verdict li")) == 3
-  tab.texts(css(".verdict li.earned"))
-}
 
 const caught =
   "Caught by the porch light | You peeked on our own street, and Dad saw your eyes shine."
 
 test "a peek on our street gives her away, though a line that she drew earlier keeps its star" {
   set_time_limit(120s)
-  tab = start_known_ride()
+  tab = start_ride(:grandma, 2)
   wait(3s)
   tap_map(tab, 0.7, 1)
   wait(26s)
@@ -30,7 +25,7 @@ test "a peek on our street gives her away, though a line that she drew earlier k
 
 test "a peek on the street before ours is safe, though her eyes are still closing at the corner" {
   set_time_limit(120s)
-  tab = start_known_ride()
+  tab = start_ride(:grandma, 2)
   wait(27_500ms)
   tab.press("space")
   expect tab.is_visible("2 left")
@@ -44,8 +39,7 @@ test "settling at 32.5 seconds wins a ride of five streets, and not one of six" 
   set_time_limit(120s)
   (seed, time_left, ending) =
     each((2, 2500ms, "Carried all the way to bed"), (0, 8s, "You got the giggles"))
-  tab = open_ride(:grandma, seed)
-  tab.click("Shut your eyes")
+  tab = start_ride(:grandma, seed)
   wait(32_500ms)
   tab.press("s")
   wait(time_left - 500ms)
@@ -58,7 +52,7 @@ const put_away = "Your crayon is put away."
 
 test "once she has seen our house, a tap on our street draws nothing" {
   set_time_limit(120s)
-  tab = start_known_ride()
+  tab = start_ride(:grandma, 2)
   wait(29s)
   tab.press("space")
   wait(500ms)
@@ -72,7 +66,7 @@ test "once she has seen our house, a tap on our street draws nothing" {
 
 test "on the gravel, a tap on our street draws nothing" {
   set_time_limit(120s)
-  tab = start_known_ride()
+  tab = start_ride(:grandma, 2)
   wait(33s)
   expect map_note(tab).starts_with("Tap the street") and tab.count(css(".drawable")) == 1
   wait(1s)
@@ -88,7 +82,7 @@ test "on the gravel, a tap on our street draws nothing" {
 
 test "once she has settled, a tap, an arrow key and Rub out leave her line as it is" {
   set_time_limit(120s)
-  tab = start_known_ride()
+  tab = start_ride(:grandma, 2)
   tab.press("space")
   wait(3s)
   tap_map(tab, 0.7, 1)

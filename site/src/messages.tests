@@ -2,7 +2,7 @@
 import test_tabs { BrowserTab, css, wait }
 import ./copier { Copier }
 import ./phones { Phone, short_sizes, sizes }
-import ./playing { open_known_ride }
+import ./playing { open_ride, start_ride }
 
 type FakeCopier {}
 
@@ -35,7 +35,7 @@ fn expect_buttons_clear(tab: BrowserTab, does_work: Bool) {
 test "on any screen, the message is whole, and clear of the start, ending and replay buttons" {
   set_time_limit(120s)
   (does_work, phase) = (each(true, false), each("start", "ending", "replay"))
-  tab = open_known_ride()
+  tab = open_ride(:grandma, 2)
   if phase != "start" {
     for key in ["enter", "s"] { tab.press(key) }
     wait(10s)
@@ -49,7 +49,7 @@ test "on any screen, the message is whole, and clear of the start, ending and re
 }
 
 test "every message goes when a ride starts, and doesn't come back" {
-  tab = open_known_ride()
+  tab = open_ride(:grandma, 2)
   for does_work in each([true, true], [false, false], [false, true]) { copy_link(tab, does_work) }
   tab.press_in("Shut your eyes", "enter")
   expect tab.is_visible("Peek") and tab.count(css(".toast")) == 0
@@ -59,8 +59,7 @@ test "every message goes when a ride starts, and doesn't come back" {
 
 test "otherwise “Copied” stays for five seconds and a failure until it's closed, even in a ride" {
   does_work = each(true, false)
-  tab = open_known_ride()
-  tab.click("Shut your eyes")
+  tab = start_ride(:grandma, 2)
   copy_link(tab, does_work)
   wait(4s)
   expect tab.count(css(".toast")) == 1
@@ -71,7 +70,7 @@ test "otherwise “Copied” stays for five seconds and a failure until it's clo
 }
 
 test "OK closes the message, and doesn't start the ride" {
-  tab = open_known_ride()
+  tab = open_ride(:grandma, 2)
   copy_link(tab, true)
   tab.click("OK")
   wait(500ms)

@@ -12,7 +12,8 @@ import test_tabs { BrowserTab, css, wait }
 import ./art/point { Point }
 import ./art/sheet { Sheet, direction_of }
 import ./playing {
-  caption, cards, chosen, colors_at, distance_from, map_note, open_ride, seek, tap_sheet,
+  caption, cards, chosen, colors_at, distance_from, map_note, open_ride, seek, stars_of, start_ride,
+  tap_sheet,
 }
 import ./rules/grid { Lane }
 import ./rules/planner { plan_ride }
@@ -25,15 +26,7 @@ const first_street = Lane(1, 2, :east)
 const slept_street = Lane(3, 1, :north)
 const fifth_street = Lane(3, 0, :east)
 
-fn start_ride() -> BrowserTab {
-  tab = open_ride(:fireworks, 57)
-  tab.click("Shut your eyes")
-  tab
-}
-
 fn place(tab: BrowserTab, lane: Lane) { tap_sheet(tab, paper.along(lane, 0.8)) }
-
-fn stars_of(tab: BrowserTab) -> List<Text> { tab.texts(css(".verdict li.earned")) }
 
 fn shows_dream(tab: BrowserTab) -> Bool {
   distance_from(colors_at(tab, ".picture canvas", [Point(460, 122)])[0], "#bfe3fa") < 10.0
@@ -61,7 +54,7 @@ test "the instructions warn of the nap, on the sleepy nights alone" {
 
 test "from 20 seconds until 30 she dreams, and can pause but not peek or settle" {
   set_time_limit(120s)
-  tab = start_ride()
+  tab = start_ride(:fireworks, 57)
   wait(19_500ms)
   tab.press("space")
   expect caption(tab).starts_with("You see wires on the left")
@@ -84,7 +77,7 @@ test "from 20 seconds until 30 she dreams, and can pause but not peek or settle"
 
 test "Pause and the crayon work in her sleep, on the street where she nodded off" {
   set_time_limit(120s)
-  tab = start_ride()
+  tab = start_ride(:fireworks, 57)
   wait(29s)
   tab.click("Pause")
   wait(3s)
@@ -100,7 +93,7 @@ test "Pause and the crayon work in her sleep, on the street where she nodded off
 
 test "if she settles at 15 seconds she giggles at 23, and the first part earns its star" {
   set_time_limit(120s)
-  tab = start_ride()
+  tab = start_ride(:fireworks, 57)
   place(tab, first_street)
   wait(15s)
   tab.press("s")
@@ -115,7 +108,7 @@ test "if she settles at 15 seconds she giggles at 23, and the first part earns i
 test "both parts earn three stars, with the slept street dashed, and the second alone earns two" {
   set_time_limit(120s)
   has_first_part = each(true, false)
-  tab = start_ride()
+  tab = start_ride(:fireworks, 57)
   tab.press("space")
   if has_first_part { place(tab, first_street) }
   wait(30s)
@@ -131,7 +124,7 @@ test "both parts earn three stars, with the slept street dashed, and the second 
 
 test "a tap, an arrow key and Rub out act only on the chosen card's part" {
   set_time_limit(120s)
-  tab = start_ride()
+  tab = start_ride(:fireworks, 57)
   place(tab, first_street)
   wait(30s)
   tab.press("p")
@@ -182,7 +175,7 @@ fn pause_and_see_arrows(tab: BrowserTab) -> Set<Lane> {
 
 test "with no peek left for afterward, Teddy spreads out, and the replay says to keep one" {
   set_time_limit(120s)
-  tab = start_ride()
+  tab = start_ride(:fireworks, 57)
   for _ in 0..3 {
     tab.press("space")
     wait(7s)

@@ -3,7 +3,7 @@ import test_tabs { BrowserTab, TestColor, css, wait }
 import ./art/point { Point }
 import ./art/shapes { Crayon }
 import ./art/sheet { Sheet }
-import ./playing { colors_at, distance_from, open_replay_of, open_ride, seed_of }
+import ./playing { colors_at, distance_from, open_replay_of, open_ride, seed_of, start_ride }
 import ./rules/grid { Heading, Lane }
 import ./rules/level { Level }
 import ./rules/planner { plan_ride }
@@ -164,8 +164,7 @@ test "each card's sketch is of its own glimpse, during the ride and in the repla
   set_time_limit(120s)
   (level, seed, legs) = each(outings)
   ride = plan_ride(level, seed)
-  tab = open_ride(level, seed)
-  tab.click("Shut your eyes")
+  tab = start_ride(level, seed)
   wait(1s)
   for leg in 0..=legs[legs.size - 1] {
     if leg > 0 { wait(7s) }

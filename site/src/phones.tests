@@ -1,7 +1,7 @@
 // On a phone, all that she needs has to be in view without scrolling.
 import test_tabs { BoundingBox, BrowserTab, css, open_blank_tab, wait }
 import ./art/sheet { Sheet }
-import ./playing { map_note, open_ride, play_town_25, start_known_ride, tap_map, tap_sheet }
+import ./playing { map_note, open_ride, play_to_street, stars_of, start_ride, tap_map, tap_sheet }
 import ./rules/grid { Lane }
 import ./rules/planner { plan_ride }
 
@@ -232,7 +232,7 @@ test "on any phone, a sleepy ride fits with its longest note, and so does its re
 fn Phone.expect_whole_to_the_replay(self, crayon_star: Str) {
   @expect_whole_ride()
   wait(7500ms)
-  expect @tab.texts(css(".verdict li.earned")).has(crayon_star)
+  expect stars_of(@tab).has(crayon_star)
   @expect_whole_ending()
   @tab.click("Watch the replay")
   @expect_whole_replay()
@@ -260,7 +260,12 @@ test "nor of night 6, town 25, with its longer words" {
   set_time_limit(120s)
   (width, height) = each(short_phones)
   phone = open_phone(width, height, town: 25, night: 6)
-  play_town_25(phone.tab, [1, 4, 5], [(1, Lane(0, 0, :east)), (4, Lane(3, 0, :east))])
+  phone.tab.click("Shut your eyes")
+  play_to_street(phone.tab, 8, [1, 4, 5], placings: [
+    (1, Lane(0, 0, :east)), (4, Lane(3, 0, :east)),
+  ])
+  wait(1s)
+  phone.tab.press("s")
   phone.expect_whole_to_the_replay("Your crayon line fit every clue")
 }
 
@@ -292,8 +297,10 @@ test "on every phone, a ride is whole with the longest note that there is" {
 
 test "on every phone, the ending is whole with the longest stars, and so is the replay" {
   set_time_limit(120s)
-  tab = open_ride(:fireworks, 25)
-  play_town_25(tab, [4, 5], [(1, Lane(3, 3, :north)), (4, Lane(3, 0, :east))])
+  tab = start_ride(:fireworks, 25)
+  play_to_street(tab, 8, [4, 5], placings: [(1, Lane(3, 3, :north)), (4, Lane(3, 0, :east))])
+  wait(1s)
+  tab.press("s")
   wait(7500ms)
   expect tab.has_text(css(".verdict"), "fit every clue")
   if each(true, false) {
@@ -312,7 +319,7 @@ test "each other ending is whole too, even if she had scrolled down to her cards
     ("n n n n n s", "eyes move"),
     ("n n n n n", "Shoes on"),
   )
-  tab = start_known_ride()
+  tab = start_ride(:grandma, 2)
   tab.resize(320, 454)
   for key in keys.words() { tab.press(key) }
   tab.scroll_by(css(".picture"), 0, 400)

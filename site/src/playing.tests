@@ -1,4 +1,5 @@
-// The page tests play this ride, which was read off its map by hand. It takes 35 seconds.
+// The page tests' helpers. Most of those tests play night 1, town 2, which was read off its map by
+// hand. It takes 35 seconds.
 //
 //   1. East from (0,1), with pines on the right. So has the street that goes east from (2,2).
 //   2. Left, and north between poplars.
@@ -11,14 +12,12 @@ import ./art/sheet { Sheet }
 import ./rules/grid { Lane }
 import ./rules/level { Level }
 import ./rules/planner { plan_ride }
+import ./rules/ride { Ride }
 
-pub fn open_known_ride() -> BrowserTab { open_ride(:grandma, 2) }
-
-pub fn start_known_ride() -> BrowserTab {
-  tab = open_known_ride()
-  tab.click("Shut your eyes")
-  tab
-}
+// Two towns of night 4, and two of night 8, whose rides seem the same to her. The shorter ride of
+// each pair comes first, and twins.tests checks what they share.
+pub const twin_seeds = [1176, 1987]
+pub const sleepy_twin_seeds = [413, 772]
 
 pub fn open_ride(level: Level, seed: Int) -> BrowserTab {
   tab = open_tab("/?night={level.number()}&town={seed}")
@@ -26,10 +25,36 @@ pub fn open_ride(level: Level, seed: Int) -> BrowserTab {
   tab
 }
 
-// She settles down at once, so the replay comes eight seconds later, and has the whole route.
-pub fn open_replay_of(level: Level, seed: Int) -> BrowserTab {
+pub fn start_ride(level: Level, seed: Int) -> BrowserTab {
   tab = open_ride(level, seed)
   tab.click("Shut your eyes")
+  tab
+}
+
+// Skips from the first street to this one. On the way, and when she gets there, she peeks on the
+// streets that have these numbers, and places these on the map.
+pub fn play_to_street(tab: BrowserTab, last: Int, peeks: [Int], placings: [(Int, Lane)] = []) {
+  for number in 1..=last {
+    if number > 1 { tab.press("n") }
+    if peeks.has(number) { tab.press("space") }
+    for (placed, lane) in placings {
+      if placed != number { continue }
+      tab.click(css("li:nth-child({number}) .street-card"))
+      tap_sheet(tab, Sheet(ride_in(tab).town).along(lane, 0.8))
+    }
+  }
+}
+
+// The ride that the tab's address asks for.
+fn ride_in(tab: BrowserTab) -> Ride {
+  numbers = tab.address().split('&').list().filter_map(part => part.cut('=').1?.to_int())
+  [night, seed] = numbers[..] else panic("the address has a night and a town")
+  plan_ride(Level.numbered(night) else panic("there's such a night"), seed)
+}
+
+// She settles down at once, so the replay comes eight seconds later, and has the whole route.
+pub fn open_replay_of(level: Level, seed: Int) -> BrowserTab {
+  tab = start_ride(level, seed)
   tab.press("s")
   wait(12s)
   tab.click("Watch the replay")
@@ -46,6 +71,12 @@ pub fn caption(tab: BrowserTab) -> Text { tab.texts(css("figcaption > *")).join(
 pub fn cards(tab: BrowserTab) -> List<Text> { tab.texts(css(".turn span")) }
 
 pub fn chosen(tab: BrowserTab) -> List<Text> { tab.texts(css(".street-card[aria-pressed=true] b")) }
+
+// The words of the stars that she earned, of the three that an ending lists.
+pub fn stars_of(tab: BrowserTab) -> List<Text> {
+  expect tab.count(css(".verdict li")) == 3
+  tab.texts(css(".verdict li.earned"))
+}
 
 // Where a place on this town's grid is on the map's canvas. A street is 188 of its 800 units long.
 pub fn on_map(tab: BrowserTab, x: F64, y: F64) -> (F64, F64) {
@@ -89,27 +120,6 @@ pub fn tap_sheet(tab: BrowserTab, point: Point) {
   tab.point_at(css(".paper"), point.x * scale, point.y * scale)
   tab.pointer_down()
   tab.pointer_up()
-}
-
-// Plays night 6, town 25 until our street, where she settles at 50 seconds and is carried in at 56.
-// She sleeps through number 3. The car goes east from (1,1) on number 1, and from (3,0) on
-// number 4.
-pub fn play_town_25(tab: BrowserTab, peeks: [Int], placings: [(Int, Lane)]) {
-  paper = Sheet(plan_ride(:fireworks, 25).town)
-  tab.click("Shut your eyes")
-  for number in 1..=7 {
-    if peeks.has(number) { tab.press("space") }
-    for (placed, lane) in placings {
-      if placed != number { continue }
-      tab.click(css("li:nth-child({number}) .street-card"))
-      tap_sheet(tab, paper.along(lane, 0.8))
-    }
-
-    tab.press("n")
-  }
-
-  wait(1s)
-  tab.press("s")
 }
 
 // How far a pixel is from a color such as "#ffab45", with `share` of another mixed in.

@@ -1,18 +1,11 @@
-// Plays rides with the Skip button. playing.tests describes the known ride.
+// Plays rides with the Skip button. playing.tests describes night 1, town 2.
 import test_tabs { BrowserTab, css, role, wait }
 import ./playing {
-  caption, cards, chosen, map_note, mark_at, open_known_ride, open_ride, seek, start_known_ride,
-  tap_map,
+  caption, cards, chosen, map_note, mark_at, open_ride, seek, stars_of, start_ride, tap_map,
 }
 import ./rules/level { Level }
 
 with test_tabs
-
-fn start_ride(level: Level, seed: Int) -> BrowserTab {
-  tab = open_ride(level, seed)
-  tab.click("Shut your eyes")
-  tab
-}
 
 // Waits, and checks that the caption changes just as the wait ends.
 fn expect_caption_after(tab: BrowserTab, time: Duration, words: Str) {
@@ -23,12 +16,12 @@ fn expect_caption_after(tab: BrowserTab, time: Duration, words: Str) {
 }
 
 test "the instructions mention Skip and its key" {
-  tab = open_known_ride()
+  tab = open_ride(:grandma, 2)
   expect tab.has_text(css(".welcome"), "Skip") and tab.texts(css(".welcome kbd")).has("N")
 }
 
 test "N takes her from 1 second to 7, and from there to 14, for no peek" {
-  tab = start_known_ride()
+  tab = start_ride(:grandma, 2)
   wait(1s)
   tab.press("n")
   expect caption(tab) == "Street 2. The car turns left." and cards(tab) == ["woke", "left"]
@@ -40,7 +33,7 @@ test "N takes her from 1 second to 7, and from there to 14, for no peek" {
 
 test "holding N, or Enter on the button, skips once" {
   key = each("n", "enter")
-  tab = start_known_ride()
+  tab = start_ride(:grandma, 2)
   wait(1s)
   tab.focus("Skip")
   tab.key_down(key)
@@ -56,7 +49,7 @@ test "holding N, or Enter on the button, skips once" {
 
 test "her line follows four skips, and she's carried in with three stars" {
   set_time_limit(120s)
-  tab = start_known_ride()
+  tab = start_ride(:grandma, 2)
   wait(1s)
   tab.press("space")
   tap_map(tab, 0.7, 1)
@@ -73,7 +66,7 @@ test "her line follows four skips, and she's carried in with three stars" {
   wait(6s)
   expect caption(tab)
     == "Carried all the way to bed | You settled down 6.0 seconds before the car stopped."
-  expect tab.count(css(".verdict li.earned")) == 3
+  expect stars_of(tab).size == 3
 }
 
 // She peeks at 8 seconds and pauses at 9, and gets to 14 one way or the other. It returns what the
@@ -162,7 +155,7 @@ test "a skip stops as she nods off, and the next as she wakes" {
 }
 
 test "on our street Skip looks as it does on any other, and lands too late to settle" {
-  tab = start_known_ride()
+  tab = start_ride(:grandma, 2)
   for _ in 0..5 {
     expect tab.is_enabled("Skip")
     tab.click("Skip")

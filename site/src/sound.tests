@@ -1,5 +1,5 @@
 import test_tabs { BrowserTab, wait }
-import ./playing { open_known_ride, open_ride }
+import ./playing { open_ride, sleepy_twin_seeds, twin_seeds }
 import ./rules/level { Level }
 
 type FakeSpeaker {}
@@ -31,7 +31,7 @@ fn listen(tab: BrowserTab, keys: [(Int, Str)], end: Int) -> List<(Int, Note)> {
 // twins.tests says what these rides share. Only the first is on our street from 35 seconds.
 test "until the driveway, the twin rides sound the same" {
   set_time_limit(120s)
-  twins = [1176, 1987].map(seed => {
+  twins = twin_seeds.map(seed => {
     tab = open_ride(:wedding, seed)
     heard = listen(tab, [(28_500, "space"), (38_000, "s")], 40_000)
     tab.close()
@@ -47,7 +47,7 @@ test "until the driveway, the twin rides sound the same" {
 // twins.tests has these too. They take different turns while she sleeps.
 test "until a felt turn differs, the sleepy twins sound the same" {
   set_time_limit(120s)
-  twins = [413, 772].map(seed => {
+  twins = sleepy_twin_seeds.map(seed => {
     tab = open_ride(:ferry, seed)
     heard = listen(tab, [(23_000, "space")], 34_500)
     tab.close()
@@ -72,7 +72,7 @@ test "the signal ticks six times for a left or a right turn, and at no other tim
 test "with Mute on, a ride and its ending play no note" {
   set_time_limit(120s)
   wants_quiet = each(true, false)
-  tab = open_known_ride()
+  tab = open_ride(:grandma, 2)
   if wants_quiet { tab.click("Mute") }
   pitches = listen(tab, [(29_000, "s")], 45_000).map(it => it.1.pitch)
   expect tab.is_visible("Carried all the way to bed")

@@ -6,7 +6,7 @@ import ./art/eyelids { are_eyes_open }
 import ./art/overlay { ride_marks }
 import ./art/point { Point }
 import ./art/sheet { Sheet }
-import ./playing { colors_at, open_ride, tap_sheet }
+import ./playing { colors_at, sleepy_twin_seeds, start_ride, tap_sheet, twin_seeds }
 import ./rules/grid { Lane }
 import ./rules/guess { Guess }
 import ./rules/night { Night }
@@ -15,9 +15,9 @@ import ./rules/route { turn_into }
 import ./rules/sample { parting_rides }
 import ./words { crayon_note, narration }
 
-// These are towns of the fourth night, which is cloudy. The first test says what they share.
-const short_seed = 1176
-const long_seed = 1987
+// The twins are towns of the fourth night, which is cloudy. The first test says what they share.
+const short_seed = twin_seeds[0]
+const long_seed = twin_seeds[1]
 const peeked = [false, false, false, false, true, false]
 const wrong_guess = Guess { leg: 4, lane: Lane(1, 3, :north) }
 
@@ -66,8 +66,7 @@ fn watch(seed: Int) -> List<Look> {
   places = routes.map(lane => sheet.along(lane, 0.5))
     + List.filled_by(25, i => sheet.along(wrong_guess.lane.after(:straight), F64(i) / 25.0))
 
-  tab = open_ride(:wedding, seed)
-  tab.click("Shut your eyes")
+  tab = start_ride(:wedding, seed)
   var looks = List<Look>()
   for now in 500..=40_000 by 500 {
     wait(500ms)
@@ -121,12 +120,11 @@ test "two cars that part only while she sleeps give the page the same things to 
   }
 }
 
-// These are towns of the last night, which is cloudy. She nods off at 13 seconds, and wakes at 23.
-// The turns that she feels are the same until 35.
-const sleepy_seeds = [413, 772]
-
+// The sleepy twins are towns of the last night, which is cloudy. She nods off at 13 seconds, and
+// wakes at 23. The turns that she feels are the same until 35.
 test "the sleepy twins give the same clues, though both of the turns that she misses differ" {
-  [short, long] = sleepy_seeds.map(seed => plan_ride(:ferry, seed))[..] else panic("there are two")
+  [short, long] =
+    sleepy_twin_seeds.map(seed => plan_ride(:ferry, seed))[..] else panic("there are two")
   expect (short.nap, long.nap) == (2, 2) and (short.route.size, long.route.size) == (6, 8)
   peeks = [false, false, false, true, false]
   expect short.clues(peeks) == long.clues(peeks)
@@ -142,10 +140,10 @@ test "the sleepy twins give the same clues, though both of the turns that she mi
 // She peeks as soon as she wakes. The looks are in both missed corners, and then through that peek.
 fn watch_nap(seed: Int) -> List<Look> {
   sheet = Sheet(plan_ride(:ferry, seed).town)
-  places =
-    sleepy_seeds.flat_map(it => plan_ride(:ferry, it).route).map(lane => sheet.along(lane, 0.5))
-  tab = open_ride(:ferry, seed)
-  tab.click("Shut your eyes")
+  places = sleepy_twin_seeds
+    .flat_map(it => plan_ride(:ferry, it).route)
+    .map(lane => sheet.along(lane, 0.5))
+  tab = start_ride(:ferry, seed)
   var looks = List<Look>()
   for now in 500..=34_500 by 500 {
     wait(500ms)
@@ -161,7 +159,7 @@ fn watch_nap(seed: Int) -> List<Look> {
 
 test "until a felt turn differs, nothing on the page tells the sleepy twins apart" with test_tabs {
   set_time_limit(5m)
-  (short, long) = (watch_nap(sleepy_seeds[0]), watch_nap(sleepy_seeds[1]))
+  (short, long) = (watch_nap(sleepy_twin_seeds[0]), watch_nap(sleepy_twin_seeds[1]))
   for i, look in short { expect look == long[i] }
 
   // There was something to compare: a dream and a glimpse.

@@ -1,5 +1,5 @@
 import test_tabs { BrowserTab, css, wait }
-import ../playing { caption, open_ride }
+import ../playing { caption, start_ride }
 
 // Lucide's corner-up-left, arrow-up and corner-up-right, by the stroke that makes each one's head.
 const arrowheads = [
@@ -20,9 +20,8 @@ test "a card's arrow and its word give the turn that the car took" with test_tab
   set_time_limit(120s)
 
   // On its map, this ride goes east, south, south, west and south.
-  tab = open_ride(:film, 1564)
+  tab = start_ride(:film, 1564)
   turns: List<Text> = ["right, right", "straight, straight", "right, right", "left, left"]
-  tab.click("Shut your eyes")
   wait(22s)
   expect caption(tab) == "Street 4. The car turns right."
   wait(7s)

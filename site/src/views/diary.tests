@@ -1,8 +1,8 @@
 import test_tabs { css, role, wait }
-import ../playing { start_known_ride }
+import ../playing { start_ride }
 
 test "the diary has every turn so far, and a sketch of each glimpse" with test_tabs {
-  tab = start_known_ride()
+  tab = start_ride(:grandma, 2)
   wait(17s)
   tab.press("space")
   wait(5s)

@@ -1,8 +1,7 @@
 import test_tabs { BrowserTab, css, wait }
 import ../art/sheet { Sheet, direction_of }
 import ../playing {
-  caption, chosen, colors_at, distance_from, map_note, mark_at, open_replay_of, seek,
-  start_known_ride,
+  caption, chosen, colors_at, distance_from, map_note, mark_at, open_replay_of, seek, start_ride,
 }
 import ../rules/planner { plan_ride }
 
@@ -10,7 +9,7 @@ with test_tabs
 
 // She peeks on the first street, and giggles on the second.
 fn open_replay() -> BrowserTab {
-  tab = start_known_ride()
+  tab = start_ride(:grandma, 2)
   tab.press("space")
   tab.press("s")
   wait(12s)
@@ -59,7 +58,7 @@ test "on a street that she missed, the map shows which places a peek would have 
 
 // She never peeks. These are the words under the map on the first street, and on ours.
 fn legends(does_settle: Bool) -> List<Text> {
-  tab = start_known_ride()
+  tab = start_ride(:grandma, 2)
   for _ in 0..4 { tab.press("n") }
   wait(1s)
   if does_settle { tab.press("s") }
@@ -94,7 +93,7 @@ test "the replay plays by itself, half as fast again as the ride" {
 }
 
 test "if the browser asks for reduced motion, the replay waits for Play" {
-  tab = start_known_ride()
+  tab = start_ride(:grandma, 2)
   tab.set_reduced_motion(true)
   tab.press("s")
   wait(12s)

@@ -1,5 +1,5 @@
 import test_tabs { css, open_tab, wait }
-import ../playing { caption, map_note, open_known_ride, open_ride, start_known_ride, tap_map }
+import ../playing { caption, map_note, open_ride, stars_of, start_ride, tap_map }
 import ../rules/planner { plan_ride }
 
 with test_tabs
@@ -8,13 +8,13 @@ const chosen = ".nights [aria-pressed=true]"
 
 test "a perfect night earns three stars, which are kept, and leads to the next" {
   set_time_limit(120s)
-  tab = start_known_ride()
+  tab = start_ride(:grandma, 2)
   tab.press("space")
   tap_map(tab, 0.7, 1)
   wait(29s)
   tab.press("s")
   wait(8s)
-  expect tab.count(css(".verdict li.earned")) == 3
+  expect stars_of(tab).size == 3
   tab.click("Next night")
   expect tab.name_of(css(chosen)) == "Night 2, 0 stars"
 
@@ -23,20 +23,20 @@ test "a perfect night earns three stars, which are kept, and leads to the next" 
 }
 
 test "a right line earns its star even if she giggles" {
-  tab = start_known_ride()
+  tab = start_ride(:grandma, 2)
   tap_map(tab, 0.7, 1)
   tab.press("s")
   wait(12s)
-  expect tab.texts(css(".verdict li.earned")) == ["Your crayon line was right"]
+  expect stars_of(tab) == ["Your crayon line was right"]
 
   // The line can't be changed once the night is over.
   tap_map(tab, 2.5, 0)
   tab.press("up")
-  expect tab.count(css(".verdict li.earned")) == 1 and tab.is_visible("Another ride")
+  expect stars_of(tab).size == 1 and tab.is_visible("Another ride")
 }
 
 test "choosing a night in the middle of a ride starts afresh" {
-  tab = start_known_ride()
+  tab = start_ride(:grandma, 2)
   wait(8s)
   tab.press("space")
   tap_map(tab, 0.7, 1)
@@ -59,20 +59,20 @@ test "someone with stars on the first five nights keeps them, and is offered the
 }
 
 test "a ride that earns no stars leaves the night's three, even after a reload" {
-  tab = open_known_ride()
+  tab = open_ride(:grandma, 2)
   tab.store(:local, "nearly-home-stars", `{"best":{"grandma":3}}`)
   tab.reload()
   tab.set_frame_rate(2)
   tab.click("Shut your eyes")
   tab.press("s")
   wait(9s)
-  expect tab.is_visible("You got the giggles") and tab.count(css(".verdict li.earned")) == 0
+  expect tab.is_visible("You got the giggles") and stars_of(tab).is_empty()
   tab.reload()
   expect tab.name_of(css(chosen)) == "Night 1, 3 stars"
 }
 
 test "a link that names no night gives its town on the first night that has no stars" {
-  tab = open_known_ride()
+  tab = open_ride(:grandma, 2)
   tab.store(:local, "nearly-home-stars", `{"best":{"grandma":1,"swimming":2}}`)
   tab.visit(each("/?town=77", "/?night=3&town=77"))
   expect tab.name_of(css(chosen)) == "Night 3, 0 stars"
@@ -87,8 +87,7 @@ test "being carried on the fifth night leads to the sixth, and on the last to an
     (Level.seaside, "Next night", "Night 6, 0 stars"),
     (Level.ferry, "Another ride", "Night 8, 2 stars"),
   )
-  tab = open_ride(level, 413)
-  tab.click("Shut your eyes")
+  tab = start_ride(level, 413)
   wait(7s * plan_ride(level, 413).route.size - 5s)
   tab.press("s")
   wait(7s)

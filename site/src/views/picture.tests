@@ -1,6 +1,6 @@
 import test_tabs { BrowserTab, TestColor, css, wait }
 import ../art/sheet { Sheet }
-import ../playing { colors_at, open_ride, start_known_ride }
+import ../playing { colors_at, start_ride }
 import ../rules/planner { plan_ride }
 
 with test_tabs
@@ -21,7 +21,7 @@ fn shows_her_face(tab: BrowserTab) -> Bool {
 }
 
 test "a peek on the third street shows the clock tower on the left, until the corner" {
-  tab = start_known_ride()
+  tab = start_ride(:grandma, 2)
   wait(17s)
   expect shows_her_face(tab)
   tab.press("space")
@@ -39,7 +39,7 @@ test "a peek on the third street shows the clock tower on the left, until the co
 }
 
 test "a peek just before a corner still opens her eyes" {
-  tab = start_known_ride()
+  tab = start_ride(:grandma, 2)
   wait(6500ms)
   tab.press("space")
   wait(1s)
@@ -47,7 +47,7 @@ test "a peek just before a corner still opens her eyes" {
 }
 
 test "settling down shuts her eyes in the middle of a peek" {
-  tab = start_known_ride()
+  tab = start_ride(:grandma, 2)
   tab.press("space")
   wait(1s)
   expect not shows_her_face(tab)
@@ -64,7 +64,7 @@ fn shows_her_carried(tab: BrowserTab) -> Bool {
 
 test "she goes up the path in Dad's arms if she seemed asleep" {
   set_time_limit(120s)
-  tab = start_known_ride()
+  tab = start_ride(:grandma, 2)
   wait(29s)
   tab.press("s")
   wait(14s)
@@ -72,7 +72,7 @@ test "she goes up the path in Dad's arms if she seemed asleep" {
 }
 
 test "after a giggle she isn't carried, and the replay shows the tower that she never reached" {
-  tab = start_known_ride()
+  tab = start_ride(:grandma, 2)
   tab.press("s")
   wait(18s)
   expect not shows_her_carried(tab)
@@ -86,8 +86,7 @@ test "after a giggle she isn't carried, and the replay shows the tower that she 
 fn shows_our_house(tab: BrowserTab) -> Bool { color_at(tab, 608, 165).g > 200 }
 
 test "she gets the giggles in the back seat, while the car is far from home" {
-  tab = open_ride(:film, 77)
-  tab.click("Shut your eyes")
+  tab = start_ride(:film, 77)
   wait(3s)
   tab.press("s")
   wait(8s)
@@ -110,7 +109,7 @@ test "each ending shows our house just if the car has got there" {
     (29s, "space", true),
     (1s, "space", true),
   )
-  tab = start_known_ride()
+  tab = start_ride(:grandma, 2)
   wait(time)
   tab.press(key)
   wait(36s - time)
@@ -131,8 +130,7 @@ test "with her eyes shut, she pictures the turn that the car has just taken" {
   set_time_limit(120s)
 
   // On its map, this ride goes east, south, south, west and south.
-  tab = open_ride(:film, 1564)
-  tab.click("Shut your eyes")
+  tab = start_ride(:film, 1564)
   wait(1500ms)
   expect arrows_over_her(tab).is_empty()
   for turn in ["right", "straight", "right", "left"] {
@@ -142,7 +140,7 @@ test "with her eyes shut, she pictures the turn that the car has just taken" {
 }
 
 test "after a skip, an open peek closes at the corner as usual" {
-  tab = start_known_ride()
+  tab = start_ride(:grandma, 2)
   tab.press("space")
   wait(1s)
   tab.press("n")
@@ -154,8 +152,7 @@ test "after a skip, an open peek closes at the corner as usual" {
 
 // Eyes that were still closing would see the moon, and so which way the car turned in her sleep.
 test "two quick skips through the nap don't bring an open peek with them" {
-  tab = open_ride(:fireworks, 11)
-  tab.click("Shut your eyes")
+  tab = start_ride(:fireworks, 11)
   for key in ["n", "n", "space"] { tab.press(key) }
   tab.set_frame_rate(10)
   wait(1s)

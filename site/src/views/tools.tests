@@ -1,5 +1,5 @@
 import test_tabs { BrowserTab, open_tab, wait }
-import ../playing { caption, open_known_ride, open_ride, seed_of }
+import ../playing { caption, open_ride, seed_of, start_ride }
 
 with test_tabs
 
@@ -11,7 +11,7 @@ fn first_glimpse(tab: BrowserTab) -> Text {
 }
 
 test "a copied link gives a friend the same ride" {
-  tab = open_known_ride()
+  tab = open_ride(:grandma, 2)
   tab.click("Night 3, 0 stars")
   tab.click("Copy a link to this ride")
   wait(1s)
@@ -32,8 +32,7 @@ test "a link gives its ride after a reload, until she chooses another" {
 test "the address keeps a link through its ride and replay, and every way onward drops it" {
   set_time_limit(120s)
   (settle_at, way) = each((1s, "Another ride"), (1s, "Night 1, 0 stars"), (28s, "Next night"))
-  tab = open_known_ride()
-  tab.click("Shut your eyes")
+  tab = start_ride(:grandma, 2)
   wait(settle_at)
   tab.press("s")
   wait(10s)
@@ -45,7 +44,7 @@ test "the address keeps a link through its ride and replay, and every way onward
 }
 
 test "muting lasts past a reload" {
-  tab = open_known_ride()
+  tab = open_ride(:grandma, 2)
   expect tab.attribute("Mute", "aria-pressed") == "false"
   tab.click("Mute")
   tab.reload()

@@ -1,5 +1,5 @@
 import test_tabs { BrowserTab, TestColor, css, role, wait }
-import ../playing { map_note, mark_at, on_map, open_known_ride, start_known_ride, tap_map }
+import ../playing { map_note, mark_at, on_map, open_ride, start_ride, tap_map }
 
 with test_tabs
 
@@ -9,7 +9,7 @@ fn crayon_at(tab: BrowserTab, x: F64, y: F64) -> TestColor {
 }
 
 test "the map has each street in its lamps' color, and each sight on its own side" {
-  tab = open_known_ride()
+  tab = open_ride(:grandma, 2)
   (first, third) = (crayon_at(tab, 0.5, 1), crayon_at(tab, 0.5, 0))
   expect first.b > first.r + 100 and third.r > third.b + 100
 
@@ -27,7 +27,7 @@ const moon_helps = "The moon stays in the east, so it tells you which way you’
 const nothing_helps = "It’s cloudy, so there’s no moon to steer by."
 
 test "before the ride, the note gives the night's title, and what there is to steer by" {
-  tab = open_known_ride()
+  tab = open_ride(:grandma, 2)
   for (number, title, help) in [
     (1, "Home from Grandma’s", teddy_helps),
     (2, "After swimming", moon_helps),
@@ -44,7 +44,7 @@ test "before the ride, the note gives the night's title, and what there is to st
 }
 
 test "a tap places the latest glimpse, and her line follows the turns from there" {
-  tab = start_known_ride()
+  tab = start_ride(:grandma, 2)
   tab.press("space")
   wait(13s)
   expect map_note(tab) == "Tap the street where you saw number 1. Tap it again to turn round."
@@ -61,7 +61,7 @@ test "a tap places the latest glimpse, and her line follows the turns from there
 }
 
 test "a second tap turns the guess round, and she's told if the turns don't fit" {
-  tab = start_known_ride()
+  tab = start_ride(:grandma, 2)
   tab.press("space")
   wait(8s)
   tap_map(tab, 1.7, 0)
@@ -72,7 +72,7 @@ test "a second tap turns the guess round, and she's told if the turns don't fit"
 }
 
 test "a second tap turns the guess round, even if a corner came between the two" {
-  tab = start_known_ride()
+  tab = start_ride(:grandma, 2)
   wait(6s)
   tap_map(tab, 0.3, 1)
   expect map_note(tab).starts_with("Number 1, going west")
@@ -87,7 +87,7 @@ test "a second tap turns the guess round, even if a corner came between the two"
 test "however she began her line, a corner doesn't change what her next tap or arrow does" {
   set_time_limit(120s)
   (beginning, next) = (each("peek", "card", "neither"), each("tap", "arrow"))
-  tab = start_known_ride()
+  tab = start_ride(:grandma, 2)
   if beginning == "peek" { tab.press("space") }
   if beginning == "card" { tab.click(css(".street-card")) }
   tap_map(tab, 0.7, 1)
@@ -98,7 +98,7 @@ test "however she began her line, a corner doesn't change what her next tap or a
 }
 
 test "tapping the street of a second peek doesn't spoil a line that's already right" {
-  tab = start_known_ride()
+  tab = start_ride(:grandma, 2)
   tab.press("space")
   tap_map(tab, 0.7, 1)
   wait(8s)
@@ -110,7 +110,7 @@ test "tapping the street of a second peek doesn't spoil a line that's already ri
 }
 
 test "a card chooses which street a tap is about" {
-  tab = start_known_ride()
+  tab = start_ride(:grandma, 2)
   wait(15s)
   expect map_note(tab).starts_with("Tap the street that you think is number 3.")
   tab.click(css("li:nth-child(2) .street-card"))
@@ -119,7 +119,7 @@ test "a card chooses which street a tap is about" {
 }
 
 test "the arrow keys move the crayon" {
-  tab = start_known_ride()
+  tab = start_ride(:grandma, 2)
   tap_map(tab, 0.7, 1)
   tab.press("up")
   tab.press("left")
@@ -127,7 +127,7 @@ test "the arrow keys move the crayon" {
 }
 
 test "an arrow key starts a line, turns it round, and does nothing where no street goes" {
-  tab = start_known_ride()
+  tab = start_ride(:grandma, 2)
   tab.press("up")
   expect map_note(tab)
     .starts_with("Number 1, going south, would have open sky on the left, our house on the right")
@@ -139,14 +139,14 @@ test "an arrow key starts a line, turns it round, and does nothing where no stre
 }
 
 test "a tap before the ride draws nothing" {
-  tab = open_known_ride()
+  tab = open_ride(:grandma, 2)
   tap_map(tab, 0.7, 1)
   tab.click("Shut your eyes")
   expect map_note(tab).starts_with("Tap the street")
 }
 
 test "on the first night, Teddy's arrows show where the car could be" {
-  tab = start_known_ride()
+  tab = start_ride(:grandma, 2)
   wait(2s)
   tab.press("p")
   wait(1s)
@@ -169,7 +169,7 @@ fn has_marks_across_middle(tab: BrowserTab) -> Bool {
 }
 
 test "on later nights, the map gives nothing away" {
-  tab = open_known_ride()
+  tab = open_ride(:grandma, 2)
   tab.click("Night 2, 0 stars")
   tab.click("Shut your eyes")
 
@@ -179,7 +179,7 @@ test "on later nights, the map gives nothing away" {
 }
 
 test "the real route shows only when the night is over" {
-  tab = start_known_ride()
+  tab = start_ride(:grandma, 2)
   tab.press("s")
   wait(7s)
   expect mark_at(tab, 0.6, 1) == "nothing"

@@ -1,6 +1,6 @@
 import test_tabs { BrowserTab, css, wait }
 import ../art/sheet { Sheet, direction_of }
-import ../playing { colors_at, distance_from, open_ride }
+import ../playing { colors_at, distance_from, open_ride, play_to_street }
 import ../rules/level { Level }
 import ../rules/planner { plan_ride }
 
@@ -25,18 +25,11 @@ test "each night gives the advice that works on it, and no other" {
   }
 }
 
-fn play_peeking_on(tab: BrowserTab, numbers: [Int]) {
-  tab.click("Shut your eyes")
-  for number in 1..=numbers[numbers.size - 1] {
-    if number > 1 { tab.press("n") }
-    if numbers.has(number) { tab.press("space") }
-  }
-}
-
 test "on night 1, town 215, peeking as she's told leaves Teddy one arrow" {
   tab = open_ride(:grandma, 215)
   expect tab.has_text(css(".welcome"), wakeful_advice)
-  play_peeking_on(tab, [1, 2])
+  tab.click("Shut your eyes")
+  play_to_street(tab, 2, [1, 2])
   wait(3s)
 
   ride = plan_ride(:grandma, 215)
@@ -50,7 +43,8 @@ test "on night 8, town 19, peeking as she's told leaves one place on number 5" {
   set_time_limit(120s)
   tab = open_ride(:ferry, 19)
   expect tab.has_text(css(".welcome"), sleepy_advice)
-  play_peeking_on(tab, [1, 4, 5])
+  tab.click("Shut your eyes")
+  play_to_street(tab, 5, [1, 4, 5])
   tab.press("s")
   wait(10s)
   tab.click("Watch the replay")
