@@ -1,7 +1,8 @@
 // Plays whole rides, to see what each way of playing earns. On night 1, town 2, our street begins
 // at 28 seconds, the gravel comes after 33, and the car stops at 35.
 import test_tabs { BrowserTab, css, wait }
-import ./playing { caption, map_note, mark_at, stars_of, start_ride, tap_map }
+import ./playing { caption, map_note, mark_at, stars_of, start_ride, tap_street }
+import ./rules/grid { Lane }
 
 with test_tabs
 
@@ -12,7 +13,7 @@ test "a peek on our street gives her away, though a line that she drew earlier k
   set_time_limit(120s)
   tab = start_ride(:grandma, 2)
   wait(3s)
-  tap_map(tab, 0.7, 1)
+  tap_street(tab, Lane(0, 1, :east))
   wait(26s)
   tab.press("space")
   wait(1s)
@@ -56,7 +57,7 @@ test "once she has seen our house, a tap on our street draws nothing" {
   wait(29s)
   tab.press("space")
   wait(500ms)
-  tap_map(tab, 0, 1.7)
+  tap_street(tab, Lane(0, 1, :south))
   wait(500ms)
   expect map_note(tab) == put_away and mark_at(tab, 0.6, 1) == "nothing"
   if each(true, false) { tab.press("s") }
@@ -71,7 +72,7 @@ test "on the gravel, a tap on our street draws nothing" {
   expect map_note(tab).starts_with("Tap the street") and tab.count(css(".drawable")) == 1
   wait(1s)
   tab.press("p")
-  tap_map(tab, 0, 1.7)
+  tap_street(tab, Lane(0, 1, :south))
   wait(500ms)
   expect mark_at(tab, 0.6, 1) == "nothing"
   expect map_note(tab) == put_away and tab.count(css(".drawable")) == 0
@@ -85,12 +86,12 @@ test "once she has settled, a tap, an arrow key and Rub out leave her line as it
   tab = start_ride(:grandma, 2)
   tab.press("space")
   wait(3s)
-  tap_map(tab, 0.7, 1)
+  tap_street(tab, Lane(0, 1, :east))
   wait(26s)
   note = map_note(tab)
   tab.press("s")
   wait(2s)
-  tap_map(tab, 1.7, 0)
+  tap_street(tab, Lane(1, 0, :east))
   tab.press("up")
   expect map_note(tab) == "{put_away} {note}" and tab.is_disabled("Rub out")
   wait(4500ms)

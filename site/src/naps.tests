@@ -10,23 +10,20 @@
 //   7. Straight on, to our house.
 import test_tabs { BrowserTab, css, wait }
 import ./art/point { Point }
-import ./art/sheet { Sheet, direction_of }
+import ./art/sheet { Sheet }
 import ./playing {
-  caption, cards, chosen, colors_at, distance_from, map_note, open_ride, seek, stars_of, start_ride,
-  tap_sheet,
+  arrows_of, caption, cards, chosen, colors_at, distance_from, map_note, open_ride, seek, stars_of,
+  start_ride, tap_street,
 }
 import ./rules/grid { Lane }
 import ./rules/planner { plan_ride }
 
 with test_tabs
 
-const town = plan_ride(:fireworks, 57).town
-const paper = Sheet(town)
+const paper = Sheet(plan_ride(:fireworks, 57).town)
 const first_street = Lane(1, 2, :east)
 const slept_street = Lane(3, 1, :north)
 const fifth_street = Lane(3, 0, :east)
-
-fn place(tab: BrowserTab, lane: Lane) { tap_sheet(tab, paper.along(lane, 0.8)) }
 
 fn shows_dream(tab: BrowserTab) -> Bool {
   distance_from(colors_at(tab, ".picture canvas", [Point(460, 122)])[0], "#bfe3fa") < 10.0
@@ -83,7 +80,7 @@ test "Pause and the crayon work in her sleep, on the street where she nodded off
   wait(3s)
   for key in ["space", "s"] { tab.press(key) }
   expect tab.is_visible("Paused") and shows_dream(tab) and chosen(tab) == ["3"]
-  place(tab, Lane(2, 1, :east))
+  tap_street(tab, Lane(2, 1, :east))
   expect map_note(tab).starts_with("Number 3, going east")
   tab.click("Drive on")
   wait(2s)
@@ -94,7 +91,7 @@ test "Pause and the crayon work in her sleep, on the street where she nodded off
 test "if she settles at 15 seconds she giggles at 23, and the first part earns its star" {
   set_time_limit(120s)
   tab = start_ride(:fireworks, 57)
-  place(tab, first_street)
+  tap_street(tab, first_street)
   wait(15s)
   tab.press("s")
   wait(3500ms)
@@ -110,10 +107,10 @@ test "both parts earn three stars, with the slept street dashed, and the second 
   has_first_part = each(true, false)
   tab = start_ride(:fireworks, 57)
   tab.press("space")
-  if has_first_part { place(tab, first_street) }
+  if has_first_part { tap_street(tab, first_street) }
   wait(30s)
   tab.press("space")
-  place(tab, fifth_street)
+  tap_street(tab, fifth_street)
   expect crayon_along(tab, slept_street) == dashed.map(it => it and has_first_part)
   wait(12_500ms)
   tab.press("s")
@@ -125,18 +122,18 @@ test "both parts earn three stars, with the slept street dashed, and the second 
 test "a tap, an arrow key and Rub out act only on the chosen card's part" {
   set_time_limit(120s)
   tab = start_ride(:fireworks, 57)
-  place(tab, first_street)
+  tap_street(tab, first_street)
   wait(30s)
   tab.press("p")
   expect not tab.is_visible("Rub out")
-  place(tab, Lane(3, 2, :east))
+  tap_street(tab, Lane(3, 2, :east))
   expect crayon_along(tab, Lane(3, 1, :south)) == dashed and not map_note(tab).contains("meet")
 
   // The arrow takes it too far away, and the tap would need a U-turn.
   tab.press("up")
   expect map_note(tab).starts_with("Number 5, going north")
     and map_note(tab).ends_with("don’t meet.")
-  place(tab, Lane(3, 0, :south))
+  tap_street(tab, Lane(3, 0, :south))
   expect map_note(tab).ends_with("The parts don’t meet.")
   expect not crayon_along(tab, Lane(3, 1, :south)).has(true)
 
@@ -144,7 +141,7 @@ test "a tap, an arrow key and Rub out act only on the chosen card's part" {
   expect map_note(tab).starts_with("Tap the street that you think is number 5.")
   expect not crayon_along(tab, first_street).has(false)
 
-  place(tab, fifth_street)
+  tap_street(tab, fifth_street)
   tab.click(css("li:nth-child(2) .street-card"))
   tab.click("Rub out")
   expect not crayon_along(tab, first_street).has(true)
@@ -152,23 +149,10 @@ test "a tap, an arrow key and Rub out act only on the chosen card's part" {
   expect map_note(tab).starts_with("Number 5, going east")
 }
 
-// The lanes that have one of Teddy's arrows, three seconds after a corner began.
-fn arrows(tab: BrowserTab) -> Set<Lane> {
-  lanes = town.streets.keys()
-  spots = lanes.map(lane => paper.along(lane, 0.3) + direction_of(lane.heading).to_right() * 3.0)
-  pixels = colors_at(tab, ".marks", spots)
-  var found = Set<Lane>()
-  for i, lane in lanes {
-    if distance_from(pixels[i], "#0a7a3c") < 30.0 { found.add(lane) }
-  }
-
-  found
-}
-
 fn pause_and_see_arrows(tab: BrowserTab) -> Set<Lane> {
   tab.press("p")
   wait(500ms)
-  found = arrows(tab)
+  found = arrows_of(tab)
   tab.press("p")
   found
 }

@@ -3,7 +3,9 @@ import test_tabs { BrowserTab, TestColor, css, wait }
 import ./art/point { Point }
 import ./art/shapes { Crayon }
 import ./art/sheet { Sheet }
-import ./playing { colors_at, distance_from, open_replay_of, open_ride, seed_of, start_ride }
+import ./playing {
+  colors_at, distance_from, map_canvas, open_replay_of, open_ride, seed_of, start_ride,
+}
 import ./rules/grid { Heading, Lane }
 import ./rules/level { Level }
 import ./rules/planner { plan_ride }
@@ -67,8 +69,6 @@ fn expect_streets(map: Paper, level: Level, town: Town) {
     }
   }
 }
-
-const map_canvas = ".paper canvas:first-child"
 
 fn map_of(level: Level, seed: Int) -> Paper {
   Paper { tab: open_ride(level, seed), canvas: map_canvas, width: 800 }

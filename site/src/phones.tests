@@ -1,9 +1,7 @@
 // On a phone, all that she needs has to be in view without scrolling.
 import test_tabs { BoundingBox, BrowserTab, css, open_blank_tab, wait }
-import ./art/sheet { Sheet }
-import ./playing { map_note, open_ride, play_to_street, stars_of, start_ride, tap_map, tap_sheet }
+import ./playing { map_note, open_ride, play_to_street, stars_of, start_ride, tap_street }
 import ./rules/grid { Lane }
-import ./rules/planner { plan_ride }
 
 with test_tabs
 
@@ -248,7 +246,7 @@ test "on a short phone, the buttons hide nothing of night 1, town 2" {
   tab.click("Shut your eyes")
   wait(1s)
   tab.press("space")
-  tap_map(tab, 0.7, 1)
+  tap_street(tab, Lane(0, 1, :east))
   phone.expect_whole_ride()
   for _ in 0..4 { tab.press("n") }
   wait(1s)
@@ -283,11 +281,11 @@ fn on_each(screens: [(Int, Int)], tab: BrowserTab, check: fn(Phone)) {
 
 test "on every phone, a ride is whole with the longest note that there is" {
   set_time_limit(120s)
-  (tab, paper) = (open_ride(:fireworks, 130), Sheet(plan_ride(:fireworks, 130).town))
+  tab = open_ride(:fireworks, 130)
   for key in ["enter", "space", "n", "n", "n"] { tab.press(key) }
-  tap_sheet(tab, paper.along(Lane(2, 0, :east), 0.8))
+  tap_street(tab, Lane(2, 0, :east))
   tab.click(css("li:first-child .street-card"))
-  tap_sheet(tab, paper.along(Lane(3, 2, :north), 0.8))
+  tap_street(tab, Lane(3, 2, :north))
   tab.press(each("p", "s"))
   expect map_note(tab).ends_with(
     "Number 1, going north, would have a water tower on the left, open sky on the right, orange lamps, moon to the right. The turns don’t fit. The parts don’t meet."

@@ -8,11 +8,11 @@
 //   5. Straight on, to our house on the right.
 import test_tabs { BrowserTab, TestColor, css, open_tab, wait }
 import ./art/point { Point }
-import ./art/sheet { Sheet }
+import ./art/sheet { Sheet, direction_of }
 import ./rules/grid { Lane }
 import ./rules/level { Level }
 import ./rules/planner { plan_ride }
-import ./rules/ride { Ride }
+import ./rules/town { Town }
 
 // Two towns of night 4, and two of night 8, whose rides seem the same to her. The shorter ride of
 // each pair comes first, and twins.tests checks what they share.
@@ -40,16 +40,9 @@ pub fn play_to_street(tab: BrowserTab, last: Int, peeks: [Int], placings: [(Int,
     for (placed, lane) in placings {
       if placed != number { continue }
       tab.click(css("li:nth-child({number}) .street-card"))
-      tap_sheet(tab, Sheet(ride_in(tab).town).along(lane, 0.8))
+      tap_street(tab, lane)
     }
   }
-}
-
-// The ride that the tab's address asks for.
-fn ride_in(tab: BrowserTab) -> Ride {
-  numbers = tab.address().split('&').list().filter_map(part => part.cut('=').1?.to_int())
-  [night, seed] = numbers[..] else panic("the address has a night and a town")
-  plan_ride(Level.numbered(night) else panic("there's such a night"), seed)
 }
 
 // She settles down at once, so the replay comes eight seconds later, and has the whole route.
@@ -78,30 +71,32 @@ pub fn stars_of(tab: BrowserTab) -> List<Text> {
   tab.texts(css(".verdict li.earned"))
 }
 
-// Where a place on this town's grid is on the map's canvas. A street is 188 of its 800 units long.
-pub fn on_map(tab: BrowserTab, x: F64, y: F64) -> (F64, F64) {
-  scale = tab.bounding_box(css(".paper")).width / 800.0
-  ((90.0 + 188.0 * x) * scale, (114.0 + 188.0 * y) * scale)
+pub fn map_note(tab: BrowserTab) -> Text { tab.texts(css(".note p")).join(" | ") }
+
+// The town that the tab's address asks for.
+fn town_in(tab: BrowserTab) -> Town {
+  numbers = tab.address().split('&').list().filter_map(part => part.cut('=').1?.to_int())
+  [night, seed] = numbers[..] else panic("the address has a night and a town")
+  plan_ride(Level.numbered(night) else panic("there's such a night"), seed).town
 }
 
-pub fn tap_map(tab: BrowserTab, x: F64, y: F64) {
-  (left, top) = on_map(tab, x, y)
-  tab.point_at(css(".paper"), left, top)
+// Taps this lane's street on the map, toward the end that the lane leads to.
+pub fn tap_street(tab: BrowserTab, lane: Lane) {
+  scale = tab.bounding_box(css(".paper")).width / 800.0
+  point = Sheet(town_in(tab)).along(lane, 0.7) * scale
+  tab.point_at(css(".paper"), point.x, point.y)
   tab.pointer_down()
   tab.pointer_up()
 }
 
-// Names the mark at a place on the grid, by its color.
-pub fn mark_at(tab: BrowserTab, x: F64, y: F64) -> Text {
-  (left, top) = on_map(tab, x, y)
-  color = tab.color_at(css(".marks"), left, top)
-  if color.a == 0 { return "nothing" }
-  if color.b > color.g + 50 { return "purple" }
-  if color.r > color.g + 80 { return "red" }
-  if color.g > color.r + 50 { "green" } else if color.r < 100 { "cross" } else { "edge" }
+// Where a place on the town's grid is on the map, in the units that it's drawn in.
+pub fn on_map(tab: BrowserTab, x: F64, y: F64) -> Point {
+  sheet = Sheet(town_in(tab))
+  sheet.origin + Point(x, y) * sheet.block
 }
 
-pub fn map_note(tab: BrowserTab) -> Text { tab.texts(css(".note p")).join(" | ") }
+// The canvas with the town on it, which lies under the marks.
+pub const map_canvas = "[role=img][aria-label='A crayon map of town']"
 
 // The colors at some points of a canvas, in the units that it was drawn in.
 pub fn colors_at(
@@ -114,12 +109,28 @@ pub fn colors_at(
   points.map(point => tab.color_at(css(canvas), point.x * scale, point.y * scale))
 }
 
-// Taps the map of any town, at a point in the units that it was drawn in.
-pub fn tap_sheet(tab: BrowserTab, point: Point) {
-  scale = tab.bounding_box(css(".paper")).width / 800.0
-  tab.point_at(css(".paper"), point.x * scale, point.y * scale)
-  tab.pointer_down()
-  tab.pointer_up()
+// Names the mark at a place on the grid, by its color.
+pub fn mark_at(tab: BrowserTab, x: F64, y: F64) -> Text {
+  color = colors_at(tab, ".marks", [on_map(tab, x, y)])[0]
+  if color.a == 0 { return "nothing" }
+  if color.b > color.g + 50 { return "purple" }
+  if color.r > color.g + 80 { return "red" }
+  if color.g > color.r + 50 { "green" } else if color.r < 100 { "cross" } else { "edge" }
+}
+
+// The lanes that have a green arrow, three seconds after a corner began. An arrow is then 20 of the
+// 70 meters along its lane, and keeps 1.5 meters to the right.
+pub fn arrows_of(tab: BrowserTab) -> Set<Lane> {
+  town = town_in(tab)
+  (lanes, sheet) = (town.streets.keys(), Sheet(town))
+  aside = sheet.block * 1.5 / 70.0
+  spots = lanes.map(lane => sheet.along(lane, 0.3) + direction_of(lane.heading).to_right() * aside)
+  var found = Set<Lane>()
+  for i, pixel in colors_at(tab, ".marks", spots) {
+    if distance_from(pixel, "#0a7a3c") < 30.0 { found.add(lanes[i]) }
+  }
+
+  found
 }
 
 // How far a pixel is from a color such as "#ffab45", with `share` of another mixed in.

@@ -1,8 +1,9 @@
 // Plays rides with the Skip button. playing.tests describes night 1, town 2.
 import test_tabs { BrowserTab, css, role, wait }
 import ./playing {
-  caption, cards, chosen, map_note, mark_at, open_ride, seek, stars_of, start_ride, tap_map,
+  caption, cards, chosen, map_note, mark_at, open_ride, seek, stars_of, start_ride, tap_street,
 }
+import ./rules/grid { Lane }
 import ./rules/level { Level }
 
 with test_tabs
@@ -52,7 +53,7 @@ test "her line follows four skips, and she's carried in with three stars" {
   tab = start_ride(:grandma, 2)
   wait(1s)
   tab.press("space")
-  tap_map(tab, 0.7, 1)
+  tap_street(tab, Lane(0, 1, :east))
   for (x, y) in [(0.6, 1.0), (1.0, 0.5), (0.5, 0.0), (0.0, 0.6)] {
     expect mark_at(tab, x, y) != "purple"
     tab.press("n")

@@ -6,7 +6,7 @@ import ./art/eyelids { are_eyes_open }
 import ./art/overlay { ride_marks }
 import ./art/point { Point }
 import ./art/sheet { Sheet }
-import ./playing { colors_at, sleepy_twin_seeds, start_ride, tap_sheet, twin_seeds }
+import ./playing { colors_at, sleepy_twin_seeds, start_ride, tap_street, twin_seeds }
 import ./rules/grid { Lane }
 import ./rules/guess { Guess }
 import ./rules/night { Night }
@@ -71,7 +71,7 @@ fn watch(seed: Int) -> List<Look> {
   for now in 500..=40_000 by 500 {
     wait(500ms)
     if now == 28_500 { tab.press("space") }
-    if now == 31_000 { tap_sheet(tab, sheet.along(wrong_guess.lane, 0.8)) }
+    if now == 31_000 { tap_street(tab, wrong_guess.lane) }
     if now == 38_000 { tab.press("s") }
     if moments.has(now) { looks.push(look_at(tab, places)) }
   }

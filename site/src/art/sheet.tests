@@ -9,6 +9,10 @@ test "what's on a lane's right is drawn on its right" {
   expect sheet.beside(north).x > sheet.along(north, 0.5).x
 }
 
+test "night 1, town 2 is where it was measured by hand, with streets 188 units long" {
+  expect Sheet(plan_ride(:grandma, 2).town) == Sheet { origin: Point(90, 114), block: 188 }
+}
+
 test "every town fits on the paper, clear of the moon" {
   town = plan_ride(each(Level.all), 1).town
   sheet = Sheet(town)

@@ -1,7 +1,6 @@
 import test_tabs { BrowserTab, css, wait }
-import ../art/sheet { Sheet, direction_of }
 import ../playing {
-  caption, chosen, colors_at, distance_from, map_note, mark_at, open_replay_of, seek, start_ride,
+  arrows_of, caption, chosen, map_note, mark_at, open_replay_of, seek, start_ride,
 }
 import ../rules/planner { plan_ride }
 
@@ -119,15 +118,14 @@ test "the replay stops at the end, and Play starts it again" {
 test "on each street of the replay, the map has an arrow for every other place that fits" {
   set_time_limit(120s)
   ride = plan_ride(:grandma, 36)
-  (tab, sheet) = (open_replay_of(:grandma, 36), Sheet(ride.town))
+  tab = open_replay_of(:grandma, 36)
   for leg in 1..ride.route.size - 1 {
-    // Every car is 20 of the 70 meters along, and the real one covers its own arrow.
     seek(tab, 7000 * leg + 3000)
-    lanes = ride.town.streets.keys().filter(lane => lane != ride.route[leg])
-    spots = lanes.map(lane => sheet.along(lane, 0.3) + direction_of(lane.heading).to_right() * 4.0)
-    has_arrow = colors_at(tab, ".marks", spots).map(pixel => distance_from(pixel, "#0a7a3c") < 30.0)
-    fitting = ride.possible_lanes(List.filled(leg + 1, false))
-    expect has_arrow == lanes.map(lane => fitting.has(lane))
+
+    // The real car covers its own arrow.
+    var shown = arrows_of(tab)
+    shown.add(ride.route[leg])
+    expect shown == Set.of(ride.possible_lanes(List.filled(leg + 1, false)))
   }
 }
 

@@ -1,5 +1,6 @@
 import test_tabs { css, open_tab, wait }
-import ../playing { caption, map_note, open_ride, stars_of, start_ride, tap_map }
+import ../playing { caption, map_note, open_ride, stars_of, start_ride, tap_street }
+import ../rules/grid { Lane }
 import ../rules/planner { plan_ride }
 
 with test_tabs
@@ -10,7 +11,7 @@ test "a perfect night earns three stars, which are kept, and leads to the next" 
   set_time_limit(120s)
   tab = start_ride(:grandma, 2)
   tab.press("space")
-  tap_map(tab, 0.7, 1)
+  tap_street(tab, Lane(0, 1, :east))
   wait(29s)
   tab.press("s")
   wait(8s)
@@ -24,13 +25,13 @@ test "a perfect night earns three stars, which are kept, and leads to the next" 
 
 test "a right line earns its star even if she giggles" {
   tab = start_ride(:grandma, 2)
-  tap_map(tab, 0.7, 1)
+  tap_street(tab, Lane(0, 1, :east))
   tab.press("s")
   wait(12s)
   expect stars_of(tab) == ["Your crayon line was right"]
 
   // The line can't be changed once the night is over.
-  tap_map(tab, 2.5, 0)
+  tap_street(tab, Lane(2, 0, :east))
   tab.press("up")
   expect stars_of(tab).size == 1 and tab.is_visible("Another ride")
 }
@@ -39,7 +40,7 @@ test "choosing a night in the middle of a ride starts afresh" {
   tab = start_ride(:grandma, 2)
   wait(8s)
   tab.press("space")
-  tap_map(tab, 0.7, 1)
+  tap_street(tab, Lane(0, 1, :east))
   tab.click("Night 5, 0 stars")
   tab.click("Shut your eyes")
   expect tab.is_visible("2 left") and tab.texts(css(".turn b")) == ["1"]

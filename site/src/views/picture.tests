@@ -1,22 +1,20 @@
 import test_tabs { BrowserTab, TestColor, css, wait }
+import ../art/point { Point }
 import ../art/sheet { Sheet }
 import ../playing { colors_at, start_ride }
 import ../rules/planner { plan_ride }
 
 with test_tabs
 
-// The color at a point of the picture, which is 800 units wide and 600 high.
-fn color_at(tab: BrowserTab, x: F64, y: F64) -> TestColor {
-  scale = tab.bounding_box(css(".picture canvas")).width / 800.0
-  tab.color_at(css(".picture canvas"), x * scale, y * scale)
-}
+// It's 800 units wide and 600 high.
+const picture = ".picture canvas"
 
 fn is_sky(color: TestColor) -> Bool { color.b > color.r + 30 and color.b > 100 }
 
 fn is_brick(color: TestColor) -> Bool { color.r > color.b + 30 and color.r > color.g + 30 }
 
 fn shows_her_face(tab: BrowserTab) -> Bool {
-  cheek = color_at(tab, 350, 350)
+  cheek = colors_at(tab, picture, [Point(350, 350)])[0]
   cheek.r > cheek.g > cheek.b and cheek.r > 120
 }
 
@@ -27,13 +25,14 @@ test "a peek on the third street shows the clock tower on the left, until the co
   tab.press("space")
   wait(1s)
   expect not shows_her_face(tab)
-  expect is_brick(color_at(tab, 110, 300)) and is_sky(color_at(tab, 690, 300))
+  sides = colors_at(tab, picture, [Point(110, 300), Point(690, 300)])
+  expect is_brick(sides[0]) and is_sky(sides[1])
 
-  lamp = color_at(tab, 298, 161)
+  lamp = colors_at(tab, picture, [Point(298, 161)])[0]
   expect lamp.r > lamp.b + 100
 
   // The car is going west, so the moon is behind, at the top of the sunroof.
-  expect color_at(tab, 413, 76).r > 240
+  expect colors_at(tab, picture, [Point(413, 76)])[0].r > 240
   wait(5s)
   expect shows_her_face(tab)
 }
@@ -58,7 +57,7 @@ test "settling down shuts her eyes in the middle of a peek" {
 
 // When she's carried, her blanket comes to rest here, in front of the red wall of the house.
 fn shows_her_carried(tab: BrowserTab) -> Bool {
-  blanket = color_at(tab, 527, 368)
+  blanket = colors_at(tab, picture, [Point(527, 368)])[0]
   blanket.b > blanket.r + 50
 }
 
@@ -79,11 +78,13 @@ test "after a giggle she isn't carried, and the replay shows the tower that she 
   tab.click("Watch the replay")
   tab.type("Time in the replay", "18000")
   wait(1s)
-  expect is_brick(color_at(tab, 110, 300))
+  expect is_brick(colors_at(tab, picture, [Point(110, 300)])[0])
 }
 
 // The attic window is lit.
-fn shows_our_house(tab: BrowserTab) -> Bool { color_at(tab, 608, 165).g > 200 }
+fn shows_our_house(tab: BrowserTab) -> Bool {
+  colors_at(tab, picture, [Point(608, 165)])[0].g > 200
+}
 
 test "she gets the giggles in the back seat, while the car is far from home" {
   tab = start_ride(:film, 77)
@@ -121,7 +122,8 @@ test "each ending shows our house just if the car has got there" {
 fn arrows_over_her(tab: BrowserTab) -> List<Text> {
   [("left", 110.0, 18.0), ("straight", 400.0, 0.0), ("right", 690.0, -18.0)]
     .filter(((_, x, shaft)) => {
-      color_at(tab, x, 132).g > 200 and color_at(tab, x + shaft, 104).g < 120
+      seen = colors_at(tab, picture, [Point(x, 132), Point(x + shaft, 104)])
+      seen[0].g > 200 and seen[1].g < 120
     })
     .map(it => "{it.0}")
 }

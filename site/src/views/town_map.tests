@@ -1,25 +1,23 @@
-import test_tabs { BrowserTab, TestColor, css, role, wait }
-import ../playing { map_note, mark_at, on_map, open_ride, start_ride, tap_map }
+import test_tabs { BrowserTab, css, wait }
+import ../playing {
+  colors_at, map_canvas, map_note, mark_at, on_map, open_ride, start_ride, tap_street,
+}
+import ../rules/grid { Lane }
 
 with test_tabs
 
-fn crayon_at(tab: BrowserTab, x: F64, y: F64) -> TestColor {
-  (left, top) = on_map(tab, x, y)
-  tab.color_at(role(:img, "A crayon map of town"), left, top)
-}
-
 test "the map has each street in its lamps' color, and each sight on its own side" {
   tab = open_ride(:grandma, 2)
-  (first, third) = (crayon_at(tab, 0.5, 1), crayon_at(tab, 0.5, 0))
-  expect first.b > first.r + 100 and third.r > third.b + 100
+  streets = colors_at(tab, map_canvas, [on_map(tab, 0.5, 1), on_map(tab, 0.5, 0)])
+  expect streets[0].b > streets[0].r + 100 and streets[1].r > streets[1].b + 100
 
   // The first street has pines to the south, and the third has a red clock tower there.
-  (pine, tower) = (crayon_at(tab, 0.56, 1.22), crayon_at(tab, 0.5, 0.28))
-  expect pine.g > pine.r + 50 and tower.r > tower.g + 100
-  expect crayon_at(tab, 0.56, 0.8).a == 0 and crayon_at(tab, 0.5, -0.2).a == 0
+  sights = colors_at(tab, map_canvas, [on_map(tab, 0.56, 1.22), on_map(tab, 0.5, 0.28)])
+  expect sights[0].g > sights[0].r + 50 and sights[1].r > sights[1].g + 100
 
-  // This town has no street between (2,1) and (3,1).
-  expect crayon_at(tab, 2.5, 1).a == 0
+  // Neither has anything to the north, and there's no street between (2,1) and (3,1).
+  blanks = [on_map(tab, 0.56, 0.8), on_map(tab, 0.5, -0.2), on_map(tab, 2.5, 1)]
+  expect colors_at(tab, map_canvas, blanks).all(pixel => pixel.a == 0)
 }
 
 const teddy_helps = "Tonight Teddy helps, with a green arrow wherever the car could be."
@@ -48,7 +46,7 @@ test "a tap places the latest glimpse, and her line follows the turns from there
   tab.press("space")
   wait(13s)
   expect map_note(tab) == "Tap the street where you saw number 1. Tap it again to turn round."
-  tap_map(tab, 0.7, 1)
+  tap_street(tab, Lane(0, 1, :east))
   wait(1s)
   expect map_note(tab)
     == "Number 1, going east, would have open sky on the left, pines on the right, blue lamps, moon ahead."
@@ -64,9 +62,9 @@ test "a second tap turns the guess round, and she's told if the turns don't fit"
   tab = start_ride(:grandma, 2)
   tab.press("space")
   wait(8s)
-  tap_map(tab, 1.7, 0)
+  tap_street(tab, Lane(1, 0, :east))
   expect map_note(tab).ends_with("moon ahead. The turns don’t fit.")
-  tap_map(tab, 1.7, 0)
+  tap_street(tab, Lane(1, 0, :east))
   expect map_note(tab)
     == "Number 1, going west, would have poplars on the left, oaks on the right, blue lamps, moon behind."
 }
@@ -74,10 +72,10 @@ test "a second tap turns the guess round, and she's told if the turns don't fit"
 test "a second tap turns the guess round, even if a corner came between the two" {
   tab = start_ride(:grandma, 2)
   wait(6s)
-  tap_map(tab, 0.3, 1)
+  tap_street(tab, Lane(1, 1, :west))
   expect map_note(tab).starts_with("Number 1, going west")
   wait(2s)
-  tap_map(tab, 0.3, 1)
+  tap_street(tab, Lane(1, 1, :west))
   expect map_note(tab).starts_with("Number 1, going east")
 
   tab.click("Rub out")
@@ -90,22 +88,22 @@ test "however she began her line, a corner doesn't change what her next tap or a
   tab = start_ride(:grandma, 2)
   if beginning == "peek" { tab.press("space") }
   if beginning == "card" { tab.click(css(".street-card")) }
-  tap_map(tab, 0.7, 1)
+  tap_street(tab, Lane(0, 1, :east))
   wait(8s)
   expect tab.texts(css(".street-card[aria-pressed=true] b")) == ["1"]
-  if next == "tap" { tap_map(tab, 0.7, 1) } else { tab.press("left") }
+  if next == "tap" { tap_street(tab, Lane(0, 1, :east)) } else { tab.press("left") }
   expect map_note(tab).starts_with("Number 1, going west, would have pines on the left")
 }
 
 test "tapping the street of a second peek doesn't spoil a line that's already right" {
   tab = start_ride(:grandma, 2)
   tab.press("space")
-  tap_map(tab, 0.7, 1)
+  tap_street(tab, Lane(0, 1, :east))
   wait(8s)
   tab.press("space")
-  tap_map(tab, 1, 0.3)
+  tap_street(tab, Lane(1, 1, :north))
   expect map_note(tab).starts_with("Number 2, going north")
-  tap_map(tab, 1, 0.3)
+  tap_street(tab, Lane(1, 1, :north))
   expect map_note(tab).starts_with("Number 2, going south")
 }
 
@@ -114,13 +112,13 @@ test "a card chooses which street a tap is about" {
   wait(15s)
   expect map_note(tab).starts_with("Tap the street that you think is number 3.")
   tab.click(css("li:nth-child(2) .street-card"))
-  tap_map(tab, 1, 0.3)
+  tap_street(tab, Lane(1, 1, :north))
   expect map_note(tab).starts_with("Number 2, going north, would have poplars on both sides")
 }
 
 test "the arrow keys move the crayon" {
   tab = start_ride(:grandma, 2)
-  tap_map(tab, 0.7, 1)
+  tap_street(tab, Lane(0, 1, :east))
   tab.press("up")
   tab.press("left")
   expect map_note(tab).starts_with("Number 1, going west, would have a clock tower on the left")
@@ -140,7 +138,7 @@ test "an arrow key starts a line, turns it round, and does nothing where no stre
 
 test "a tap before the ride draws nothing" {
   tab = open_ride(:grandma, 2)
-  tap_map(tab, 0.7, 1)
+  tap_street(tab, Lane(0, 1, :east))
   tab.click("Shut your eyes")
   expect map_note(tab).starts_with("Tap the street")
 }
@@ -162,10 +160,8 @@ test "on the first night, Teddy's arrows show where the car could be" {
 
 // On the second night, this line crosses the middle of a street on each side of town.
 fn has_marks_across_middle(tab: BrowserTab) -> Bool {
-  paper = tab.bounding_box(css(".paper"))
-  List
-    .filled_by(100, i => paper.width * F64(i) / 100.0)
-    .any(x => tab.color_at(css(".marks"), x, paper.height / 2.0).a > 0)
+  middle = List.filled_by(100, i => Point(8.0 * F64(i), 300))
+  colors_at(tab, ".marks", middle).any(pixel => pixel.a > 0)
 }
 
 test "on later nights, the map gives nothing away" {

@@ -1,6 +1,5 @@
-import test_tabs { BrowserTab, css, wait }
-import ../art/sheet { Sheet, direction_of }
-import ../playing { colors_at, distance_from, open_ride, play_to_street }
+import test_tabs { css, wait }
+import ../playing { arrows_of, open_ride, play_to_street }
 import ../rules/level { Level }
 import ../rules/planner { plan_ride }
 
@@ -31,12 +30,7 @@ test "on night 1, town 215, peeking as she's told leaves Teddy one arrow" {
   tab.click("Shut your eyes")
   play_to_street(tab, 2, [1, 2])
   wait(3s)
-
-  ride = plan_ride(:grandma, 215)
-  (lanes, paper) = (ride.town.streets.keys(), Sheet(ride.town))
-  spots = lanes.map(lane => paper.along(lane, 0.3) + direction_of(lane.heading).to_right() * 4.0)
-  has_arrow = colors_at(tab, ".marks", spots).map(pixel => distance_from(pixel, "#0a7a3c") < 30.0)
-  expect has_arrow == lanes.map(lane => lane == ride.route[1])
+  expect arrows_of(tab) == Set.of([plan_ride(:grandma, 215).route[1]])
 }
 
 test "on night 8, town 19, peeking as she's told leaves one place on number 5" {
