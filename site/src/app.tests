@@ -106,25 +106,6 @@ test "settling down ends a pause, and her eight seconds of keeping still begin t
     == "You got the giggles | You settled down 1 street before ours, and couldn’t keep it up."
 }
 
-test "the page fits a phone, with the map and the buttons on one screen" {
-  tab = open_ride(:grandma, 2)
-  tab.resize(375, 667)
-  expect not tab.overflows_horizontally(css("html"))
-  tab.click("Shut your eyes")
-  (map, controls) = (tab.bounding_box(css(".paper")), tab.bounding_box(css(".controls")))
-  expect map.y + map.height <= controls.y and controls.y + controls.height <= 667.0
-  expect not tab.overflows_horizontally(css("html"))
-}
-
-test "on a phone, the map doesn't cover the starting button" {
-  tab = open_ride(:grandma, 2)
-  tab.resize(390, 800)
-  tab.point_at("Shut your eyes", 100, 20)
-  tab.pointer_down()
-  tab.pointer_up()
-  expect tab.is_visible("Settle down")
-}
-
 test "Space peeks, and doesn't also press the button that was last clicked" {
   tab = start_ride(:grandma, 2)
   tab.click("Pause")

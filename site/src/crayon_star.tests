@@ -30,7 +30,7 @@ fn settled(peeks: [Int], placings: [(Int, Lane)]) -> BrowserTab {
   tab
 }
 
-test "two lines that no clue tells apart both earn the star, and it's kept" {
+test "two lines that no clue tells apart both earn the crayon star, and it's kept" {
   set_time_limit(120s)
   (first, words) = each((other_first, fitting), (true_first, right))
   tab = settled([1, 4, 5], [first, true_fourth])
@@ -54,14 +54,14 @@ test "a line with a windmill where she saw poplars earns nothing, though its par
   expect stars_of(tab) == [carried] and tab.is_visible(no_crayon_star)
 }
 
-test "with no peek before the nap, a line that keeps to the streets and meets is enough" {
+test "with no peek before the nap, a line that keeps to the streets and meets earns the star" {
   set_time_limit(120s)
   tab = settled([4, 5], [(1, Lane(3, 3, :north)), true_fourth])
   wait(6s)
   expect stars_of(tab) == [carried, fitting, thrifty]
 }
 
-test "but not if its parts don't meet, it begins off the streets, or it has no first part" {
+test "a line earns no star if its parts don't meet, it begins off the streets, or it has no first part" {
   set_time_limit(120s)
   (placings, do_miss): (List<(Int, Lane)>, Bool) = each(
     ([(1, Lane(0, 3, :east)), true_fourth], true),
@@ -74,7 +74,7 @@ test "but not if its parts don't meet, it begins off the streets, or it has no f
   expect stars_of(tab) == [carried, thrifty] and tab.is_visible(no_crayon_star)
 }
 
-test "the part after the nap has to be the real route" {
+test "a line earns no star unless its part after the nap is the real route" {
   set_time_limit(120s)
   tab = settled([1, 4, 5], [true_first, (4, Lane(1, 0, :east))])
   wait(6s)

@@ -1,8 +1,8 @@
 // The messages about copying a link keep out of her way.
 import test_tabs { BrowserTab, css, wait }
 import ./copier { Copier }
-import ./phones { Phone, short_sizes, sizes }
 import ./playing { open_ride, start_ride }
+import ./screens { common_phones, open_on, resized, wide_screens }
 
 type FakeCopier {}
 
@@ -21,18 +21,19 @@ fn copy_link(tab: BrowserTab, does_work: Bool) {
 
 // She copies the link again on each screen, and scrolls to each end of the page.
 fn expect_buttons_clear(tab: BrowserTab, does_work: Bool) {
-  for (width, height) in sizes + short_sizes + [(740, 900), (1366, 768)] {
-    tab.resize(width, height)
-    phone = Phone { tab, width: F64(width), height: F64(height) }
+  for size in common_phones + wide_screens {
+    screen = resized(tab, size)
     copy_link(tab, does_work)
     for distance in [2000.0, -2000.0] {
       tab.scroll_by(css(".toasts"), 0, distance)
-      expect phone.shows_clear(css(".toasts")) and not tab.overflows_horizontally(css(".toast"))
+      screen.expect_in_view([css(".toasts")])
+      expect not tab.bounding_box(css(".toasts")).overlaps(tab.bounding_box(css(".controls")))
+      expect not tab.overflows_horizontally(css(".toast"))
     }
   }
 }
 
-test "on any screen, the message is whole, and clear of the start, ending and replay buttons" {
+test "on common phones and wide screens, a message is in view and clear of the buttons" {
   set_time_limit(120s)
   (does_work, phase) = (each(true, false), each("start", "ending", "replay"))
   tab = open_ride(:grandma, 2)
@@ -48,6 +49,17 @@ test "on any screen, the message is whole, and clear of the start, ending and re
   expect_buttons_clear(tab, does_work)
 }
 
+test "at 375x667 and 320x454, she can read “Copied” and tap to start at once, which clears it" {
+  screen = open_on(each((375, 667), (320, 454)), :seaside, 5188)
+  tab = screen.tab
+  tab.click("Copy a link to this ride")
+  wait(500ms)
+  expect tab.has_text(css(".toast"), "Copied.")
+  screen.expect_in_view([css(".toast"), css(".controls")])
+  tab.tap("Shut your eyes")
+  expect tab.is_visible("Peek") and tab.count(css(".toast")) == 0
+}
+
 test "every message goes when a ride starts, and doesn't come back" {
   tab = open_ride(:grandma, 2)
   for does_work in each([true, true], [false, false], [false, true]) { copy_link(tab, does_work) }
@@ -57,7 +69,7 @@ test "every message goes when a ride starts, and doesn't come back" {
   expect tab.count(css(".toast")) == 0
 }
 
-test "otherwise “Copied” stays for five seconds and a failure until it's closed, even in a ride" {
+test "during a ride, “Copied” stays for five seconds, and a failure until it's closed" {
   does_work = each(true, false)
   tab = start_ride(:grandma, 2)
   copy_link(tab, does_work)

@@ -1,285 +1,61 @@
-// On a phone, all that she needs has to be in view without scrolling.
-import test_tabs { BoundingBox, BrowserTab, css, open_blank_tab, wait }
+// On a phone, all that she needs is in view without scrolling. The promises come first, and each
+// test's title begins with the screens that it tries. screens.tests lists those.
+import test_tabs { BrowserTab, css, wait }
 import ./playing { map_note, open_ride, play_to_street, stars_of, start_ride, tap_street }
 import ./rules/grid { Lane }
+import ./rules/level { Level }
+import ./screens { Screen, all_phones, common_phones, is_inside, open_on, resized, wide_screens }
 
 with test_tabs
 
-pub data Phone { tab: BrowserTab, width: F64, height: F64 }
+const picture = css(".picture")
+const map = css(".paper")
+const buttons = css(".controls")
+const chosen_sketch = css(".chosen .sketch")
 
-fn open_phone(width: Int, height: Int, town: Int = 5188, night: Int = 5) -> Phone {
-  tab = open_blank_tab()
-  tab.resize(width, height)
-  tab.visit("/?night={night}&town={town}")
-  tab.set_frame_rate(2)
-  Phone { tab, width: F64(width), height: F64(height) }
+// ---- The promises ----
+
+fn expect_ride_fits(screen: Screen) { expect_fit(screen, [css(".note"), chosen_sketch, "Mute"]) }
+
+fn expect_ending_fits(screen: Screen) {
+  expect_fit(screen, [css(".verdict li")])
+  screen.expect_in_view([css("figcaption h2"), "Watch the replay"])
 }
 
-fn Phone.shows_all_of(self, target: Str) -> Bool {
-  box = @tab.bounding_box(target)
-  0.0 <= box.x and box.x + box.width <= @width and 0.0 <= box.y and box.y + box.height <= @height
+fn expect_replay_fits(screen: Screen) {
+  expect_fit(screen, [])
+  screen.expect_in_view(["Time in the replay"])
 }
 
-// Whether it's all in view, with none of it under the buttons.
-pub fn Phone.shows_clear(self, target: Str) -> Bool {
-  @shows_all_of(target)
-    and not @tab.bounding_box(target).overlaps(@tab.bounding_box(css(".controls")))
+// These are in view with the picture, the map and the buttons. The picture has room for its words,
+// the map is large enough to tap, and nothing spills out sideways.
+fn expect_fit(screen: Screen, others: List<Text>) {
+  tab = screen.tab
+  screen.expect_in_view([picture, map, buttons] + others)
+  frame = tab.bounding_box(picture)
+  expect tab.bounding_boxes(css("figcaption > *")).all(words => is_inside(words, frame))
+  expect tab.bounding_box(map).width >= 240.0
+  expect not tab.overflows_horizontally(css("html, .controls, .note"))
 }
 
-const chosen_sketch = ".chosen .sketch"
-
-test "on a phone that's held sideways, the ride begins with the whole map in view" {
-  phone = open_phone(844, 390)
-  phone.tab.press("enter")
-  expect phone.tab.is_visible("Peek") and phone.shows_all_of(css(".paper"))
+// The ride is paused, which gives the buttons their longest words.
+fn expect_buttons_fit(screen: Screen) {
+  labels: List<Text> = ["Peek", "Settle down", "Skip", "Drive on"]
+  screen.expect_in_view(labels + [map])
+  for target in labels + [buttons] { expect not screen.tab.overflows_horizontally(target) }
 }
 
-test "the buttons fit the narrowest phone" {
-  phone = open_phone(320, 568)
-  phone.tab.click("Shut your eyes")
-  phone.tab.press("p")
-  phone.expect_four_buttons()
+// They may be below the screen's edge, but all eight have their stars in one row across it.
+fn expect_nights_fit(screen: Screen) {
+  expect not screen.tab.overflows_horizontally(css("html, .nights"))
+  stars = screen.tab.bounding_boxes(css(".nights .stars"))
+  expect stars.size == 8 and stars[0].x >= 0.0 and stars[7].x + stars[7].width <= screen.box.width
+  for i in 1..8 { expect stars[i].x > stars[i - 1].x + stars[i - 1].width }
 }
 
-// The ride is paused. Each button is whole, and clear of the map and of the one before it.
-fn Phone.expect_four_buttons(self) {
-  labels = ["Peek", "Settle down", "Skip", "Drive on"]
-  for i, label in labels {
-    box = @tab.bounding_box(label)
-    expect @shows_all_of(label) and not @tab.overflows_horizontally(label)
-    expect not box.overlaps(@tab.bounding_box(css(".paper")))
-    expect i == 0 or not box.overlaps(@tab.bounding_box(labels[i - 1]))
-  }
+// ---- All phones: the longest words, on a page that's resized to each ----
 
-  expect not @tab.overflows_horizontally(css(".controls"))
-}
-
-test "the buttons fit other screens too, and stay put when a skip ends a pause" {
-  set_time_limit(120s)
-  phone = open_phone(1366, 768)
-  tab = phone.tab
-  tab.press("enter")
-  (width, height) =
-    each((375, 667), (568, 320), (740, 900), (768, 1024), (920, 700), (1110, 768), (1366, 768))
-  tab.resize(width, height)
-  tab.press("p")
-  Phone { tab, width: F64(width), height: F64(height) }.expect_four_buttons()
-  paused = tab.bounding_box("Skip")
-  tab.click("Skip")
-  expect tab.is_visible("Pause") and tab.bounding_box("Skip") == paused
-}
-
-test "two streets on, she can still see what number 2 had, and the replay's map is clear" {
-  set_time_limit(120s)
-  (width, height) = each((375, 667), (844, 390))
-  phone = open_phone(width, height, town: 9)
-  tab = phone.tab
-  for key in ["enter", "space"] { tab.press(key) }
-  wait(8s)
-  tab.press("space")
-  wait(14s)
-  expect tab.has_text(css(".note"), "Tap the street where you saw number 2.")
-  for target in [css(".paper"), "Mute", css(chosen_sketch)] { expect phone.shows_clear(target) }
-  expect phone.shows_all_of(css(".controls"))
-  expect tab.name_of(css(chosen_sketch)) == "oaks on the left, open sky on the right, blue lamps"
-
-  tab.press("s")
-  wait(10s)
-  tab.click("Watch the replay")
-  expect phone.shows_clear(css(".paper"))
-}
-
-// What's left for the page on some common phones, each way up, with the browser's bars and without.
-pub const sizes: List<(Int, Int)> = [
-  (320, 568), (360, 640), (375, 553), (375, 667), (390, 750), (667, 331), (740, 360), (844, 340),
-  (932, 430),
-]
-
-// The smallest two, with the browser's bars.
-pub const short_sizes: List<(Int, Int)> = [(320, 454), (360, 512)]
-
-test "on any phone, a ride has the picture, the map and every button in view" {
-  set_time_limit(120s)
-  (width, height) = each(sizes)
-  phone = open_phone(width, height)
-  tab = phone.tab
-
-  // She has scrolled down to read the instructions, and has a long note under the map.
-  tab.scroll_by(css(".picture"), 0, 400)
-  wait(1s)
-  for key in ["enter", "space", "up", "p"] { tab.press(key) }
-  wait(1s)
-  for target in [css(".picture"), css(".paper"), "Peek", "Settle down", "Drive on"] {
-    expect phone.shows_all_of(target)
-  }
-
-  phone.expect_four_buttons()
-  expect tab.bounding_box("Peek").y == tab.bounding_box("Drive on").y
-  expect not tab.bounding_box(css(".paper")).overlaps(tab.bounding_box(css(".controls")))
-  expect not tab.overflows_horizontally(css("html"))
-  expect not tab.overflows_horizontally(css(".controls"))
-
-  tab.press("s")
-  wait(12s)
-  expect phone.shows_all_of(css("figcaption h2")) and phone.shows_all_of("Watch the replay")
-}
-
-fn is_inside(inner: BoundingBox, outer: BoundingBox) -> Bool {
-  outer.x <= inner.x
-    and inner.x + inner.width <= outer.x + outer.width
-    and outer.y <= inner.y
-    and inner.y + inner.height <= outer.y + outer.height
-}
-
-// These, the picture, the map and the buttons are all in view, and none is over another. The
-// picture has room for its words, and the map is large enough to tap.
-fn Phone.expect_whole(self, others: [Str]) {
-  (picture, map) = (@tab.bounding_box(css(".picture")), @tab.bounding_box(css(".paper")))
-  boxes = [picture, map, @tab.bounding_box(css(".controls"))]
-    + others.flat_map(it => @tab.bounding_boxes(it))
-  screen = BoundingBox { x: 0, y: 0, width: @width, height: @height }
-  for i, box in boxes {
-    expect is_inside(box, screen) and not boxes[..i].any(other => box.overlaps(other))
-  }
-
-  expect @tab.bounding_boxes(css("figcaption > *")).all(words => is_inside(words, picture))
-  expect map.width >= 240.0 and not @tab.overflows_horizontally(css("html, .controls, .note"))
-}
-
-fn Phone.expect_whole_ride(self) { @expect_whole([css(".note"), css(chosen_sketch), "Mute"]) }
-
-fn Phone.expect_whole_ending(self) { @expect_whole([css(".verdict li")]) }
-
-fn Phone.expect_whole_replay(self) { @expect_whole([]) }
-
-test "on any phone, nothing hides the chosen glimpse, Mute or the map, up to the replay" {
-  set_time_limit(120s)
-  (width, height) = each(sizes)
-  phone = open_phone(width, height)
-  tab = phone.tab
-  for key in ["enter", "space", "up"] { tab.press(key) }
-  wait(7500ms)
-  tab.press("space")
-  phone.expect_whole_ride()
-
-  // She may have to scroll to reach a card.
-  tab.scroll_by(css(".picture"), 0, 400)
-  tab.click(css("li:first-child .street-card"))
-  phone.expect_whole_ride()
-  expect tab.name_of(css(chosen_sketch)) == tab.name_of(css("li:first-child .sketch"))
-
-  // The note is longest once the crayon is put away.
-  tab.press("s")
-  phone.expect_whole_ride()
-  wait(9500ms)
-  expect phone.shows_clear(css(".paper"))
-
-  tab.scroll_by(css(".picture"), 0, 400)
-  tab.press("enter")
-  wait(500ms)
-  expect phone.shows_clear(css(".paper")) and phone.shows_all_of("Time in the replay")
-}
-
-fn Phone.expect_eight_nights(self) {
-  expect not @tab.overflows_horizontally(css("html"))
-    and not @tab.overflows_horizontally(css(".nights"))
-  boxes = List.filled_by(8, i => @tab.bounding_box(css(".nights button:nth-child({i + 1}) .stars")))
-  expect boxes[0].x >= 0.0 and boxes[7].x + boxes[7].width <= @width
-  for i in 1..8 { expect boxes[i].x > boxes[i - 1].x + boxes[i - 1].width }
-}
-
-test "on any phone, the eight nights fit, and the practice drive's map is next to its sky" {
-  set_time_limit(120s)
-  (width, height) = each(sizes)
-  phone = open_phone(width, height, night: 7)
-  phone.expect_eight_nights()
-  (sky, map) = (phone.tab.bounding_box(css(".picture")), phone.tab.bounding_box(css(".paper")))
-  expect map.y <= sky.y + sky.height + 10.0 and map.y + map.height - sky.y <= phone.height - 60.0
-}
-
-test "at 375x667, the practice drive's sky and map are in view with the nights and a nap's warning" {
-  night = each(1, 8)
-  phone = open_phone(375, 667, night: night)
-  for target in [".nights", ".picture", ".paper"] { expect phone.shows_clear(css(target)) }
-  expect phone.tab.has_text(css("figcaption"), "keep a peek") == (night == 8)
-}
-
-// naps.tests has this ride. With no line, an arrow key starts a part on our street.
-test "on any phone, a sleepy ride fits with its longest note, and so does its replay" {
-  set_time_limit(120s)
-  (width, height) = each(sizes)
-  phone = open_phone(width, height, town: 57, night: 6)
-  tab = phone.tab
-  for key in ["enter", "space", "up"] { tab.press(key) }
-  wait(30s)
-  for key in ["space", "up"] { tab.press(key) }
-  tab.click(css("li:first-child .street-card"))
-  phone.expect_whole_ride()
-  tab.press("s")
-  for words in ["put away", "don’t fit", "don’t meet"] { expect tab.has_text(css(".note"), words) }
-  phone.expect_whole_ride()
-
-  wait(10s)
-  tab.click("Watch the replay")
-  wait(500ms)
-  expect phone.shows_clear(css(".paper"))
-  phone.expect_eight_nights()
-}
-
-// She has just settled, 6 seconds before the car stops.
-fn Phone.expect_whole_to_the_replay(self, crayon_star: Str) {
-  @expect_whole_ride()
-  wait(7500ms)
-  expect stars_of(@tab).has(crayon_star)
-  @expect_whole_ending()
-  @tab.click("Watch the replay")
-  @expect_whole_replay()
-}
-
-const short_phones = short_sizes + [(320, 568), (375, 553)]
-
-test "on a short phone, the buttons hide nothing of night 1, town 2" {
-  set_time_limit(120s)
-  (width, height) = each(short_phones)
-  phone = open_phone(width, height, town: 2, night: 1)
-  tab = phone.tab
-  tab.click("Shut your eyes")
-  wait(1s)
-  tab.press("space")
-  tap_street(tab, Lane(0, 1, :east))
-  phone.expect_whole_ride()
-  for _ in 0..4 { tab.press("n") }
-  wait(1s)
-  tab.press("s")
-  phone.expect_whole_to_the_replay("Your crayon line was right")
-}
-
-test "nor of night 6, town 25, with its longer words" {
-  set_time_limit(120s)
-  (width, height) = each(short_phones)
-  phone = open_phone(width, height, town: 25, night: 6)
-  phone.tab.click("Shut your eyes")
-  play_to_street(phone.tab, 8, [1, 4, 5], placings: [
-    (1, Lane(0, 0, :east)), (4, Lane(3, 0, :east)),
-  ])
-  wait(1s)
-  phone.tab.press("s")
-  phone.expect_whole_to_the_replay("Your crayon line fit every clue")
-}
-
-// Upright phones from the smallest up, with the heights on each side of where the layout changes.
-const upright_sizes: List<(Int, Int)> = [320, 360, 393, 430].flat_map(width => {
-  [454, 480, 512, 544, 545, 600, 640, 700, 783, 784, 932].map(height => (width, height))
-})
-
-fn on_each(screens: [(Int, Int)], tab: BrowserTab, check: fn(Phone)) {
-  for (width, height) in screens {
-    tab.resize(width, height)
-    check(Phone { tab, width: F64(width), height: F64(height) })
-  }
-}
-
-test "on every phone, a ride is whole with the longest note that there is" {
+test "on all phones, a ride fits with the longest note that there is" {
   set_time_limit(120s)
   tab = open_ride(:fireworks, 130)
   for key in ["enter", "space", "n", "n", "n"] { tab.press(key) }
@@ -290,10 +66,10 @@ test "on every phone, a ride is whole with the longest note that there is" {
   expect map_note(tab).ends_with(
     "Number 1, going north, would have a water tower on the left, open sky on the right, orange lamps, moon to the right. The turns don’t fit. The parts don’t meet."
   )
-  on_each(sizes + upright_sizes, tab, phone => phone.expect_whole_ride())
+  for size in all_phones { expect_ride_fits(resized(tab, size)) }
 }
 
-test "on every phone, the ending is whole with the longest stars, and so is the replay" {
+test "on all phones, the ending fits with the longest stars, and so does the replay" {
   set_time_limit(120s)
   tab = start_ride(:fireworks, 25)
   play_to_street(tab, 8, [4, 5], placings: [(1, Lane(3, 3, :north)), (4, Lane(3, 0, :east))])
@@ -302,14 +78,126 @@ test "on every phone, the ending is whole with the longest stars, and so is the 
   wait(7500ms)
   expect tab.has_text(css(".verdict"), "fit every clue")
   if each(true, false) {
-    on_each(sizes + upright_sizes, tab, phone => phone.expect_whole_ending())
+    for size in all_phones { expect_ending_fits(resized(tab, size)) }
   } else {
     tab.click("Watch the replay")
-    on_each(sizes + upright_sizes, tab, phone => phone.expect_whole_replay())
+    for size in all_phones { expect_replay_fits(resized(tab, size)) }
   }
 }
 
-test "each other ending is whole too, even if she had scrolled down to her cards" {
+// ---- Common phones: whole rides, with their taps and scrolling ----
+
+test "on common phones, the eight nights fit, and the practice drive's map is next to its sky" {
+  set_time_limit(120s)
+  screen = open_on(each(common_phones), :auntie, 5188)
+  expect_nights_fit(screen)
+  (sky, paper) = (screen.tab.bounding_box(picture), screen.tab.bounding_box(map))
+  expect paper.y <= sky.y + sky.height + 10.0
+  expect paper.y + paper.height - sky.y <= screen.box.height - 60.0
+}
+
+test "on common phones, a ride fits with its buttons in a row, though she had scrolled down" {
+  set_time_limit(120s)
+  screen = open_on(each(common_phones), :seaside, 5188)
+  tab = screen.tab
+  tab.scroll_by(picture, 0, 400)
+  wait(1s)
+  tab.press("enter")
+  expect tab.is_visible("Peek")
+  screen.expect_in_view([map])
+  for key in ["space", "up", "p"] { tab.press(key) }
+  wait(1s)
+  expect_ride_fits(screen)
+  expect_buttons_fit(screen)
+  expect tab.bounding_box("Peek").y == tab.bounding_box("Drive on").y
+
+  tab.press("s")
+  wait(12s)
+  expect_ending_fits(screen)
+}
+
+test "on common phones, choosing a card or opening the replay brings the map back into view" {
+  set_time_limit(120s)
+  screen = open_on(each(common_phones), :seaside, 5188)
+  tab = screen.tab
+  for key in ["enter", "space", "up"] { tab.press(key) }
+  wait(7500ms)
+  tab.press("space")
+  expect_ride_fits(screen)
+
+  tab.scroll_by(picture, 0, 400)
+  tab.click(css("li:first-child .street-card"))
+  expect_ride_fits(screen)
+  expect tab.name_of(chosen_sketch) == tab.name_of(css("li:first-child .sketch"))
+
+  // The note is longest once the crayon is put away.
+  tab.press("s")
+  expect_ride_fits(screen)
+  wait(9500ms)
+  expect_ending_fits(screen)
+
+  tab.scroll_by(picture, 0, 400)
+  tab.press("enter")
+  wait(500ms)
+  expect_replay_fits(screen)
+}
+
+// naps.tests has this ride. With no line, an arrow key starts a part on our street.
+test "on common phones, a sleepy ride fits with a long note, and so does its replay" {
+  set_time_limit(120s)
+  screen = open_on(each(common_phones), :fireworks, 57)
+  tab = screen.tab
+  for key in ["enter", "space", "up"] { tab.press(key) }
+  wait(30s)
+  for key in ["space", "up"] { tab.press(key) }
+  tab.click(css("li:first-child .street-card"))
+  expect_ride_fits(screen)
+  tab.press("s")
+  for words in ["put away", "don’t fit", "don’t meet"] { expect tab.has_text(css(".note"), words) }
+  expect_ride_fits(screen)
+
+  wait(10s)
+  tab.click("Watch the replay")
+  wait(500ms)
+  expect_replay_fits(screen)
+  expect_nights_fit(screen)
+}
+
+// She has just turned into our street.
+fn expect_win_fits(screen: Screen, crayon_star: Str) {
+  wait(1s)
+  screen.tab.press("s")
+  expect_ride_fits(screen)
+  wait(7500ms)
+  expect stars_of(screen.tab).has(crayon_star)
+  expect_ending_fits(screen)
+  screen.tab.click("Watch the replay")
+  expect_replay_fits(screen)
+}
+
+test "on common phones, a win of night 1, town 2 fits, from her first tap to the replay" {
+  set_time_limit(120s)
+  screen = open_on(each(common_phones), :grandma, 2)
+  tab = screen.tab
+  tab.click("Shut your eyes")
+  wait(1s)
+  tab.press("space")
+  tap_street(tab, Lane(0, 1, :east))
+  expect_ride_fits(screen)
+  for _ in 0..4 { tab.press("n") }
+  expect_win_fits(screen, "Your crayon line was right")
+}
+
+test "on common phones, a win of night 6, town 25 fits, with the crayon star's longer words" {
+  set_time_limit(120s)
+  screen = open_on(each(common_phones), :fireworks, 25)
+  screen.tab.click("Shut your eyes")
+  placings = [(1, Lane(0, 0, :east)), (4, Lane(3, 0, :east))]
+  play_to_street(screen.tab, 8, [1, 4, 5], placings: placings)
+  expect_win_fits(screen, "Your crayon line fit every clue")
+}
+
+test "on common phones, each losing ending fits, though she had scrolled down to her cards" {
   set_time_limit(120s)
   (keys, headline) = each(
     ("s", "giggles"),
@@ -320,26 +208,71 @@ test "each other ending is whole too, even if she had scrolled down to her cards
   tab = start_ride(:grandma, 2)
   tab.resize(320, 454)
   for key in keys.words() { tab.press(key) }
-  tab.scroll_by(css(".picture"), 0, 400)
+  tab.scroll_by(picture, 0, 400)
   wait(8s)
   expect tab.has_text(css("figcaption h2"), headline)
-  on_each(short_sizes + sizes, tab, phone => phone.expect_whole_ending())
+  for size in common_phones { expect_ending_fits(resized(tab, size)) }
 }
 
-const share = "Copy a link to this ride"
+// ---- Other screens ----
 
-test "she can read that the link was copied, and start at once, which clears the message" {
-  (width, height) = each((375, 667), (320, 454))
-  phone = open_phone(width, height)
-  tab = phone.tab
-  tab.click(share)
-  wait(500ms)
-  expect tab.has_text(css(".toast"), "Copied.") and phone.shows_clear(css(".toast"))
-  tab.tap("Shut your eyes")
-  expect tab.is_visible("Peek") and tab.count(css(".toast")) == 0
+test "on wide screens, 375x667 and 568x320, the buttons fit, and stay put when a skip ends a pause" {
+  set_time_limit(120s)
+  tab = open_on((1366, 768), :seaside, 5188).tab
+  tab.press("enter")
+  screen = resized(tab, each(wide_screens + [(375, 667), (568, 320)]))
+  tab.press("p")
+  expect_buttons_fit(screen)
+  paused = tab.bounding_box("Skip")
+  tab.click("Skip")
+  expect tab.is_visible("Pause") and tab.bounding_box("Skip") == paused
 }
 
-// The widths of the picture and the map: before the ride, during it, and after it.
+test "at 375x667 and 844x390, she can still see what number 2 had when she's two streets on" {
+  set_time_limit(120s)
+  screen = open_on(each((375, 667), (844, 390)), :seaside, 9)
+  tab = screen.tab
+  for key in ["enter", "space"] { tab.press(key) }
+  wait(8s)
+  tab.press("space")
+  wait(14s)
+  expect tab.has_text(css(".note"), "Tap the street where you saw number 2.")
+  expect_ride_fits(screen)
+  expect tab.name_of(chosen_sketch) == "oaks on the left, open sky on the right, blue lamps"
+
+  tab.press("s")
+  wait(10s)
+  tab.click("Watch the replay")
+  expect_replay_fits(screen)
+}
+
+test "at 375x667, the practice drive's sky and map are in view with the nights and a nap's warning" {
+  level = each(Level.grandma, Level.ferry)
+  screen = open_on((375, 667), level, 5188)
+  screen.expect_in_view([css(".nights"), picture, map, buttons])
+  expect screen.tab.has_text(css("figcaption"), "keep a peek") == (level == :ferry)
+}
+
+test "at 375x667, the page is never too wide, and a ride begins with the buttons below the map" {
+  screen = resized(open_ride(:grandma, 2), (375, 667))
+  tab = screen.tab
+  expect not tab.overflows_horizontally(css("html"))
+  tab.click("Shut your eyes")
+  screen.expect_in_view([map, buttons])
+  expect tab.bounding_box(map).y < tab.bounding_box(buttons).y
+  expect not tab.overflows_horizontally(css("html"))
+}
+
+test "at 390x800, the map doesn't cover the starting button" {
+  tab = open_ride(:grandma, 2)
+  tab.resize(390, 800)
+  tab.point_at("Shut your eyes", 100, 20)
+  tab.pointer_down()
+  tab.pointer_up()
+  expect tab.is_visible("Settle down")
+}
+
+// Each screen has the widths of the picture and the map before the ride, during it, and after it.
 const widths_by_screen = [
   ((320, 454), (213, 304), (198, 240), (198, 240)),
   ((375, 553), (217, 310), (216, 310), (266, 266)),
@@ -350,14 +283,14 @@ const widths_by_screen = [
 ]
 
 fn expect_widths(tab: BrowserTab, widths: (Int, Int)) {
-  expect (tab.bounding_box(css(".picture")).width - F64(widths.0)).abs() <= 1.0
-  expect (tab.bounding_box(css(".paper")).width - F64(widths.1)).abs() <= 1.0
+  expect (tab.bounding_box(picture).width - F64(widths.0)).abs() <= 1.0
+  expect (tab.bounding_box(map).width - F64(widths.1)).abs() <= 1.0
 }
 
 test "on six screens, the picture and the map have their widths, from the start to the replay" {
   set_time_limit(120s)
-  ((width, height), before, during, after) = each(widths_by_screen)
-  tab = open_phone(width, height, town: 2, night: 1).tab
+  (size, before, during, after) = each(widths_by_screen)
+  tab = open_on(size, :grandma, 2).tab
   expect_widths(tab, before)
   tab.click("Shut your eyes")
   expect_widths(tab, during)

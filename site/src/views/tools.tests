@@ -1,4 +1,4 @@
-import test_tabs { BrowserTab, open_tab, wait }
+import test_tabs { BrowserTab, css, open_tab, wait }
 import ../playing { caption, open_ride, seed_of, start_ride }
 
 with test_tabs
@@ -15,6 +15,7 @@ test "a copied link gives a friend the same ride" {
   tab.click("Night 3, 0 stars")
   tab.click("Copy a link to this ride")
   wait(1s)
+  expect tab.has_text(css(".toast"), "Copied.")
   query = (tab.copied() else "").cut('?').1 else panic("the link has no query")
   expect query.starts_with("night=3&town=")
   expect first_glimpse(tab) == first_glimpse(open_tab("/?{query}", browser: "friend"))
