@@ -112,9 +112,9 @@ test "two cars that part only while she sleeps give the page the same things to 
   while one.now <= 47_000 {
     expect one.clues() == other.clues() and narration(one) == narration(other)
     expect feeling_of(one) == feeling_of(other) and are_eyes_open(one) == are_eyes_open(other)
-    expect ride_marks(one, one.guesses, true) == ride_marks(other, other.guesses, true)
+    expect ride_marks(one, true) == ride_marks(other, true)
     leg = one.last_leg_awake()
-    expect crayon_note(one, one.guesses, leg) == crayon_note(other, other.guesses, leg)
+    expect crayon_note(one, leg) == crayon_note(other, leg)
     play_on(edit one)
     play_on(edit other)
   }

@@ -1,6 +1,6 @@
 // What the page says about a ride.
 import ./rules/grid { Turn }
-import ./rules/guess { Guesses, Line }
+import ./rules/guess { Line }
 import ./rules/lesson { Lesson }
 import ./rules/level { Level }
 import ./rules/night { Night, Outcome, arrival_time, leg_at, night_gives_nothing_away }
@@ -73,7 +73,8 @@ pub fn narration(night: Night) -> Text {
 
 // What this leg's part of her line says about it, or if there's none and she still may, how to draw
 // one.
-pub fn crayon_note(night: Night, guesses: Guesses, leg: Int) -> Text {
+pub fn crayon_note(night: Night, leg: Int) -> Text {
+  guesses = night.guesses
   put_away = "Your crayon is put away."
   guess = guesses.for_leg(night.ride, leg) else {
     if not night.can_draw() { return put_away }
@@ -98,10 +99,11 @@ fn reading_of(town: Town, line: Line, leg: Int) -> Text {
   if line.lanes.all(it => town.has(it)) { view } else { "{view} The turns don’t fit." }
 }
 
-pub proof fn words_give_nothing_away(a: Night, b: Night, guesses: Guesses, leg: Int) {
-  require a.seems_like(b) and 0 <= leg <= a.leg() and guesses.are_within(a.peeked.size)
+// This holds whatever she has guessed.
+pub proof fn words_give_nothing_away(a: Night, b: Night, leg: Int) {
+  require a.seems_like(b) and 0 <= leg <= a.leg()
   claim narration(a) == narration(b)
-  claim crayon_note(a, guesses, leg) == crayon_note(b, guesses, leg)
+  claim if a.guesses == b.guesses { crayon_note(a, leg) == crayon_note(b, leg) }
 
   night_gives_nothing_away(a, b)
 }

@@ -35,12 +35,12 @@ test "the note says when the two parts don't meet, whichever of them is chosen" 
   )
   var night = sleepy_night(30_000)
   night.draw(4, fifth)
-  expect not crayon_note(night, night.guesses, 4).contains("meet")
-  expect crayon_note(night, night.guesses, 0).starts_with("Tap the street")
+  expect not crayon_note(night, 4).contains("meet")
+  expect crayon_note(night, 0).starts_with("Tap the street")
 
   night.draw(0, Lane(0, 1, :south))
   for leg in [0, 4] {
-    expect crayon_note(night, night.guesses, leg).ends_with("The parts don’t meet.") != do_meet
+    expect crayon_note(night, leg).ends_with("The parts don’t meet.") != do_meet
   }
 }
 

@@ -104,8 +104,8 @@ fn spreading(earlier: [Lane], lanes: [Lane], time: Int) -> List<Pose> {
 
 fn kept_right(pose: Pose) -> Pose { Pose { ..pose, at: pose.at + pose.forward.to_right() * 1.5 } }
 
-fn her_marks(night: Night, guesses: Guesses) -> List<Mark> {
-  line_marks(night.ride.town, guesses, night.clues(), time_in_leg(night.ride, night.now))
+fn her_marks(night: Night) -> List<Mark> {
+  line_marks(night.ride.town, night.guesses, night.clues(), time_in_leg(night.ride, night.now))
 }
 
 fn teddys_marks(night: Night) -> List<Mark> {
@@ -114,14 +114,15 @@ fn teddys_marks(night: Night) -> List<Mark> {
 }
 
 // All that's on the map during a ride.
-pub fn ride_marks(night: Night, guesses: Guesses, has_help: Bool) -> List<Mark> {
-  if has_help { teddys_marks(night) + her_marks(night, guesses) } else { her_marks(night, guesses) }
+pub fn ride_marks(night: Night, has_help: Bool) -> List<Mark> {
+  if has_help { teddys_marks(night) + her_marks(night) } else { her_marks(night) }
 }
 
-// For one thing, her crayon car doesn't slow down when the real one does.
-pub proof fn marks_give_nothing_away(a: Night, b: Night, guesses: Guesses, has_help: Bool) {
-  require a.seems_like(b) and guesses.are_within(a.peeked.size)
-  claim identical(ride_marks(a, guesses, has_help), ride_marks(b, guesses, has_help))
+// This holds whatever she has guessed. For one thing, her crayon car doesn't slow down when the
+// real one does.
+pub proof fn marks_give_nothing_away(a: Night, b: Night, has_help: Bool) {
+  require a.seems_like(b) and a.guesses == b.guesses
+  claim identical(ride_marks(a, has_help), ride_marks(b, has_help))
 
   night_gives_nothing_away(a, b)
 }
@@ -136,12 +137,12 @@ pub fn car_marks(ride: Ride, now: Int) -> List<Mark> {
 
 // All that's on the map once the night is over. There's nothing left to give away, so if the
 // latest part of her line is right, its car has slowed down with the real one.
-pub fn ending_marks(night: Night, guesses: Guesses) -> List<Mark> {
+pub fn ending_marks(night: Night) -> List<Mark> {
   (ride, now) = (night.ride, night.now)
-  hers = match guesses.for_leg(ride, night.leg()) {
+  hers = match night.guesses.for_leg(ride, night.leg()) {
     some(placed) if placed.lane == ride.route[placed.leg] => line_marks(
       ride.town,
-      guesses,
+      night.guesses,
       night.clues(),
       braked_time(ride, now),
     )
@@ -150,7 +151,7 @@ pub fn ending_marks(night: Night, guesses: Guesses) -> List<Mark> {
           Mark.car(author, parked_beside(ride, pose))
         else => mark
       })
-    else => her_marks(night, guesses)
+    else => her_marks(night)
   }
 
   hers + car_marks(ride, now)

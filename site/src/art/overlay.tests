@@ -33,7 +33,7 @@ fn sleepy_marks(now: u32, fifth: Lane?) -> List<Mark> {
   var night = sleepy_night(now)
   night.draw(0, Lane(0, 1, :south))
   if fifth is not none { night.draw(4, fifth) }
-  ride_marks(night, night.guesses, false)
+  ride_marks(night, false)
 }
 
 fn trail_ends(marks: [Mark]) -> List<(Point?, Point?)> {
@@ -85,15 +85,23 @@ fn is_on_street(point: Point, lane: Lane) -> Bool {
   (point - Point(F64(from.x + to.x), F64(from.y + to.y)) * 35.0).length() < 35.0
 }
 
-fn played(level: Level, seed: u8, wishes: [Bool]) -> Night {
-  var night = Night(plan_ride(level, seed))
+// She spends a street on each wish, and peeks there if it's true. If she has a guess, she draws it
+// as soon as she can.
+fn played(ride: Ride, wishes: [Bool], guess: Guess? = none) -> Night {
+  var night = Night(ride)
   for wants_peek in wishes {
     night.advance(2000)
+    draw_if_able(edit night, guess)
     if wants_peek { night.peek() }
     night.advance(5000)
   }
 
+  draw_if_able(edit night, guess)
   night
+}
+
+fn draw_if_able(edit night: Night, guess: Guess?) {
+  if guess is some(placed) and night.can_place(placed.leg) { night.draw(placed.leg, placed.lane) }
 }
 
 test "all through the replay, an arrow is on the real car, and no cross is on its street" (
@@ -101,7 +109,7 @@ test "all through the replay, an arrow is on the real car, and no cross is on it
   seed: u8,
   wishes: [Bool; 11],
 ) {
-  night = played(level, seed, wishes)
+  night = played(plan_ride(level, seed), wishes)
   lessons = lessons_of(night)
   for now in 0..=arrival_time(night.ride) by 1750 {
     (leg, car) = (leg_at(night.ride, now), pose_at(night.ride, now))
@@ -116,7 +124,7 @@ test "once a corner is over, the replay's marks are on just the places in its le
   seed: u8,
   wishes: [Bool; 11],
 ) {
-  night = played(level, seed, wishes)
+  night = played(plan_ride(level, seed), wishes)
   lessons = lessons_of(night)
   for leg, lesson in lessons {
     // In a corner that she slept through, there's an arrow for each way round it.
@@ -154,7 +162,7 @@ test "peek or no peek, the replay's marks tell the places that a glimpse leaves 
   seed: u8,
   wishes: [Bool; 11],
 ) {
-  night = played(level, seed, wishes)
+  night = played(plan_ride(level, seed), wishes)
   for leg, lesson in lessons_of(night) {
     now = 7000 * leg + 3500
     (marks, time) = (replay_marks(night, lesson, now), braked_time(night.ride, now))
@@ -173,7 +181,7 @@ test "however she played, the replay holds out nothing for a peek on our street"
   seed: u8,
   wishes: [Bool; 11],
 ) {
-  night = played(level, seed, wishes)
+  night = played(plan_ride(level, seed), wishes)
   lesson = lessons_of(night)[night.leg()]
   advice = "{moral(lesson, night.leg())} {legend(lesson, night)}"
   expect not advice.contains("would have") and not advice.contains("peek ruled out")
@@ -185,19 +193,19 @@ test "Teddy has an arrow for each place that fits, and one is the car's" (
   seed: u8,
   wishes: [Bool; 4],
 ) {
-  var night = played(:grandma, seed, wishes)
+  var night = played(plan_ride(:grandma, seed), wishes)
   night.advance(1000)
-  marks = ride_marks(night, Guesses {}, true)
+  marks = ride_marks(night, true)
   expect marks.size == night.ride.possible_lanes(night.peeked).size
   expect has_arrow_on(marks, pose_at(night.ride, night.now))
-  expect ride_marks(night, Guesses {}, false).is_empty()
+  expect ride_marks(night, false).is_empty()
 }
 
 test "Teddy's arrows spread at each missed corner" {
   moments: List<u32> = [20_500, 21_500, 23_000, 28_500, 30_000, 37_000]
   counts = moments.map(now => {
     night = sleepy_night(now, peeks: [0, 7000, 14_000])
-    marks = ride_marks(night, Guesses {}, true)
+    marks = ride_marks(night, true)
     expect has_arrow_on(marks, pose_at(night.ride, night.now))
     marks.size
   })
@@ -220,17 +228,9 @@ test "on night 6, one of Teddy's arrows is always on the car, until it slows dow
     var night = Night(plan_ride(:fireworks, seed))
     while night.now < arrival_time(night.ride) - 5000 {
       if seed % 4 == night.leg() % 4 { night.peek() }
-      expect has_arrow_on(ride_marks(night, Guesses {}, true), pose_at(night.ride, night.now))
+      expect has_arrow_on(ride_marks(night, true), pose_at(night.ride, night.now))
       night.advance(1750)
     }
-  }
-}
-
-fn only(guess: Guess, night: Night) -> Guesses {
-  if night.ride.is_after_nap(guess.leg) {
-    Guesses { second: guess }
-  } else {
-    Guesses { first: guess }
   }
 }
 
@@ -241,7 +241,7 @@ test "any guess has marks and a note, however far its line runs off the streets"
   wishes: [Bool; 11],
   legs: u8,
 ) {
-  night = played(level, seed, wishes[..legs % 12])
+  night = played(plan_ride(level, seed), wishes[..legs % 12])
   choices = List.filled_by(11, leg => leg).filter(leg => night.can_place(leg))
   leg = choices[Int(seed) % choices.size]
   last_of_part = choices
@@ -252,10 +252,10 @@ test "any guess has marks and a note, however far its line runs off the streets"
     guess = Guess { leg, lane }
     line = guess.line(night.clues()).lanes
     is_on_streets = line.all(it => night.ride.town.has(it))
-    expect crosses_in(ride_marks(night, only(guess, night), level.has_help())).is_empty()
-      == is_on_streets
-    expect crayon_note(night, only(guess, night), last_of_part).contains("don’t fit")
-      != is_on_streets
+    drawn = played(night.ride, wishes[..legs % 12], guess: guess)
+    expect drawn.guesses.for_leg(night.ride, leg) == guess
+    expect crosses_in(ride_marks(drawn, level.has_help())).is_empty() == is_on_streets
+    expect crayon_note(drawn, last_of_part).contains("don’t fit") != is_on_streets
   }
 }
 
@@ -263,7 +263,7 @@ test "her crayon car keeps going while the real one slows down" {
   var night = Night(small_ride())
   night.advance(32_500)
   night.draw(4, Lane(1, 1, :west))
-  expect ride_marks(night, night.guesses, false).last()
+  expect ride_marks(night, false).last()
     == :car(:child, Pose { at: Point(35, 70), forward: Point(-1, 0) })
   expect pose_at(night.ride, night.now).at.x > 41.0
 }
@@ -284,7 +284,7 @@ test "however she played, the replay's words name a Z just if its map gets one" 
   legs: u8,
   does_settle: Bool,
 ) {
-  var night = played(level, seed, wishes[..legs % 12])
+  var night = played(plan_ride(level, seed), wishes[..legs % 12])
   if does_settle { night.settle() }
   night.advance(100_000)
   lessons = lessons_of(night)
@@ -298,20 +298,28 @@ test "however the night ends, her crayon car is level with the real one just if 
   seed: u8,
   early: u16,
 ) {
-  var night = Night(plan_ride(level, seed))
-  night.advance(u32(arrival_time(night.ride) - early % 20_000))
-  night.settle()
-  night.advance(60_000)
-  real = pose_at(night.ride, night.now)
-  leg = if night.ride.nap is some(slept) { slept + 1 } else { 0 }
-  for lane, _ in night.ride.town.streets {
-    marks = ending_marks(night, only(Guess { leg, lane }, night))
+  ride = plan_ride(level, seed)
+  leg = if ride.nap is some(slept) { slept + 1 } else { 0 }
+  settle_at = arrival_time(ride) - early % 20_000
+  for lane, _ in ride.town.streets {
+    var night = Night(ride)
+    night.advance(u32(7000 * leg + 2000))
+    night.draw(leg, lane)
+
+    // Before this she was asleep, and couldn't have settled.
+    if settle_at >= night.now {
+      night.advance(u32(settle_at - night.now))
+      night.settle()
+    }
+
+    night.advance(100_000)
+    (marks, real) = (ending_marks(night), pose_at(ride, night.now))
     is_level = marks.any(mark => {
       :car(:child, hers) = mark else return false
       gap = hers.at - real.at
       hers.forward == real.forward and gap.dot(real.forward).abs() < 0.01 and gap.length() < 10.0
     })
 
-    expect marks.has(:car(:truth, real)) and is_level == (lane == night.ride.route[leg])
+    expect marks.has(:car(:truth, real)) and is_level == (lane == ride.route[leg])
   }
 }

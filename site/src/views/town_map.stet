@@ -64,8 +64,8 @@ fn current_marks() -> List<Mark> {
   night = game.night
   match game.phase {
     :waiting => game.practice.map(drive => car_marks(drive, game.practice_time(drive))) else []
-    :riding | :paused => ride_marks(night, night.guesses, game.level.has_help())
-    :home => ending_marks(night, night.guesses)
+    :riding | :paused => ride_marks(night, game.level.has_help())
+    :home => ending_marks(night)
     :replaying => replay_marks(night, replay.lessons[replay.leg], replay.time)
   }
 }
@@ -75,9 +75,7 @@ pub view MapNote() {
     match game.phase {
       :waiting => <p><b>"{game.level.title}. "</b>{words.forecast(game.level)}</p>
       :riding | :paused => {
-        <p aria-live="polite">
-          {words.crayon_note(game.night, game.night.guesses, game.leg_to_place)}
-        </p>
+        <p aria-live="polite">{words.crayon_note(game.night, game.leg_to_place)}</p>
         if game.guess is not none {
           <button class="ghost" disabled={not game.night.can_draw()} on.click={game.rub_out()}>
             <Icon name={icons.eraser}/>"Rub out"

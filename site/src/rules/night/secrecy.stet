@@ -33,6 +33,22 @@ pub proof fn night_gives_nothing_away(a: Night, b: Night) {
   claim every leg: Int { a.can_place(leg) == b.can_place(leg) }
 }
 
+spec fn Night.after_drawing(self, leg: Int, lane: Lane?) -> Night {
+  require @can_place(leg)
+
+  var night = self
+  night.draw(leg, lane)
+  night
+}
+
+// Whatever she draws, the nights still seem alike, and have the same guesses. So the proofs about
+// her marks and her note, which ask for that, cover any guess.
+pub proof fn crayon_gives_nothing_away(a: Night, b: Night, leg: Int, lane: Lane?) {
+  require a.seems_like(b) and a.guesses == b.guesses and a.can_place(leg) and b.can_place(leg)
+  claim a.after_drawing(leg, lane).seems_like(b.after_drawing(leg, lane))
+  claim a.after_drawing(leg, lane).guesses == b.after_drawing(leg, lane).guesses
+}
+
 // Where a skip stops tells her nothing that waiting wouldn't. It's only shorter on one night if she
 // nods off there, or reaches the gravel, when it's too late to draw or to be carried in.
 pub proof fn skip_gives_nothing_away(a: Night, b: Night) {
