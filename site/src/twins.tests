@@ -3,7 +3,7 @@
 import test_tabs { BrowserTab, TestColor, css, wait }
 import ./art/back_seat { feeling_of }
 import ./art/eyelids { are_eyes_open }
-import ./art/overlay { ride_marks }
+import ./art/known_marks { ride_marks }
 import ./art/point { Point }
 import ./art/sheet { Sheet }
 import ./playing { colors_at, sleepy_twin_seeds, start_ride, tap_street, twin_seeds }

@@ -47,6 +47,18 @@ fn cornering(lane: Lane, turn: Turn, share: F64) -> Pose {
   }
 }
 
+// The track of a car from the start of leg `first`, until it's `time` into leg `last`. `pose_on`
+// says where it is at a time within a leg.
+pub fn trail_of(first: Int, last: Int, time: Int, pose_on: fn(Int, Int) -> Pose) -> List<Point> {
+  var trail = List<Point>()
+  for leg in first..=last {
+    end = if leg == last { time } else { leg_time }
+    for moment in 0..end by 500 { trail.push(pose_on(leg, moment).at) }
+  }
+
+  trail + [pose_on(last, time).at]
+}
+
 // How far into its leg the car is, and the turn that began that leg.
 pub fn time_in_leg(ride: Ride, now: Int) -> Int { now - leg_at(ride, now) * leg_time }
 

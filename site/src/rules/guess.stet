@@ -6,6 +6,9 @@ import ./town { Town }
 
 pub data Guess { leg: Int, lane: Lane }
 
+// If so, all of its part of her line is right, as `right_guess_draws_route` proves.
+pub fn Guess.is_on_route(self, ride: Ride) -> Bool { @lane == ride.route[@leg] }
+
 // A nap cuts her line into two parts, which each have a guess. With no nap, there's only the first.
 pub data Guesses { first: Guess? = none, second: Guess? = none }
 

@@ -8,6 +8,7 @@
 //     (0,1)-------(1,1)-------(2,1)
 //          home           wires
 import ./grid { Lane }
+import ./guess { Guess }
 import ./night { Night }
 import ./planner { plan_ride }
 import ./ride { Ride }
@@ -66,6 +67,25 @@ pub fn played_until(ride: Ride, now: u32, peeks: [u32]) -> Night {
 
   night.advance(now - u32(night.now))
   night
+}
+
+// She spends a street on each wish, and peeks there if it's true. If she has a guess, she draws it
+// as soon as she can.
+pub fn played(ride: Ride, wishes: [Bool], guess: Guess? = none) -> Night {
+  var night = Night(ride)
+  for wants_peek in wishes {
+    night.advance(2000)
+    draw_if_able(edit night, guess)
+    if wants_peek { night.peek() }
+    night.advance(5000)
+  }
+
+  draw_if_able(edit night, guess)
+  night
+}
+
+fn draw_if_able(edit night: Night, guess: Guess?) {
+  if guess is some(placed) and night.can_place(placed.leg) { night.draw(placed.leg, placed.lane) }
 }
 
 // Two cars in night 8, town 14, which set off together. While she sleeps through street 3, one goes

@@ -41,7 +41,7 @@ fn does_sleepy_line_count(night: Night) -> Bool {
   first = night.guesses.first else return false
   second = night.guesses.second else return false
   (town, clues) = (night.ride.town, night.clues())
-  second.lane == night.ride.route[second.leg]
+  second.is_on_route(night.ride)
     and first.line(clues).fits(town, clues)
     and night.guesses.joining_street(town, clues) is not none
 }

@@ -2,11 +2,12 @@
 import browser
 import icons { Icon }
 import ../art/drawing { Pen, height, pen_for, width }
+import ../art/known_marks { ride_marks }
 import ../art/map { draw_map }
 import ../art/marks { Mark, draw_marks }
-import ../art/overlay { car_marks, ending_marks, replay_marks, ride_marks }
 import ../art/point { Point }
 import ../art/sheet { Sheet }
+import ../art/true_marks { car_marks, ending_marks, replay_marks }
 import ../game
 import ../replay
 import ../wipes
