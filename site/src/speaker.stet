@@ -4,8 +4,8 @@ import browser
 // A browser allows sound only after a click or a key press, so this is made for the first note.
 var audio: AudioContext? = none
 
-// `delay` and `length` are in seconds, and `attack` is how much of the length it takes to swell.
-pub data Note { pitch: F64, volume: F64, length: F64, delay: F64 = 0.0, attack: F64 = 0.02 }
+// `length` is in seconds, and `attack` is how much of the length it takes to swell.
+pub data Note { pitch: F64, volume: F64, length: F64, attack: F64 = 0.02 }
 
 pub port Speaker {
   sound(note: Note)
@@ -21,7 +21,7 @@ fn start_tone(note: Note) {
   if not window.supports("AudioContext") { return }
   if @audio is none { @audio = AudioContext() }
   context = @audio else return
-  start = context.current_time + note.delay
+  start = context.current_time
   (tone, volume) =
     (OscillatorNode(context, frequency: note.pitch, type: :triangle), GainNode(context, gain: 0.0))
   volume.gain.set_value_at_time(0, start)

@@ -47,7 +47,7 @@ pub fn forecast(level: Level) -> Text {
 
 // On a phone the instructions are out of sight, so this warns of a nap too.
 pub fn practice_caption(level: Level) -> Str {
-  if level.has_nap {
+  if level.has_nap() {
     return "A practice drive. On the real one you’ll nod off, so peek on the first street, and keep a peek for afterward."
   }
 
@@ -135,9 +135,9 @@ pub fn star_label(star: Star, night: Night) -> Str {
   match star {
     :carried => "Carried inside"
     // The map shows two lines then.
-    :found if is_earned(star, night) and not is_line_right(night) =>
+    :crayon if is_earned(star, night) and not is_line_right(night) =>
       "Your crayon line fit every clue"
-    :found => "Your crayon line was right"
+    :crayon => "Your crayon line was right"
     :thrifty => "Carried, with a peek to spare"
   }
 }

@@ -139,8 +139,8 @@ test "on a sleepy night, the crayon star and its words go by where she could hav
     night.draw(0, start)
     night.advance(100_000)
     does_fit = could_have_come_from(start, night, slept)
-    expect is_earned(:found, night) == does_fit
-    expect star_label(:found, night)
+    expect is_earned(:crayon, night) == does_fit
+    expect star_label(:crayon, night)
       .ends_with(if does_fit and start != ride.route[0] { "fit every clue" } else { "was right" })
   }
 }

@@ -27,7 +27,7 @@ fn mood_of(night: Night) -> Mood {
   if night.is_asleep() { return :dreaming }
   still_for = night.now - (night.settled_at else return :listening)
   if still_for < settling_time { return :listening }
-  if still_for < still_time - 2000 { :asleep } else { :bursting }
+  if still_for < still_time - 2000 { :pretending } else { :bursting }
 }
 
 pub proof fn feeling_gives_nothing_away(a: Night, b: Night) {
@@ -43,7 +43,7 @@ table pull_of(turn: Turn?) -> F64 {
 
 pub fn draw_back_seat(pen: Pen, feeling: Feeling) {
   sway = pull_of(feeling.turn) * (pi * ease(feeling.since_turn, 0, 2.4)).sin()
-  breath = (feeling.seconds * if feeling.mood is :asleep | :dreaming { 1.5 } else { 2.6 }).sin()
+  breath = (feeling.seconds * if feeling.mood is :pretending | :dreaming { 1.5 } else { 2.6 }).sin()
   shiver = if feeling.mood is :bursting | :giggling {
     0.02 * (feeling.seconds * 24.0).sin()
   } else {
@@ -70,7 +70,7 @@ pub fn draw_back_seat(pen: Pen, feeling: Feeling) {
   )
   placed(pen, Point(10.0 * sway, 4.0 * breath), 0.0, 1.0, () => draw_blanket(pen))
   draw_passing_light(pen, feeling.seconds)
-  if feeling.mood == :asleep { draw_snores(pen, feeling.seconds) }
+  if feeling.mood == :pretending { draw_snores(pen, feeling.seconds) }
   if feeling.mood == :dreaming { draw_dream(pen, feeling.seconds) }
   if feeling.turn is some(turn) { draw_turn(pen, turn, feeling.since_turn) }
 }

@@ -61,7 +61,7 @@ fn draw_carried(pen: Pen, stride: F64) {
   stroke_path(pen, "#2f7d8c", 42, "M 4 -176 Q 34 -166 32 -130")
   placed(pen, Point(-44, -142), 0.12 * stride, 0.2, () => draw_teddy(pen))
   stroke_path(pen, skin, 9, "M -22 -182 Q -42 -176 -42 -156")
-  placed(pen, Point(-20, -198), -0.5, 0.2, () => draw_face(pen, :asleep))
+  placed(pen, Point(-20, -198), -0.5, 0.2, () => draw_face(pen, :pretending))
   stroke_path(pen, "#9c5641", 19, "M -10 -164 Q -6 -120 40 -126")
 }
 

@@ -7,29 +7,29 @@ pub const skin = "#d9a07c"
 const hair = "#3a2226"
 const ink = "#43252a"
 
-// She only seems `asleep`, and really is when she's `dreaming`.
-pub type Mood = listening | asleep | dreaming | bursting | giggling | awake
+// She's `pretending` to be asleep once she has settled, and `dreaming` in a real nap.
+pub type Mood = listening | pretending | dreaming | bursting | giggling | awake
 
 table eyes_for(mood: Mood) -> Str {
-  :listening             => "M -62 14 q 20 12 40 0 M 22 14 q 20 12 40 0"
-  :asleep or :dreaming   => "M -62 14 q 20 22 40 2 M 22 16 q 20 20 40 -2"
-  :bursting or :giggling => "M -62 20 q 20 -18 40 0 M 22 20 q 20 -18 40 0"
-  :awake                 => ""
+  :listening               => "M -62 14 q 20 12 40 0 M 22 14 q 20 12 40 0"
+  :pretending or :dreaming => "M -62 14 q 20 22 40 2 M 22 16 q 20 20 40 -2"
+  :bursting or :giggling   => "M -62 20 q 20 -18 40 0 M 22 20 q 20 -18 40 0"
+  :awake                   => ""
 }
 
 table brows_for(mood: Mood) -> Str {
   :listening                       => "M -60 -10 q 16 -6 32 0 M 28 -18 q 16 -12 32 -2"
-  :asleep or :dreaming             => "M -62 -6 q 16 -9 32 -7 M 30 -13 q 16 -2 32 7"
+  :pretending or :dreaming         => "M -62 -6 q 16 -9 32 -7 M 30 -13 q 16 -2 32 7"
   :bursting or :giggling or :awake => "M -62 -12 q 14 -12 32 -10 M 30 -22 q 18 -2 32 10"
 }
 
 table mouth_for(mood: Mood) -> Str {
-  :listening => "M -12 64 q 16 6 30 -5"
-  :asleep    => "M -7 64 a 7 8 0 1 0 14 0 a 7 8 0 1 0 -14 0"
-  :dreaming  => "M -20 58 q 20 20 40 0"
-  :bursting  => "M -28 58 q 7 12 14 6 t 14 2 t 14 -2 t 14 -6"
-  :giggling  => "M -30 56 q 30 8 60 0 c -6 38 -54 38 -60 0"
-  :awake     => "M -16 68 q 16 -8 32 0"
+  :listening  => "M -12 64 q 16 6 30 -5"
+  :pretending => "M -7 64 a 7 8 0 1 0 14 0 a 7 8 0 1 0 -14 0"
+  :dreaming   => "M -20 58 q 20 20 40 0"
+  :bursting   => "M -28 58 q 7 12 14 6 t 14 2 t 14 -2 t 14 -6"
+  :giggling   => "M -30 56 q 30 8 60 0 c -6 38 -54 38 -60 0"
+  :awake      => "M -16 68 q 16 -8 32 0"
 }
 
 pub fn draw_face(pen: Pen, mood: Mood) {

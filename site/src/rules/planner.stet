@@ -38,8 +38,8 @@ pub fn plan_ride(level: Level, seed: Int) -> Ride {
 
 // When she nods off says nothing about how far there is to go afterward.
 fn choose_length_and_nap(level: Level, edit rng: Rng) -> (Int, Int?) {
-  if not level.has_nap {
-    return (level.shortest + rng.below(level.longest - level.shortest + 1), none)
+  if level.length is :streets(shortest, longest) {
+    return (shortest + rng.below(longest - shortest + 1), none)
   }
 
   before = counts_before[rng.below(counts_before.size)]

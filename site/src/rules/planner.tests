@@ -1,9 +1,18 @@
+// The fewest and the most streets that a night's rides have.
+fn lengths_of(level: Level) -> (Int, Int) {
+  match level.length {
+    :streets(shortest, longest) => (shortest, longest)
+    :set_by_nap => (6, 11)
+  }
+}
+
 test "every night finds a ride of its own length" (level: Level, seed: Int) {
   set_time_limit(120s)
   ride = plan_ride(level, seed)
-  expect level.shortest <= ride.route.size <= level.longest
+  (shortest, longest) = lengths_of(level)
+  expect shortest <= ride.route.size <= longest
   expect ride.peeks == level.peeks and ride.town.is_cloudy == level.is_cloudy
-  expect (ride.nap is not none) == level.has_nap
+  expect (ride.nap is not none) == level.has_nap()
 }
 
 test "a seed always gives the same ride, and the next seed gives another" {
@@ -14,9 +23,8 @@ test "a seed always gives the same ride, and the next seed gives another" {
 test "no length of ride is a safe guess" {
   level = each(Level.all)
   lengths = List.filled_by(100, seed => plan_ride(level, seed).route.size)
-  for length in level.shortest..=level.longest {
-    expect 5 <= lengths.count(it => it == length) <= 45
-  }
+  (shortest, longest) = lengths_of(level)
+  for length in shortest..=longest { expect 5 <= lengths.count(it => it == length) <= 45 }
 }
 
 test "there's a practice drive for every town" (level: Level, seed: u16) {

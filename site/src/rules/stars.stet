@@ -4,7 +4,7 @@ import ./guess { Guess, could_be_driven, fitting_parts_could_be_driven }
 import ./level { Level }
 import ./night { Night }
 
-pub type Star = carried | found | thrifty
+pub type Star = carried | crayon | thrifty
 
 pub fn is_line_right(night: Night) -> Bool {
   // It takes both parts, or just the first until she has woken from a nap.
@@ -63,7 +63,7 @@ proof fn sleepy_line_counts_if_it_fits(night: Night) {
 pub fn is_earned(star: Star, night: Night) -> Bool {
   // Once she has woken, the crayon star is for a line that fits every clue, and is the real route
   // after the nap. Until then, or with no nap, it's for the real route.
-  claim if star == :found {
+  claim if star == :crayon {
     result
       == (night.is_over()
         and if night.has_woken() {
@@ -74,14 +74,14 @@ pub fn is_earned(star: Star, night: Night) -> Bool {
   }
 
   // The real route never goes without it.
-  claim if star == :found and night.is_over() and is_line_right(night) { result }
+  claim if star == :crayon and night.is_over() and is_line_right(night) { result }
 
   proof sleepy_line_counts_if_it_fits(night)
   is_carried = night.outcome() == :carried
   match star {
     :carried => is_carried
-    :found if night.has_woken() => night.is_over() and does_sleepy_line_count(night)
-    :found => night.is_over() and is_line_right(night)
+    :crayon if night.has_woken() => night.is_over() and does_sleepy_line_count(night)
+    :crayon => night.is_over() and is_line_right(night)
     :thrifty => is_carried and night.peeks_left() > 0
   }
 }

@@ -21,10 +21,10 @@ fn stars(peeks: Int, settle_at: u32, start: Lane?) -> List<Star> {
 }
 
 test "each star is earned for its own reason" {
-  expect stars(1, 30_000, small_route[0]) == [Star.carried, :found, :thrifty]
-  expect stars(2, 30_000, small_route[0]) == [Star.carried, :found]
+  expect stars(1, 30_000, small_route[0]) == [Star.carried, :crayon, :thrifty]
+  expect stars(2, 30_000, small_route[0]) == [Star.carried, :crayon]
   expect stars(1, 30_000, none) == [Star.carried, :thrifty]
-  expect stars(1, 34_000, small_route[0]) == [Star.found]
+  expect stars(1, 34_000, small_route[0]) == [Star.crayon]
   expect stars(0, 0, small_route[1]).is_empty()
 }
 
@@ -37,7 +37,7 @@ fn sleepy_stars(first: Lane?, fifth: Lane?) -> List<Star> {
 }
 
 test sleepy_stars {
-  Lane(0, 1, :south), Lane(0, 1, :north) => [:carried, :found, :thrifty]
+  Lane(0, 1, :south), Lane(0, 1, :north) => [:carried, :crayon, :thrifty]
   none, Lane(0, 1, :north)               => [:carried, :thrifty]
   Lane(0, 1, :south), none               => [:carried, :thrifty]
   Lane(0, 1, :south), Lane(2, 1, :east)  => [:carried, :thrifty]
@@ -49,7 +49,7 @@ test "the first part is enough if the night ends before she wakes" {
   settle_at: u32 = each(12_500, 15_000, 19_999)
   expect ending_of(night, settle_at).is_empty()
   night.draw(0, Lane(0, 1, :south))
-  expect ending_of(night, settle_at) == [Star.found]
+  expect ending_of(night, settle_at) == [Star.crayon]
 }
 
 test "stars that were saved on the first five nights are kept, and the sixth comes next" {

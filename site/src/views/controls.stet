@@ -20,16 +20,19 @@ pub view Controls() {
   </div>
 }
 
-// On a phone, she may have scrolled down to read the instructions.
+// The ride, the ending and the replay each begin with the picture and the map in view. On a phone,
+// she may have scrolled down to the instructions, her cards or the nights.
+fn show_picture_and_map() { Window.scroll("html", 0, 0) }
+
 fn start() {
   game.start()
   tools.clear_message()
-  Window.scroll("html", 0, 0)
+  show_picture_and_map()
 }
 
 fn open_replay() {
   replay.open()
-  Window.scroll("html", 0, 0)
+  show_picture_and_map()
 }
 
 view RideControls() {
@@ -72,8 +75,7 @@ view EndControls() {
   // A press that was meant for "Settle down" mustn't skip the ending.
   live is_ready = game.idle_time >= 1000
 
-  // She may have scrolled down to her cards.
-  task show_ending { Window.scroll("html", 0, 0) }
+  task show_ending { show_picture_and_map() }
 
   <button class="primary" disabled={not @is_ready} autofocus={@is_ready} on.click={open_replay()}>
     <Icon name={icons.history}/>

@@ -5,20 +5,20 @@ import ../game
 import ../rules/night { settling_time, still_time }
 
 pub view Welcome() {
-  live turns = if game.level.has_nap { "every turn while you’re awake" } else { "every turn" }
+  live turns = if game.level.has_nap() { "every turn while you’re awake" } else { "every turn" }
 
   <ol class="welcome" aria-label="How to play">
     <li>
       <h2><Icon name={icons.eye}/>"Peek" <KeyCaps keys="space"/></h2>
       <p>
         "You’ll wake up somewhere in town. You feel {@turns}, but you get only {game.level.peeks} peeks, and each lasts until the next corner. "
-        if not game.level.has_nap {
+        if not game.level.has_nap() {
           "Peek on every street from the first until you’re sure where you are, since home may come soon. "
         }
         "Don’t peek on our own street, or the porch light will give you away."
       </p>
     </li>
-    if game.level.has_nap {
+    if game.level.has_nap() {
       <li>
         <h2><Icon name={icons.cloud_moon}/>"Nod off"</h2>
         <p>

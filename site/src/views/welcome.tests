@@ -16,11 +16,11 @@ test "each night gives the advice that works on it, and no other" {
   tab = open_ride(:grandma, 2)
   for level in Level.all {
     tab.click("Night {level.number()}, 0 stars")
-    expect tab.has_text(css(".welcome"), sleepy_advice) == level.has_nap
-    expect tab.has_text(css(".welcome"), wakeful_advice) != level.has_nap
+    expect tab.has_text(css(".welcome"), sleepy_advice) == level.has_nap()
+    expect tab.has_text(css(".welcome"), wakeful_advice) != level.has_nap()
 
     // Keeping them all for afterward may leave a doubt.
-    expect tab.has_text(css("figcaption"), "peek on the first street") == level.has_nap
+    expect tab.has_text(css("figcaption"), "peek on the first street") == level.has_nap()
   }
 }
 

@@ -81,7 +81,7 @@ test "a child who spends her peeks anywhere safe, and settles once she's sure, i
     // She's asleep for the first two seconds of the street where she wakes from a nap.
     lateness = if night.ride.nap == night.leg() - 1 { max(delay, 2000) } else { delay }
     night.advance(lateness)
-    is_nap_ahead = level.has_nap and not night.has_woken()
+    is_nap_ahead = level.has_nap() and not night.has_woken()
     chances = night.ride.route.size - night.leg() - if is_nap_ahead { 2 } else { 1 }
     is_keeping_one = is_nap_ahead and night.peeks_left() == 1
     if (wishes[night.leg()] and not is_keeping_one) or night.peeks_left() >= chances {
