@@ -1,7 +1,34 @@
 import test_tabs { css, wait }
-import ./playing { caption, open_ride, start_ride }
+import ./playing { arrows_of, caption, map_note, open_ride, stars_of, start_ride, tap_street }
+import ./rules/grid { Lane }
 
 with test_tabs
+
+test "the first ride in README.md goes as it says, and earns three stars" {
+  set_time_limit(120s)
+  tab = start_ride(:grandma, 2)
+  tab.press("space")
+  expect caption(tab) == "You see open sky on the left, pines on the right, blue lamps, moon ahead."
+
+  // The first street has no corner, so the arrows get to where `arrows_of` looks a little sooner.
+  wait(2500ms)
+  expect arrows_of(tab) == Set.of([Lane(0, 1, :east), Lane(2, 2, :east)])
+
+  tab.press("n")
+  expect caption(tab) == "Street 2. The car turns left."
+  tab.press("space")
+  wait(3s)
+  expect caption(tab).starts_with("You see poplars on both sides")
+  expect arrows_of(tab) == Set.of([Lane(1, 1, :north)])
+  tap_street(tab, Lane(1, 1, :north))
+  expect map_note(tab).starts_with("Number 2, going north")
+
+  for _ in 0..3 { tab.press("n") }
+  expect caption(tab).starts_with("Street 5.")
+  tab.press("s")
+  wait(7s)
+  expect caption(tab).starts_with("Carried all the way to bed") and stars_of(tab).size == 3
+}
 
 test "the car waits until she shuts her eyes" {
   tab = open_ride(:grandma, 2)
